@@ -40,6 +40,11 @@ internal fn Range.has(self, value: Int) -> Bool { @low <= value <= @high }
 // A value for each input, in the order that they were declared. An input's index is its axis.
 internal type Position = List<Int>
 
+internal fn moved(take position: Position, axis: Int, value: Int) -> Position {
+  position[axis] = value
+  position
+}
+
 pub type BadInput = repeated_name(Text) | no_values(Text) | repeated_category(Text, Text)
 
 BadInput is Shown {
@@ -86,6 +91,17 @@ internal fn Space.range(self, axis: Int) -> Range { @inputs[axis].range() }
 internal fn Space.has(self, position: [Int]) -> Bool {
   position.size == @inputs.size
     and every axis in 0..position.size { @range(axis).has(position[axis]) }
+}
+
+// The number of points, or none if that doesn't fit in an Int.
+internal fn Space.point_count(self) -> Int? {
+  var count = 1
+  for input in @inputs {
+    steps = try input.range().high.checked_sub(input.range().low)
+    count = try count.checked_mul(try steps.checked_add(1))
+  }
+
+  count
 }
 
 internal fn Space.first(self) -> Position { @inputs.map(input => input.range().low) }

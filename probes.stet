@@ -1,0 +1,59 @@
+// What the function answered, and the neighboring pairs among those answers.
+
+import ./space { Point, Position, Space, moved }
+
+// One call of the function.
+pub data Probe { point: Point, outcome: Text }
+
+Probe is Shown {
+  fn text(self) -> Text { "({@point}) gives {@outcome}" }
+}
+
+// Two probes with different outcomes. The upper is one step above the lower in one input.
+pub type Pair { pub readonly lower: Probe, pub readonly upper: Probe, internal readonly axis: Int }
+
+Pair is Shown {
+  fn text(self) -> Text { "{@lower}, but {@upper}" }
+}
+
+// The name of the input that differs.
+pub fn Pair.input(self) -> Text { @lower.point.space.inputs[@axis].name }
+
+// A cut is the place between two neighboring values of an input, and is named by the lower one.
+internal fn Pair.cut(self) -> Int { @lower.point.position[@axis] }
+
+// Every answer so far. A pair is noticed as soon as both of its points have been probed, whatever
+// the search meant them for.
+internal type History {
+  internal readonly space: Space,
+  internal readonly outcomes: Map<Position, Text> = Map(),
+  internal readonly pairs: List<Pair> = [],
+}
+
+internal fn History.new(take space: Space) -> History { History { space } }
+
+internal fn History.record(edit self, probe: Probe) {
+  require not @outcomes.has(probe.point.position)
+
+  position = probe.point.position
+  for axis, value in position {
+    range = @space.range(axis)
+    if value > range.low and @differing(probe, axis, value - 1) is some(lower) {
+      @pairs.push(Pair { lower, upper: probe, axis })
+    }
+
+    if value < range.high and @differing(probe, axis, value + 1) is some(upper) {
+      @pairs.push(Pair { lower: probe, upper, axis })
+    }
+  }
+
+  @outcomes[position] = probe.outcome
+}
+
+// Returns the earlier probe that has this value on this axis, is otherwise at the same point, and
+// has another outcome.
+fn History.differing(self, probe: Probe, axis: Int, value: Int) -> Probe? {
+  position = moved(probe.point.position, axis, value)
+  outcome = try @outcomes.get(position)
+  if outcome == probe.outcome { none } else { Probe { point: Point(@space, position), outcome } }
+}
