@@ -5,11 +5,18 @@ pub module
 import ./probes { History }
 import ./report
 import ./space { Position, Space }
+import ./targets { Target }
+import ./thresholds
 
 pub type Input = space.Input
 pub type Domain = space.Domain
 pub type Point = space.Point
 pub type BadInput = space.BadInput
+pub type Threshold = thresholds.Threshold
+pub type Rule = thresholds.Rule
+pub type Condition = thresholds.Condition
+pub type BadThreshold = targets.BadThreshold
+pub type Flaw = targets.Flaw
 pub type Probe = probes.Probe
 pub type Pair = probes.Pair
 pub type Report = report.Report
@@ -17,21 +24,49 @@ pub type Report = report.Report
 // What to explore, and how hard.
 pub data Plan {
   inputs: List<Input>,
+  documented: List<Threshold> = [],
   // The most calls of the function that may be made.
   budget: Size = 2000,
+}
+
+// The budget doesn't cover trying each threshold at its value and on both sides.
+pub data BudgetTooSmall { budget: Int, needed: Int }
+
+BudgetTooSmall is Shown {
+  fn text(self) -> Text {
+    "trying the thresholds takes {@needed} probes, but the budget is {@budget}"
+  }
 }
 
 // Probes a function, and reports where its outcome changes. `outcome_at` calls the function at a
 // point, and names the class of its output. It's called at most once for each point, and if it
 // fails, so does the exploration.
-pub fn explore<E>(plan: Plan, outcome_at: fn(Point) -> Text fails E) -> Report fails BadInput | E {
+pub fn explore<E>(plan: Plan, outcome_at: fn(Point) -> Text fails E) -> Report
+    fails BadInput | BadThreshold | BudgetTooSmall | E {
   var history = History(Space(plan.inputs))
+  placed = plan.documented.map(threshold => Target(history.space, threshold))
+
+  // Thresholds that are close together may share probes.
+  promised = Set.of(placed.flat_map(target => target.promised(history.space)))
+  if promised.size > plan.budget {
+    fail BudgetTooSmall { budget: plan.budget, needed: promised.size }
+  }
+
+  for position in promised { probe(edit history, position, outcome_at) }
+
   var next: Position? = history.space.first()
   while history.outcomes.size < plan.budget and next is some(position) {
-    point = Point(history.space, position)
-    history.record(Probe { point, outcome: outcome_at(point) })
+    probe(edit history, position, outcome_at)
     next = history.space.after(position)
   }
 
   Report.of(history)
+}
+
+// Calls the function at a position, unless its answer there is already known.
+fn probe<E>(edit history: History, position: Position, outcome_at: fn(Point) -> Text fails E)
+    fails E {
+  if history.outcomes.has(position) { return }
+  point = Point(history.space, position)
+  history.record(Probe { point, outcome: outcome_at(point) })
 }

@@ -45,3 +45,29 @@ test "the function's failure stops the exploration" {
 
   expect calls == 3
 }
+
+fn size_plan(budget: Size) -> Plan {
+  Plan {
+    inputs: [Input.integer("bytes", 0, 1_000_000)],
+    documented: [
+      Threshold.at_most("bytes", 4096),
+      Threshold.at_least("bytes", 4097),
+      Threshold.at_most("bytes", 1_000_000),
+    ],
+    budget,
+  }
+}
+
+test "the thresholds are tried first, and share their probes" {
+  var tried = List<Int>()
+  _ = explore(size_plan(6), point => {
+    tried.push(point.integer("bytes"))
+    "accepted"
+  })
+
+  expect tried == [4095, 4096, 4097, 4098, 999_999, 1_000_000]
+}
+
+test "a budget that can't try every threshold is refused before any probe" {
+  expect explore(size_plan(5), _ => fail Offline {}) fails BudgetTooSmall { budget: 5, needed: 6 }
+}

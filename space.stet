@@ -37,6 +37,9 @@ internal data Range { low: Int, high: Int }
 
 internal fn Range.has(self, value: Int) -> Bool { @low <= value <= @high }
 
+// Rounds down, so that it's below the high end of any range with two values or more.
+internal fn Range.middle(self) -> Int { Int((i128(@low) + @high).floor_div(2)) }
+
 // A value for each input, in the order that they were declared. An input's index is its axis.
 internal type Position = List<Int>
 

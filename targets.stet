@@ -1,0 +1,120 @@
+// Thresholds that have been checked against the inputs, and placed in their space.
+
+import ./space { Input, Position, Range, Space, moved }
+import ./thresholds { Condition, Threshold }
+
+internal type Target {
+  internal readonly threshold: Threshold,
+  internal readonly axis: Int,
+  // For each axis, the values that meet the threshold's conditions.
+  internal readonly scope: List<Values>,
+}
+
+internal type Values = integers(Range) | categories(Set<Int>)
+
+pub data BadThreshold { threshold: Threshold, flaw: Flaw }
+
+pub type Flaw =
+  | unknown_input(Text)
+  | unknown_category(Text)
+  | not_an_integer(Text)
+  | not_a_category(Text)
+  | condition_on_itself
+  | never_applies
+
+BadThreshold is Shown {
+  fn text(self) -> Text {
+    reason = match @flaw {
+      :unknown_input(name) => "no input is named {name}"
+      :unknown_category(name) => "{name} isn't one of the input's categories"
+      :not_an_integer(name) => "the input {name} isn't an integer"
+      :not_a_category(name) => "the input {name} isn't a category"
+      :condition_on_itself => "a threshold with a value can only have conditions on other inputs"
+      :never_applies => "no point in the ranges meets its conditions"
+    }
+
+    "can't check \"{@threshold}\": {reason}"
+  }
+}
+
+internal fn Target.new(space: Space, threshold: Threshold) -> Target fails BadThreshold {
+  place(space, threshold) catch flaw { fail BadThreshold { threshold, flaw } }
+}
+
+fn place(space: Space, threshold: Threshold) -> Target fails Flaw {
+  axis = space.axis_named(threshold.input) else fail :unknown_input(threshold.input)
+  has_value = threshold.value() is not none
+  if has_value and space.inputs[axis].is_category() { fail :not_an_integer(threshold.input) }
+
+  var scope = space.inputs.map(Values.of_input)
+  for condition in threshold.conditions {
+    name = match condition {
+      :among(input, _) | :between(input, _, _) => input
+    }
+
+    limited = space.axis_named(name) else fail :unknown_input(name)
+    if has_value and limited == axis { fail :condition_on_itself }
+    scope[limited].limit(space.inputs[limited], condition)
+    if scope[limited].is_empty() { fail :never_applies }
+  }
+
+  Target { threshold, axis, scope }
+}
+
+fn Values.of_input(input: Input) -> Values {
+  match input.domain {
+    :integers(_, _) => :integers(input.range())
+    :categories(names) => :categories(Set.of(List.filled_by(names.size, index => index)))
+  }
+}
+
+fn Values.limit(edit self, input: Input, condition: Condition) fails Flaw {
+  match condition {
+    :between(_, low, high) => {
+      :integers(range) = self else fail :not_an_integer(input.name)
+      self = :integers(Range { low: max(low, range.low), high: min(high, range.high) })
+    }
+    :among(_, wanted) => {
+      :categories(names) = input.domain else fail :not_a_category(input.name)
+      indexes = wanted.map(name => names.find(name) else fail Flaw.unknown_category(name))
+      self = :categories(Set.of(indexes.filter(index => @has(index))))
+    }
+  }
+}
+
+fn Values.is_empty(self) -> Bool {
+  match self {
+    :integers(range) => range.low > range.high
+    :categories(indexes) => indexes.is_empty()
+  }
+}
+
+internal fn Values.has(self, value: Int) -> Bool {
+  match self {
+    :integers(range) => range.has(value)
+    :categories(indexes) => indexes.has(value)
+  }
+}
+
+fn Values.typical(self) -> Int {
+  match self {
+    :integers(range) => range.middle()
+    :categories(indexes) => indexes.key_at(0)
+  }
+}
+
+// The probes that are promised for a threshold: its value and both sides, where the range allows.
+internal fn Target.promised(self, space: Space) -> List<Position> {
+  value = @threshold.value() else return []
+  range = space.range(@axis)
+  base = @scope.map(values => values.typical())
+
+  var positions = List<Position>()
+  for offset in [-1, 0, 1] {
+    if value.checked_add(offset) is some(tried) and range.has(tried) {
+      positions.push(moved(base, @axis, tried))
+    }
+  }
+
+  positions
+}
