@@ -4,6 +4,7 @@ pub module
 
 import ./probes { History }
 import ./report
+import ./search { Search }
 import ./space { Position, Space }
 import ./targets { Target }
 import ./thresholds
@@ -27,6 +28,8 @@ pub data Plan {
   documented: List<Threshold> = [],
   // The most calls of the function that may be made.
   budget: Size = 2000,
+  // The same plan always makes the same probes. Another seed samples other points.
+  seed: Int = 0,
 }
 
 // The budget doesn't cover trying each threshold at its value and on both sides.
@@ -54,10 +57,17 @@ pub fn explore<E>(plan: Plan, outcome_at: fn(Point) -> Text fails E) -> Report
 
   for position in promised { probe(edit history, position, outcome_at) }
 
-  var next: Position? = history.space.first()
-  while history.outcomes.size < plan.budget and next is some(position) {
-    probe(edit history, position, outcome_at)
-    next = history.space.after(position)
+  limit = if history.space.point_count() is some(count) {
+    min(count, plan.budget)
+  } else {
+    plan.budget
+  }
+
+  var search = Search(history.space, plan.seed)
+  while history.outcomes.size < limit {
+    for position in search.propose(history) {
+      if history.outcomes.size < limit { probe(edit history, position, outcome_at) }
+    }
   }
 
   Report.of(history)
