@@ -7,27 +7,38 @@
 import random { Rng }
 import ./cuts { KnownCuts, are_neighbors }
 import ./draws
-import ./probes { History }
-import ./space { Position, Space }
+import ./leads { Leads }
+import ./probes { History, Pair }
+import ./space { Position, Space, moved }
 
 // The kinds of work take turns and get equal shares of the budget, so that a function that changes
 // everywhere in one region can't keep the search from the rest.
 type Activity =
   // Probing at random, and narrowing in on the first change that this shows.
   | sampling
+  // Taking a pair, varying another input, and finding where its boundary went.
+  | following
   // Narrowing the gaps that the other activities passed over.
   | backlog
 
 type Lane { jobs: Deque<Job> = Deque(), spent: Int = 0 }
 
-type Job = narrow(Gap)
+type Job = narrow(Gap) | carry(Carry) | seek(Seek)
 
 data Gap { start: Position, end: Position }
+
+// Tries the pair with this index again, with another input set to a new value.
+data Carry { pair_index: Int, axis: Int, value: Int }
+
+// Looks along an axis for a change that was expected just above a position, but isn't there.
+data Seek { position: Position, axis: Int, distance: i128 }
 
 data Proposal {
   path: List<Position>,
   // Set if the known cuts are likely to account for any change on the path.
   expects_change: Bool = false,
+  // How to go on if the path has no change along this seek's axis.
+  fallback: Seek? = none,
 }
 
 internal type Search {
@@ -37,6 +48,7 @@ internal type Search {
   pending: (Activity, Proposal)? = none,
   pairs_noted: Int = 0,
   known: KnownCuts,
+  leads: Leads = Leads(),
   // The outcomes that are on one side of some pair.
   bordered: Set<Text> = Set(),
   last_sample: Position? = none,
@@ -59,7 +71,10 @@ internal fn Search.new(space: Space, seed: Int) -> Search {
 // have been probed in full, and the space must have a point left that hasn't been.
 internal fn Search.propose(edit self, history: History) -> List<Position> {
   @note_pairs(history)
-  if @pending.take() is some((activity, proposal)) { @queue_gaps(history, activity, proposal) }
+  if @pending.take() is some((activity, proposal)) {
+    @queue_fallback(history, activity, proposal)
+    @queue_gaps(history, activity, proposal)
+  }
 
   turn = Activity.all.min_by(activity => @lanes[Int(activity)].spent) else panic("no activities")
   proposal = @next_proposal(history, turn) else Proposal { path: [] }
@@ -72,7 +87,9 @@ internal fn Search.propose(edit self, history: History) -> List<Position> {
 }
 
 fn Search.note_pairs(edit self, history: History) {
-  for pair in history.pairs[@pairs_noted..] {
+  for index in @pairs_noted..history.pairs.size {
+    pair = history.pairs[index]
+    @leads.add(index, pair)
     @known.add(pair.axis, pair.cut())
     @bordered.add(pair.lower.outcome)
     @bordered.add(pair.upper.outcome)
@@ -85,12 +102,27 @@ fn Search.next_proposal(edit self, history: History, activity: Activity) -> Prop
   if @lanes[Int(activity)].jobs.pop_front() is some(job) {
     return match job {
       :narrow(gap) => Proposal { path: @known.split(gap.start, gap.end) }
+      :carry(carry) => carried(history.pairs[carry.pair_index], carry)
+      :seek(seek) => widened(@space, seek)
     }
   }
 
   match activity {
     :sampling => @sample(history)
+    :following => {
+      @follow(history, try @leads.next())
+      none
+    }
     :backlog => none
+  }
+}
+
+fn Search.queue_fallback(edit self, history: History, activity: Activity, proposal: Proposal) {
+  seek = proposal.fallback else return
+  on_line =
+    proposal.path.filter(at => moved(at, seek.axis, seek.position[seek.axis]) == seek.position)
+  if on_line.all(at => history.outcomes[at] == history.outcomes[seek.position]) {
+    @lanes[Int(activity)].jobs.push_front(:seek(seek))
   }
 }
 
@@ -152,4 +184,51 @@ fn Search.unprobed(edit self, history: History) -> Position {
   }
 
   @sweep
+}
+
+// Carries a pair to every other category of each other input, and for an integer, to both ends of
+// its range, a value nearby and one anywhere.
+fn Search.follow(edit self, history: History, pair_index: Int) {
+  pair = history.pairs[pair_index]
+  for axis, input in @space.inputs {
+    if axis == pair.axis { continue }
+
+    range = input.range()
+    current = pair.lower.point.position[axis]
+    values: List<Int> = match input.domain {
+      :categories(names) => List.filled_by(names.size, index => index)
+      :integers(low, high) => {
+        [low, high, draws.near(edit @rng, range, current), draws.likely(edit @rng, range)]
+      }
+    }
+
+    for value in values.filter(value => value != current) {
+      @lanes[Int(Activity.following)].jobs.push_back(:carry(Carry { pair_index, axis, value }))
+    }
+  }
+}
+
+// Goes out on one side of the boundary and back on the other, so that a change on either shows
+// where the boundary turns or ends.
+fn carried(pair: Pair, carry: Carry) -> Proposal {
+  lower = moved(pair.lower.point.position, carry.axis, carry.value)
+  upper = moved(pair.upper.point.position, carry.axis, carry.value)
+  Proposal {
+    path: [pair.lower.point.position, lower, upper, pair.upper.point.position],
+    fallback: Seek { position: lower, axis: pair.axis, distance: 1 },
+  }
+}
+
+// Probes both ways from the expected cut, and four times as far each time, until the range runs
+// out.
+fn widened(space: Space, seek: Seek) -> Proposal {
+  range = space.range(seek.axis)
+  cut = seek.position[seek.axis]
+  low = Int(max(cut - seek.distance, range.low))
+  high = Int(min(cut + seek.distance + 1, range.high))
+  is_last = low == range.low and high == range.high
+  Proposal {
+    path: [low, cut, cut + 1, high].map(value => moved(seek.position, seek.axis, value)),
+    fallback: if is_last { none } else { Seek { ..seek, distance: seek.distance * 4 } },
+  }
 }

@@ -55,3 +55,39 @@ test "the two inputs that matter are found among twenty" {
   expect Set.of(report.pairs.map(pair => pair.input())) == Set.of(["n3", "n17"])
   expect cuts_in(report, "n3") == [7000] and cuts_in(report, "n17") == [1233]
 }
+
+test "a boundary is followed into every category, wherever it lies there" {
+  countries = List.filled_by(40, index => "c{index}")
+  inputs: List<Input> = [Input.integer("age", 0, 1_000_000), Input.category("country", countries)]
+  report = edges.explore(Plan { inputs, budget: 800, seed: each(0..10) }, point => {
+    limit = match point.category("country") {
+      "c7" => 19
+      "c31" => 500
+      else => 18
+    }
+
+    "{point.integer("age") >= limit}"
+  })
+
+  expect cuts_in(report, "age") == [17, 18, 499]
+  ages = report.pairs.filter(pair => pair.input() == "age")
+  expect Set.of(ages.map(pair => pair.lower.point.category("country"))) == Set.of(countries)
+}
+
+test "a sloping boundary is followed to both of its ends" {
+  report = edges.explore(Plan { inputs: square(), seed: each(0..10) }, point => {
+    "{point.integer("x") + point.integer("y") <= 5000}"
+  })
+
+  cuts = cuts_in(report, each("x", "y"))
+  expect cuts.first() == 0 and cuts.last() == 5000 and cuts.size > 20
+}
+
+test "following finds a notch that's too thin to sample" {
+  report = edges.explore(Plan { inputs: square(), seed: each(0..10) }, point => {
+    limit = if 2000 <= point.integer("y") < 4000 { 5001 } else { 5000 }
+    "{point.integer("x") <= limit}"
+  })
+
+  expect cuts_in(report, "x") == [5000, 5001] and cuts_in(report, "y") == [1999, 3999]
+}
