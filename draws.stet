@@ -2,6 +2,7 @@
 
 import random { Rng }
 import ./space { Position, Range, Space }
+import ./targets { Values }
 
 // The remainder is a little biased in very wide ranges, which does no harm to a search.
 internal fn uniform(edit rng: Rng, range: Range) -> Int {
@@ -56,4 +57,11 @@ internal fn likely_position(edit rng: Rng, space: Space) -> Position {
 
 internal fn uniform_position(edit rng: Rng, space: Space) -> Position {
   space.inputs.map(input => uniform(edit rng, input.range()))
+}
+
+internal fn one_of(edit rng: Rng, values: Values) -> Int {
+  match values {
+    :integers(range) => likely(edit rng, range)
+    :categories(indexes) => indexes.key_at(rng.below(indexes.size))
+  }
 }

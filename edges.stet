@@ -28,6 +28,8 @@ pub data Plan {
   documented: List<Threshold> = [],
   // The most calls of the function that may be made.
   budget: Size = 2000,
+  // How many steps from a threshold a change may be, and still count as that threshold shifted.
+  max_shift: Size = 3,
   // The same plan always makes the same probes. Another seed samples other points.
   seed: Int = 0,
 }
@@ -63,7 +65,7 @@ pub fn explore<E>(plan: Plan, outcome_at: fn(Point) -> Text fails E) -> Report
     plan.budget
   }
 
-  var search = Search(history.space, plan.seed)
+  var search = Search(history.space, placed, plan.max_shift, plan.seed)
   while history.outcomes.size < limit {
     for position in search.propose(history) {
       if history.outcomes.size < limit { probe(edit history, position, outcome_at) }

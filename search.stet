@@ -10,12 +10,15 @@ import ./draws
 import ./leads { Leads }
 import ./probes { History, Pair }
 import ./space { Position, Space, moved }
+import ./targets { Target }
 
 // The kinds of work take turns and get equal shares of the budget, so that a function that changes
 // everywhere in one region can't keep the search from the rest.
 type Activity =
   // Probing at random, and narrowing in on the first change that this shows.
   | sampling
+  // Trying the documented thresholds with other values of the other inputs.
+  | checking
   // Taking a pair, varying another input, and finding where its boundary went.
   | following
   // Narrowing the gaps that the other activities passed over.
@@ -23,7 +26,7 @@ type Activity =
 
 type Lane { jobs: Deque<Job> = Deque(), spent: Int = 0 }
 
-type Job = narrow(Gap) | carry(Carry) | seek(Seek)
+type Job = narrow(Gap) | carry(Carry) | seek(Seek) | visit(List<Position>)
 
 data Gap { start: Position, end: Position }
 
@@ -43,6 +46,9 @@ data Proposal {
 
 internal type Search {
   space: Space,
+  targets: List<Target>,
+  max_shift: Size,
+  next_target: Int = 0,
   rng: Rng,
   lanes: List<Lane>,
   pending: (Activity, Proposal)? = none,
@@ -57,9 +63,11 @@ internal type Search {
   sweep: Position,
 }
 
-internal fn Search.new(space: Space, seed: Int) -> Search {
+internal fn Search.new(space: Space, targets: [Target], max_shift: Size, seed: Int) -> Search {
   Search {
     space,
+    targets,
+    max_shift,
     rng: random.new(seed),
     lanes: Activity.all.map(_ => Lane {}),
     known: KnownCuts(space),
@@ -81,7 +89,7 @@ internal fn Search.propose(edit self, history: History) -> List<Position> {
 
   // A turn that probes nothing is charged too, so that sampling always gets another, and the search
   // can't stall.
-  @lanes[Int(turn)].spent += max(1, proposal.path.count(at => not history.outcomes.has(at)))
+  @lanes[Int(turn)].spent += max(1, Set.of(proposal.path).count(at => not history.outcomes.has(at)))
   @pending = (turn, proposal)
   proposal.path
 }
@@ -93,9 +101,21 @@ fn Search.note_pairs(edit self, history: History) {
     @known.add(pair.axis, pair.cut())
     @bordered.add(pair.lower.outcome)
     @bordered.add(pair.upper.outcome)
+    @queue_near_misses(pair)
   }
 
   @pairs_noted = history.pairs.size
+}
+
+// A change close to a threshold is either that threshold shifted, or a second one beside it. Trying
+// the claimed cut with the same other inputs tells which.
+fn Search.queue_near_misses(edit self, pair: Pair) {
+  for target in @targets {
+    if target.miss(pair, @max_shift) is not none and target.reachable_cut(@space) is some(cut) {
+      sides = [cut, cut + 1].map(value => moved(pair.lower.point.position, pair.axis, value))
+      @lanes[Int(Activity.checking)].jobs.push_back(:visit(sides))
+    }
+  }
 }
 
 fn Search.next_proposal(edit self, history: History, activity: Activity) -> Proposal? {
@@ -104,11 +124,13 @@ fn Search.next_proposal(edit self, history: History, activity: Activity) -> Prop
       :narrow(gap) => Proposal { path: @known.split(gap.start, gap.end) }
       :carry(carry) => carried(history.pairs[carry.pair_index], carry)
       :seek(seek) => widened(@space, seek)
+      :visit(path) => Proposal { path }
     }
   }
 
   match activity {
     :sampling => @sample(history)
+    :checking => @check_next_target()
     :following => {
       @follow(history, try @leads.next())
       none
@@ -186,6 +208,35 @@ fn Search.unprobed(edit self, history: History) -> Position {
   @sweep
 }
 
+// Another rule may hide a threshold where it was first tried, or it may be wrong only in some
+// places. So each is tried again and again, as far to each side as it could count as shifted.
+fn Search.check_next_target(edit self) -> Proposal? {
+  target = try @targets.get(@next_target)
+  @next_target = (@next_target + 1) % @targets.size
+
+  position = target.scope.map(values => draws.one_of(edit @rng, values))
+  cut = target.cut() else {
+    other = draws.one_of(edit @rng, target.scope[target.axis])
+    return Proposal { path: [position, moved(position, target.axis, other)] }
+  }
+
+  Proposal { path: across(@space, position, target.axis, cut, @max_shift) }
+}
+
+// A path along an axis that stops on both sides of a cut, and at a distance beyond each. It stops
+// short where the range ends.
+fn across(
+  space: Space,
+  position: Position,
+  axis: Int,
+  cut: i128,
+  distance: i128,
+) -> List<Position> {
+  range = space.range(axis)
+  stops = [cut - distance, cut, cut + 1, cut + 1 + distance]
+  stops.map(stop => moved(position, axis, Int(stop.clamp(range.low, range.high))))
+}
+
 // Carries a pair to every other category of each other input, and for an integer, to both ends of
 // its range, a value nearby and one anywhere.
 fn Search.follow(edit self, history: History, pair_index: Int) {
@@ -224,11 +275,9 @@ fn carried(pair: Pair, carry: Carry) -> Proposal {
 fn widened(space: Space, seek: Seek) -> Proposal {
   range = space.range(seek.axis)
   cut = seek.position[seek.axis]
-  low = Int(max(cut - seek.distance, range.low))
-  high = Int(min(cut + seek.distance + 1, range.high))
-  is_last = low == range.low and high == range.high
+  is_last = cut - seek.distance <= range.low and cut + 1 + seek.distance >= range.high
   Proposal {
-    path: [low, cut, cut + 1, high].map(value => moved(seek.position, seek.axis, value)),
+    path: across(space, seek.position, seek.axis, cut, seek.distance),
     fallback: if is_last { none } else { Seek { ..seek, distance: seek.distance * 4 } },
   }
 }

@@ -1,5 +1,6 @@
 // Thresholds that have been checked against the inputs, and placed in their space.
 
+import ./probes { Pair }
 import ./space { Input, Position, Range, Space, moved }
 import ./thresholds { Condition, Threshold }
 
@@ -117,4 +118,36 @@ internal fn Target.promised(self, space: Space) -> List<Position> {
   }
 
   positions
+}
+
+// The cut that the documentation claims. It may be outside the input's range, and even an Int's.
+internal fn Target.cut(self) -> i128? {
+  match @threshold.rule {
+    :at_least(value) => i128(value) - 1
+    :at_most(value) => i128(value)
+    :any_change => none
+  }
+}
+
+// The claimed cut, if both of its sides are in range.
+internal fn Target.reachable_cut(self, space: Space) -> Int? {
+  cut = try @cut()
+  range = space.range(@axis)
+  if range.low <= cut < range.high { Int(cut) } else { none }
+}
+
+// Whether a pair varies this threshold's input, and meets its conditions.
+internal fn Target.applies_to(self, pair: Pair) -> Bool {
+  pair.axis == @axis and @admits(pair.lower.point.position) and @admits(pair.upper.point.position)
+}
+
+fn Target.admits(self, position: Position) -> Bool {
+  every axis in 0..position.size { @scope[axis].has(position[axis]) }
+}
+
+// How far above the claimed cut a pair is, if the threshold applies to it, and it's off by at least
+// one step and at most max_shift.
+internal fn Target.miss(self, pair: Pair, max_shift: Size) -> Int? {
+  offset = pair.cut() - try @cut()
+  if 1 <= offset.abs() <= max_shift and @applies_to(pair) { Int(offset) } else { none }
 }

@@ -1,6 +1,6 @@
 // How much the search finds, in spaces that are far larger than its budget.
 
-import edges { Input, Plan, Point, Report }
+import edges { Input, Plan, Point, Report, Threshold }
 
 // The values just below the changes that were found in one input.
 fn cuts_in(report: Report, input: Str) -> List<Int> {
@@ -90,4 +90,13 @@ test "following finds a notch that's too thin to sample" {
   })
 
   expect cuts_in(report, "x") == [5000, 5001] and cuts_in(report, "y") == [1999, 3999]
+}
+
+test "a documented band that sampling would miss is found where another rule doesn't hide it" {
+  documented: List<Threshold> = [Threshold.at_least("x", 6000), Threshold.at_most("x", 6005)]
+  report = edges.explore(Plan { inputs: square(), documented, seed: each(0..10) }, point => {
+    "{6000 <= point.integer("x") <= 6007 and point.integer("y") > 9000}"
+  })
+
+  expect cuts_in(report, "x") == [5999, 6007] and cuts_in(report, "y") == [9000]
 }
