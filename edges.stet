@@ -2,6 +2,8 @@
 
 pub module
 
+import ./boundaries
+import ./compare
 import ./probes { History }
 import ./report
 import ./search { Search }
@@ -20,6 +22,10 @@ pub type BadThreshold = targets.BadThreshold
 pub type Flaw = targets.Flaw
 pub type Probe = probes.Probe
 pub type Pair = probes.Pair
+pub type Boundary = boundaries.Boundary
+pub type Check = compare.Check
+pub type Verdict = compare.Verdict
+pub type Category = compare.Category
 pub type Report = report.Report
 
 // What to explore, and how hard.
@@ -72,7 +78,7 @@ pub fn explore<E>(plan: Plan, outcome_at: fn(Point) -> Text fails E) -> Report
     }
   }
 
-  Report.of(history)
+  Report.of(history, placed)
 }
 
 // Calls the function at a position, unless its answer there is already known.

@@ -1,24 +1,22 @@
 // The pairs whose boundaries are still to be followed, with the least familiar first.
 
+import ./boundaries { Kind, kind_of }
 import ./probes { Pair }
 
-internal type Leads {
-  waiting: Heap<Lead> = Heap(),
-  boundaries: Map<(Int, Text, Text), Familiarity> = Map(),
-}
+internal type Leads { waiting: Heap<Lead> = Heap(), kinds: Map<Kind, Familiarity> = Map() }
 
 data Lead { rank: Int, pair_index: Int }
 
-// For each cut of a boundary, the rank that the next pair there will get.
+// For each cut where a kind of change was seen, the rank that the next pair there will get.
 type Familiarity = Map<Int, Int>
 
 internal fn Leads.new() -> Leads { Leads {} }
 
-// A boundary is an input and the two outcomes that it separates. A pair ranks later for each pair
-// that came before it at the same cut, and for each cut of the boundary that was found before its
-// own. So neither a straight boundary nor a sloping one can crowd out the others.
+// A pair ranks later for each one of its kind that came before it at the same cut, and for each cut
+// of that kind that was found before its own. So neither a straight boundary nor a sloping one can
+// crowd out the others.
 internal fn Leads.add(edit self, pair_index: Int, pair: Pair) {
-  edit ranks = @boundaries.get_or_insert((pair.axis, pair.lower.outcome, pair.upper.outcome), Map())
+  edit ranks = @kinds.get_or_insert(kind_of(pair), Map())
   rank = ranks.get(pair.cut()) else ranks.size
   ranks[pair.cut()] = rank + 1
   @waiting.push(Lead { rank, pair_index }, comes_first)

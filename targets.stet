@@ -136,8 +136,13 @@ internal fn Target.reachable_cut(self, space: Space) -> Int? {
   if range.low <= cut < range.high { Int(cut) } else { none }
 }
 
+// Whether a pair is a change that this threshold claims.
+internal fn Target.documents(self, pair: Pair) -> Bool {
+  (if @cut() is some(cut) { pair.cut() == cut } else { true }) and @applies_to(pair)
+}
+
 // Whether a pair varies this threshold's input, and meets its conditions.
-internal fn Target.applies_to(self, pair: Pair) -> Bool {
+fn Target.applies_to(self, pair: Pair) -> Bool {
   pair.axis == @axis and @admits(pair.lower.point.position) and @admits(pair.upper.point.position)
 }
 

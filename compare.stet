@@ -1,0 +1,77 @@
+// Compares the pairs that were found with the thresholds that are documented.
+
+import ./boundaries { Boundary }
+import ./probes { History, Pair }
+import ./space { moved }
+import ./targets { Target }
+import ./thresholds { Threshold }
+
+// What became of one documented threshold.
+pub data Check {
+  threshold: Threshold,
+  verdict: Verdict,
+  // The pairs that lie just where the threshold says.
+  pairs: List<Pair>,
+}
+
+pub type Verdict =
+  | confirmed
+  // It was seen, but never for these categories, though it claims to cover them.
+  | missing_for(List<Category>)
+  | never_observed
+  // One of its sides is outside the input's range, so it couldn't have been seen.
+  | out_of_range
+
+pub data Category { input: Text, name: Text }
+
+internal data Comparison { checks: List<Check>, undocumented: List<Boundary> }
+
+// The pairs are the history's, in order of input and value.
+internal fn compare(history: History, pairs: [Pair], targets: [Target]) -> Comparison {
+  strays = pairs.filter(pair => not targets.any(target => target.documents(pair)))
+  Comparison {
+    checks: targets.map(target => check(history, pairs, target)),
+    undocumented: boundaries.group(strays),
+  }
+}
+
+fn check(history: History, pairs: [Pair], target: Target) -> Check {
+  seen = pairs.filter(pair => target.documents(pair))
+  Check { threshold: target.threshold, verdict: verdict(history, seen, target), pairs: seen }
+}
+
+fn verdict(history: History, seen: [Pair], target: Target) -> Verdict {
+  if target.cut() is none {
+    return if seen.is_empty() { :never_observed } else { :confirmed }
+  }
+
+  if target.reachable_cut(history.space) is none { return :out_of_range }
+  if seen.is_empty() { return :never_observed }
+
+  missing = missing_categories(history, seen, target)
+  if missing.is_empty() { :confirmed } else { :missing_for(missing) }
+}
+
+// A category only counts if a pair was carried to it and vanished. Where it was merely sampled, the
+// value of some other input may be what hid the threshold.
+fn missing_categories(history: History, seen: [Pair], target: Target) -> List<Category> {
+  var missing = List<Category>()
+  for axis, input in history.space.inputs {
+    :categories(names) = input.domain else continue
+    present = Set.of(seen.map(pair => pair.lower.point.position[axis]))
+    for index, name in names {
+      if target.scope[axis].has(index)
+          and not present.has(index)
+          and seen.any(pair => was_carried(history, pair, axis, index)) {
+        missing.push(Category { input: input.name, name })
+      }
+    }
+  }
+
+  missing
+}
+
+fn was_carried(history: History, pair: Pair, axis: Int, value: Int) -> Bool {
+  history.outcomes.has(moved(pair.lower.point.position, axis, value))
+    and history.outcomes.has(moved(pair.upper.point.position, axis, value))
+}

@@ -1,0 +1,103 @@
+// How the changes that were found are compared with the documentation.
+
+import edges { Category, Input, Plan, Point, Report, Threshold, Verdict }
+
+fn parcels(take documented: List<Threshold>) -> Plan {
+  Plan {
+    inputs: [
+      Input.integer("grams", 1, 30_000),
+      Input.integer("cm", 1, 200),
+      Input.category("zone", ["home", "europe", "world"]),
+    ],
+    documented,
+    seed: each(0..5),
+  }
+}
+
+fn verdicts(report: Report) -> List<Verdict> { report.checks.map(check => check.verdict) }
+
+// Each undocumented boundary's input, and the number of values that it was seen at.
+fn undocumented(report: Report) -> List<Text> {
+  report.undocumented.map(boundary => "{boundary.input()} {boundary.place_count()}")
+}
+
+fn band(point: Point) -> Text {
+  if point.integer("cm") >= 120 { return "refused" }
+  if point.integer("grams") <= 2000 { "small" } else { "large" }
+}
+
+fn light() -> Threshold { Threshold.at_most("grams", 2000) }
+fn long() -> Threshold { Threshold.at_least("cm", 120) }
+
+test "right documentation agrees, though one rule hides another in places" {
+  report = edges.explore(parcels([light(), long()]), band)
+  expect verdicts(report) == [:confirmed, :confirmed] and report.agrees()
+  expect report.checks[0].pairs.all(pair => pair.lower.point.integer("grams") == 2000)
+}
+
+test "a change that isn't mentioned is undocumented" {
+  report = edges.explore(parcels([light()]), band)
+  expect undocumented(report) == ["cm 1"] and not report.agrees()
+  expect report.undocumented[0].pairs.all(pair => pair.upper.point.integer("cm") == 120)
+}
+
+test "a threshold that makes no difference is never observed" {
+  extra = each(Threshold.at_most("grams", 10_000), Threshold.depends_on("zone"))
+  report = edges.explore(parcels([light(), long(), extra]), band)
+  expect verdicts(report) == [:confirmed, :confirmed, :never_observed] and not report.agrees()
+}
+
+test "a threshold with a side outside the range can't be confirmed" {
+  extra = each(
+    Threshold.at_most("grams", 30_000),
+    Threshold.at_least("grams", 1),
+    Threshold.at_least("grams", Int.min_value()),
+  )
+
+  report = edges.explore(parcels([light(), long(), extra]), band)
+  expect verdicts(report) == [:confirmed, :confirmed, :out_of_range] and not report.agrees()
+}
+
+test "a change outside a threshold's conditions is undocumented" {
+  report = edges.explore(parcels([light().when("zone", ["home", "europe"]), long()]), band)
+  expect verdicts(report) == [:confirmed, :confirmed] and undocumented(report) == ["grams 1"]
+  expect report.undocumented[0].pairs.all(pair => pair.lower.point.category("zone") == "world")
+}
+
+fn flat_abroad(point: Point) -> Text {
+  if point.category("zone") == "world" { "flat rate" } else { "{point.integer("grams") <= 2000}" }
+}
+
+test "a threshold that one category lacks is flagged, unless it leaves that category out" {
+  zones = Threshold.depends_on("zone")
+  report = edges.explore(parcels([light(), zones]), flat_abroad)
+  expect verdicts(report) == [:missing_for([Category { input: "zone", name: "world" }]), :confirmed]
+  expect not report.agrees()
+
+  expect edges.explore(parcels([light().when("zone", ["home", "europe"]), zones]), flat_abroad)
+    .agrees()
+}
+
+test "a category that makes a difference has to be documented too" {
+  report = edges.explore(parcels([light().when("zone", ["home", "europe"])]), flat_abroad)
+  expect undocumented(report) == ["zone 1"]
+}
+
+test "a sloping boundary is one finding for each input" {
+  report = edges.explore(parcels([]), point => {
+    "{point.integer("grams") + 100 * point.integer("cm") <= 25_000}"
+  })
+
+  expect report.undocumented.map(boundary => boundary.input()) == ["grams", "cm"]
+  expect report.undocumented.all(boundary => boundary.place_count() > 10)
+}
+
+test "a price for each step can be documented for just its part of the range" {
+  by_kilo = Threshold.depends_on("grams").when_between("grams", 20_000, 30_000)
+  report = edges.explore(parcels([by_kilo]), point => {
+    grams = point.integer("grams")
+    if grams > 20_000 { "{grams.ceil_div(1000)} kg" } else { "{grams <= 2000}" }
+  })
+
+  expect verdicts(report) == [:confirmed] and undocumented(report) == ["grams 1"]
+}
