@@ -2,6 +2,7 @@
 
 import ./boundaries { Boundary }
 import ./probes { History, Pair }
+import ./shifts { Shift }
 import ./space { moved }
 import ./targets { Target }
 import ./thresholds { Threshold }
@@ -16,6 +17,8 @@ pub data Check {
 
 pub type Verdict =
   | confirmed
+  // For some values of the other inputs at least, the change is nearby and not where it's claimed.
+  | shifted(List<Shift>)
   // It was seen, but never for these categories, though it claims to cover them.
   | missing_for(List<Category>)
   | never_observed
@@ -27,20 +30,33 @@ pub data Category { input: Text, name: Text }
 internal data Comparison { checks: List<Check>, undocumented: List<Boundary> }
 
 // The pairs are the history's, in order of input and value.
-internal fn compare(history: History, pairs: [Pair], targets: [Target]) -> Comparison {
-  strays = pairs.filter(pair => not targets.any(target => target.documents(pair)))
+internal fn compare(
+  history: History,
+  pairs: [Pair],
+  targets: [Target],
+  max_shift: Size,
+) -> Comparison {
+  found = shifts.find(history, pairs, targets, max_shift)
+  strays = found.others.filter(pair => not targets.any(target => target.documents(pair)))
   Comparison {
-    checks: targets.map(target => check(history, pairs, target)),
+    checks: List.filled_by(targets.size, index => {
+      check(history, pairs, targets[index], found.by_target[index])
+    }),
     undocumented: boundaries.group(strays),
   }
 }
 
-fn check(history: History, pairs: [Pair], target: Target) -> Check {
+fn check(history: History, pairs: [Pair], target: Target, its_shifts: [Shift]) -> Check {
   seen = pairs.filter(pair => target.documents(pair))
-  Check { threshold: target.threshold, verdict: verdict(history, seen, target), pairs: seen }
+  Check {
+    threshold: target.threshold,
+    verdict: verdict(history, seen, target, its_shifts),
+    pairs: seen,
+  }
 }
 
-fn verdict(history: History, seen: [Pair], target: Target) -> Verdict {
+fn verdict(history: History, seen: [Pair], target: Target, its_shifts: [Shift]) -> Verdict {
+  if not its_shifts.is_empty() { return :shifted(copy its_shifts) }
   if target.cut() is none {
     return if seen.is_empty() { :never_observed } else { :confirmed }
   }

@@ -7,6 +7,7 @@ import ./compare
 import ./probes { History }
 import ./report
 import ./search { Search }
+import ./shifts
 import ./space { Position, Space }
 import ./targets { Target }
 import ./thresholds
@@ -25,6 +26,7 @@ pub type Pair = probes.Pair
 pub type Boundary = boundaries.Boundary
 pub type Check = compare.Check
 pub type Verdict = compare.Verdict
+pub type Shift = shifts.Shift
 pub type Category = compare.Category
 pub type Report = report.Report
 
@@ -78,7 +80,7 @@ pub fn explore<E>(plan: Plan, outcome_at: fn(Point) -> Text fails E) -> Report
     }
   }
 
-  Report.of(history, placed)
+  Report.of(history, placed, plan.max_shift)
 }
 
 // Calls the function at a position, unless its answer there is already known.

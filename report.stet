@@ -17,9 +17,9 @@ pub data Report {
   is_exhaustive: Bool,
 }
 
-internal fn Report.of(history: History, targets: [Target]) -> Report {
+internal fn Report.of(history: History, targets: [Target], max_shift: Size) -> Report {
   pairs = history.pairs.sorted_by(pair => (pair.axis, pair.cut(), pair.lower.point.position[..]))
-  comparison = compare.compare(history, pairs, targets)
+  comparison = compare.compare(history, pairs, targets, max_shift)
   Report {
     pairs,
     checks: comparison.checks,

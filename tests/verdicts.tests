@@ -101,3 +101,77 @@ test "a price for each step can be documented for just its part of the range" {
 
   expect verdicts(report) == [:confirmed] and undocumented(report) == ["grams 1"]
 }
+
+fn steps_of(verdict: Verdict) -> List<Int> {
+  if verdict is :shifted(shifts) { shifts.map(shift => shift.steps) } else { [] }
+}
+
+test "a change within max_shift of a threshold is that threshold shifted" {
+  steps = each(-3, -1, 1, 3)
+  report = edges.explore(parcels([Threshold.at_most("grams", 2000 - steps), long()]), band)
+  expect verdicts(report).map(steps_of) == [[steps], []]
+  expect report.undocumented.is_empty() and not report.agrees()
+}
+
+test "a change that's further away is undocumented, unless max_shift is raised" {
+  plan = parcels([Threshold.at_most("grams", 2004), long()])
+  report = edges.explore(plan, band)
+  expect verdicts(report) == [:never_observed, :confirmed] and undocumented(report) == ["grams 1"]
+  expect verdicts(edges.explore(Plan { ..plan, max_shift: 4 }, band)).map(steps_of) == [[-4], []]
+}
+
+test "a threshold can be right in one category and shifted in the others" {
+  // That the answer may change anywhere doesn't excuse a threshold that's in the wrong place.
+  documented: List<Threshold> = [light(), Threshold.depends_on("grams")]
+  report = edges.explore(parcels(documented), point => {
+    limit = match point.category("zone") {
+      "europe" => 2001
+      "world" => 1999
+      else => 2000
+    }
+
+    "{point.category("zone")} {point.integer("grams") <= limit}"
+  })
+
+  :shifted([early, late]) = report.checks[0].verdict else panic("expected two shifts")
+  expect early.steps == -1 and early.pairs.all(pair => pair.lower.point.category("zone") == "world")
+  expect late.steps == 1 and late.pairs.all(pair => pair.lower.point.category("zone") == "europe")
+  expect report.checks[0].pairs.any(pair => pair.lower.point.category("zone") == "home")
+}
+
+test "a second change beside a threshold that holds isn't a shift" {
+  report = edges.explore(parcels([light()]), point => "{point.integer("grams") == 2000}")
+  expect verdicts(report) == [:confirmed] and undocumented(report) == ["grams 1"]
+}
+
+test "a change between two missing thresholds goes to the nearer, or the first on a tie" {
+  first = each(2002, 2001)
+  documented = [first, 1999].map(value => Threshold.at_most("grams", value))
+  report = edges.explore(parcels(documented), band)
+  expect verdicts(report).map(steps_of) == if first == 2002 { [[], [1]] } else { [[-1], []] }
+}
+
+test "a limit at the very end of the range can be shifted" {
+  report = edges.explore(parcels([Threshold.at_most("cm", 200)]), point => {
+    "{point.integer("cm") < 200}"
+  })
+
+  expect verdicts(report).map(steps_of) == [[-1]]
+}
+
+test "a sloping boundary that crosses a threshold neither fakes a shift nor hides one" {
+  steps = each(-1, 0, 1)
+  plan = Plan {
+    inputs: [Input.integer("length", 1, 200), Input.integer("girth", 1, 200)],
+    documented: [Threshold.at_most("length", 100)],
+    budget: each(2000, 6000),
+    seed: each(0..5),
+  }
+
+  report = edges.explore(plan, point => {
+    length = point.integer("length")
+    "{length <= 100 + steps and length + point.integer("girth") <= 220}"
+  })
+
+  expect steps_of(report.checks[0].verdict) == if steps == 0 { [] } else { [steps] }
+}

@@ -1,0 +1,107 @@
+// Decides which changes are a documented threshold in the wrong place.
+
+import ./boundaries { Kind, categories_of, kind_of }
+import ./probes { History, Pair }
+import ./space { Position, moved }
+import ./targets { Target }
+
+// The pairs that lie some steps above a threshold, or below it if that number is negative.
+pub data Shift { steps: Int, pairs: List<Pair> }
+
+internal data Shifts {
+  // For each target, its shifts in ascending order.
+  by_target: List<List<Shift>>,
+  // The pairs that aren't part of any shift, in their original order.
+  others: List<Pair>,
+}
+
+data Blame { target_index: Int, steps: Int }
+
+// The pairs must be in order of input and value.
+internal fn find(history: History, pairs: [Pair], targets: [Target], max_shift: Size) -> Shifts {
+  slopes = Slopes(pairs)
+  blames = pairs.map(pair => {
+    blame = try nearest_miss(history, pair, targets, max_shift)
+    if slopes.passes_by(pair, targets[blame.target_index], max_shift) { none } else { some(blame) }
+  })
+
+  // The budget may have run out before a threshold was tried beside every pair. One pair where it
+  // was tried speaks for the others at the same cut.
+  var established = Set<Blame>()
+  for index, pair in pairs {
+    if blames[index] is some(blame)
+        and trial(history, pair, targets[blame.target_index]) is :absent {
+      established.add(blame)
+    }
+  }
+
+  var shifted = Map<Blame, List<Pair>>(), others = List<Pair>()
+  for index, pair in pairs {
+    if blames[index] is some(blame) and established.has(blame) {
+      shifted.get_or_insert(blame, []).push(pair)
+    } else {
+      others.push(pair)
+    }
+  }
+
+  var by_target = targets.map(_ => List<Shift>())
+  for blame, members in shifted {
+    by_target[blame.target_index].push(Shift { steps: blame.steps, pairs: members })
+  }
+
+  Shifts { by_target, others }
+}
+
+// The nearest threshold that a pair could stand for, or the first of several that are as near.
+fn nearest_miss(history: History, pair: Pair, targets: [Target], max_shift: Size) -> Blame? {
+  var candidates = List<Blame>()
+  for target_index, target in targets {
+    if target.cut() is not none and target.documents(pair) { return none }
+    if target.miss(pair, max_shift) is some(steps)
+        and trial(history, pair, target) is not :present {
+      candidates.push(Blame { target_index, steps })
+    }
+  }
+
+  candidates.min_by(blame => blame.steps.abs())
+}
+
+type Trial = present | absent | untried
+
+// Whether the answer changes where a threshold says, with the other inputs as they are in a pair.
+fn trial(history: History, pair: Pair, target: Target) -> Trial {
+  cut = target.reachable_cut(history.space) else return :absent
+  position = pair.lower.point.position
+  lower = history.outcomes.get(moved(position, pair.axis, cut)) else return :untried
+  upper = history.outcomes.get(moved(position, pair.axis, cut + 1)) else return :untried
+  if lower == upper { :absent } else { :present }
+}
+
+// For each sloping kind of change and each choice of categories, the pairs at each cut.
+type Slopes { counts: Map<(Kind, Position), Map<Int, Int>> }
+
+fn Slopes.new(pairs: [Pair]) -> Slopes {
+  sloping = boundaries.sloping_kinds(pairs)
+  var counts = Map<(Kind, Position), Map<Int, Int>>()
+  for pair in pairs {
+    if sloping.has(kind_of(pair)) {
+      counts.get_or_insert((kind_of(pair), categories_of(pair)), Map()).increment(pair.cut())
+    }
+  }
+
+  Slopes { counts }
+}
+
+// A sloping boundary comes close to any threshold that it crosses, and that isn't a shift. But it
+// may also run straight for a while, and then most of its pairs near the threshold share a cut.
+fn Slopes.passes_by(self, pair: Pair, target: Target, max_shift: Size) -> Bool {
+  counts = @counts.get((kind_of(pair), categories_of(pair))) else return false
+  claimed = target.cut() else return false
+
+  var nearby = 0
+  for cut, count in counts {
+    if (cut - claimed).abs() <= max_shift { nearby += count }
+  }
+
+  counts[pair.cut()] * 2 <= nearby
+}
