@@ -3,6 +3,7 @@
 import ./boundaries { Boundary }
 import ./compare { Check }
 import ./probes { History, Pair }
+import ./shifts { Shift }
 import ./targets { Target }
 
 pub data Report {
@@ -32,4 +33,46 @@ internal fn Report.of(history: History, targets: [Target], max_shift: Size) -> R
 // Whether every threshold was confirmed, and no other change was found.
 pub fn Report.agrees(self) -> Bool {
   @undocumented.is_empty() and @checks.all(check => check.verdict is :confirmed)
+}
+
+// A line for each finding, and under it a pair that shows it.
+Report is Shown {
+  fn text(self) -> Text {
+    var lines = @checks.flat_map(check_lines) + @undocumented.flat_map(boundary_lines)
+    coverage = if @is_exhaustive { "the whole space" } else { "a sample of the space" }
+    lines.push(
+      "{@pairs.size.with_noun("pair", "pairs")} from {@probe_count.with_noun("probe", "probes")}, {coverage}"
+    )
+    lines.join("\n")
+  }
+}
+
+fn check_lines(check: Check) -> List<Text> {
+  threshold = check.threshold
+  match check.verdict {
+    :confirmed => ["confirmed: {threshold}"]
+    :shifted(shifts) => shifts.flat_map(shift => shift_lines(check, shift))
+    :missing_for(categories) => {
+      names = categories.map(category => "{category.input} = {category.name}")
+      ["never observed for {names.join(", ")}: {threshold}"]
+    }
+    :never_observed => ["never observed: {threshold}"]
+    :out_of_range => ["never observed, as a side of it is out of range: {threshold}"]
+  }
+}
+
+fn shift_lines(check: Check, shift: Shift) -> List<Text> {
+  sign = if shift.steps > 0 { "+" } else { "" }
+  extent = if check.pairs.is_empty() { "" } else { " in places" }
+  ["shifted by {sign}{shift.steps}{extent}: {check.threshold}", "  {shift.pairs[0]}"]
+}
+
+fn boundary_lines(boundary: Boundary) -> List<Text> {
+  first = boundary.pairs[0]
+  last = boundary.pairs[boundary.pairs.size - 1]
+  input = first.lower.point.space.inputs[first.axis]
+  span = "between {input.value_text(first.cut())} and {input.value_text(last.cut() + 1)}"
+  if boundary.place_count() == 1 { return ["undocumented: {input.name} {span}", "  {first}"] }
+
+  ["undocumented: {input.name} at {boundary.place_count()} places {span}", "  {first}", "  {last}"]
 }

@@ -1,0 +1,56 @@
+import edges { Input, Plan, Point, Threshold }
+
+fn fare(point: Point) -> Text {
+  age = point.integer("age")
+  is_first = point.category("class") == "first"
+  if age < 3 { return "free" }
+  if age < (if is_first { 11 } else { 12 }) { return "child" }
+  if age > 65 and not is_first { return "senior" }
+  if age > 90 { "guest" } else { "adult" }
+}
+
+fn fare_plan() -> Plan {
+  Plan {
+    inputs: [Input.integer("age", 0, 99), Input.category("class", ["second", "first"])],
+    documented: [
+      Threshold.at_least("age", 3),
+      Threshold.at_least("age", 12),
+      Threshold.at_least("age", 26),
+      Threshold.at_most("age", 65),
+      Threshold.at_most("age", 99),
+      Threshold.depends_on("class").when_between("age", 66, 99),
+    ],
+  }
+}
+
+test "a report has a line for each finding" {
+  expect "{edges.explore(fare_plan(), fare)}" == """
+    confirmed: age >= 3
+    shifted by -1 in places: age >= 12
+      (age = 10, class = first) gives child, but (age = 11, class = first) gives adult
+    never observed: age >= 26
+    never observed for class = first: age <= 65
+    never observed, as a side of it is out of range: age <= 99
+    confirmed: depends on class when age is 66 to 99
+    undocumented: age between 90 and 91
+      (age = 90, class = first) gives adult, but (age = 91, class = first) gives guest
+    undocumented: class between second and first
+      (age = 11, class = second) gives child, but (age = 11, class = first) gives adult
+    41 pairs from 200 probes, the whole space
+    """
+}
+
+test "a sloping boundary is shown by its two ends" {
+  plan = Plan { inputs: [Input.integer("x", 0, 9), Input.integer("y", 0, 9)] }
+  report = edges.explore(plan, point => "{point.integer("x") > point.integer("y")}")
+  expect "{report}".lines()[..3] == [
+    "undocumented: x at 9 places between 0 and 9",
+    "  (x = 0, y = 0) gives false, but (x = 1, y = 0) gives true",
+    "  (x = 8, y = 8) gives false, but (x = 9, y = 8) gives true",
+  ]
+}
+
+test "a report says when it only sampled" {
+  plan = Plan { inputs: [Input.integer("x", 0, 9)], budget: 1 }
+  expect "{edges.explore(plan, _ => "same")}" == "0 pairs from 1 probe, a sample of the space"
+}
