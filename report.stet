@@ -2,6 +2,7 @@
 
 import ./boundaries { Boundary }
 import ./compare { Check }
+import ./keeping
 import ./probes { History, Pair }
 import ./shifts { Shift }
 import ./targets { Target }
@@ -33,6 +34,45 @@ internal fn Report.of(history: History, targets: [Target], max_shift: Size) -> R
 // Whether every threshold was confirmed, and no other change was found.
 pub fn Report.agrees(self) -> Bool {
   @undocumented.is_empty() and @checks.all(check => check.verdict is :confirmed)
+}
+
+// A few of the pairs, to keep as tests. For each threshold, shift and undocumented boundary, it has
+// one for each two outcomes that meet there, and one more at its far end if it slopes.
+pub fn Report.examples(self) -> List<Pair> {
+  var chosen = List<Pair>()
+  for check in @checks {
+    chosen.append(representatives(check.pairs))
+    if check.verdict is :shifted(shifts) {
+      for shift in shifts { chosen.append(representatives(shift.pairs)) }
+    }
+  }
+
+  for boundary in @undocumented { chosen.append(representatives(boundary.pairs)) }
+
+  // Two thresholds may share a pair.
+  var seen = Set<(Int, List<Int>)>()
+  chosen.filter(pair => seen.add((pair.axis, pair.lower.point.position)))
+}
+
+fn representatives(pairs: [Pair]) -> List<Pair> {
+  var chosen = List<Pair>()
+  for _, members in pairs.group_by(boundaries.kind_of) {
+    (first, last) = (members[0], members[members.size - 1])
+    chosen.push(first)
+    if last.cut() != first.cut() { chosen.push(last) }
+  }
+
+  chosen
+}
+
+// The examples as `expect` lines, for a function that takes the inputs in their declared order and
+// returns the outcome. They say what the function does now, so mend what's flagged first.
+pub fn Report.as_tests(self, function: Str) -> Text {
+  blocks = @examples().map(pair => {
+    "{keeping.expectation(function, pair.lower)}\n{keeping.expectation(function, pair.upper)}\n"
+  })
+
+  blocks.join("\n")
 }
 
 // A line for each finding, and under it a pair that shows it.

@@ -54,3 +54,34 @@ test "a report says when it only sampled" {
   plan = Plan { inputs: [Input.integer("x", 0, 9)], budget: 1 }
   expect "{edges.explore(plan, _ => "same")}" == "0 pairs from 1 probe, a sample of the space"
 }
+
+test "the examples have a pair for each finding, and for each two outcomes that meet there" {
+  examples = edges.explore(fare_plan(), fare).examples()
+  expect examples.map(pair => "{pair.lower} / {pair.upper.outcome}") == [
+    "(age = 2, class = second) gives free / child",
+    "(age = 11, class = second) gives child / adult",
+    "(age = 10, class = first) gives child / adult",
+    "(age = 65, class = second) gives adult / senior",
+    "(age = 66, class = second) gives senior / adult",
+    "(age = 91, class = second) gives senior / guest",
+    "(age = 90, class = first) gives adult / guest",
+    "(age = 11, class = second) gives child / adult",
+  ]
+}
+
+test "the examples can be printed as tests, each of them once" {
+  plan = Plan {
+    inputs: [Input.integer("degrees", -9, 9), Input.category("scale", ["celsius"])],
+    documented: [Threshold.at_least("degrees", 0), Threshold.at_most("degrees", -1)],
+  }
+
+  report = edges.explore(plan, point => "{point.integer("degrees").sign()}")
+  expect report.as_tests("sign") == """
+    expect sign(-1, "celsius") == "-1"
+    expect sign(0, "celsius") == "0"
+
+    expect sign(0, "celsius") == "0"
+    expect sign(1, "celsius") == "1"
+
+    """
+}
