@@ -132,22 +132,23 @@ internal fn Point.new(take space: Space, take position: Position) -> Point {
   Point { space, position }
 }
 
-// Returns the value of an integer input, and panics if none was declared with that name.
+// Returns the value of an integer input. It's a mistake to ask for one that wasn't declared.
 pub fn Point.integer(self, name: Str) -> Int {
-  axis = @axis_named(name)
-  if @space.inputs[axis].is_category() { panic("the input {name} is a category") }
-  @position[axis]
+  require @space.inputs.any(input => input.name == name and not input.is_category())
+
+  @position[@axis_named(name)]
 }
 
-// Returns the value of a categorical input, and panics if none was declared with that name.
+// Returns the value of a categorical input. It's a mistake to ask for one that wasn't declared.
 pub fn Point.category(self, name: Str) -> Text {
+  require @space.inputs.any(input => input.name == name and input.is_category())
+
   axis = @axis_named(name)
-  :categories(names) = @space.inputs[axis].domain else panic("the input {name} is an integer")
-  names[@position[axis]]
+  @space.inputs[axis].value_text(@position[axis])
 }
 
 fn Point.axis_named(self, name: Str) -> Int {
-  @space.axis_named(name) else panic("no input is named {name}")
+  @space.axis_named(name) else panic("the input was declared")
 }
 
 Point is Shown {
