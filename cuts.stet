@@ -30,14 +30,15 @@ internal fn KnownCuts.split(self, start: Position, end: Position) -> List<Positi
     return [start, mixed, end]
   }
 
-  if start[axis] > end[axis] { return @split(end, start).reversed() }
-
-  range = Range { low: start[axis], high: end[axis] }
-  if @most_central(axis, range) is some(cut) {
-    [start, moved(start, axis, cut), moved(start, axis, cut + 1), end]
+  range = Range { low: min(start[axis], end[axis]), high: max(start[axis], end[axis]) }
+  var stops: List<Int> = if @most_central(axis, range) is some(cut) {
+    [range.low, cut, cut + 1, range.high]
   } else {
-    [start, moved(start, axis, range.middle()), end]
+    [range.low, range.middle(), range.high]
   }
+
+  if start[axis] > end[axis] { stops.reverse() }
+  stops.map(stop => moved(start, axis, stop))
 }
 
 // The known cut inside a range that's nearest to its middle.
