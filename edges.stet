@@ -5,6 +5,7 @@ pub module
 import ./boundaries
 import ./compare
 import ./probes { History }
+import ./promises { is_within }
 import ./report
 import ./search { Search }
 import ./shifts
@@ -56,16 +57,23 @@ BudgetTooSmall is Shown {
 // fails, so does the exploration.
 pub fn explore<E>(plan: Plan, outcome_at: fn(Point) -> Text fails E) -> Report
     fails BadInput | BadThreshold | BudgetTooSmall | E {
+  claim before ask(point, _) { is_within(plan.inputs, point.position) }
+  claim ask.calls.size <= plan.budget
+
   var history = History(Space(plan.inputs))
   placed = plan.documented.map(threshold => Target(history.space, threshold))
 
   // Thresholds that are close together may share probes.
-  promised = Set.of(placed.flat_map(target => target.promised(history.space)))
+  promised = Set.of(placed.flat_map(target => target.promised(history.space))).keys()
   if promised.size > plan.budget {
     fail BudgetTooSmall { budget: plan.budget, needed: promised.size }
   }
 
-  for position in promised { probe(edit history, position, outcome_at) }
+  for done, position in promised {
+    invariant ask.calls.size == history.outcomes.size <= done
+
+    probe(edit history, position, outcome_at)
+  }
 
   limit = if history.space.point_count() is some(count) {
     min(count, plan.budget)
@@ -75,7 +83,11 @@ pub fn explore<E>(plan: Plan, outcome_at: fn(Point) -> Text fails E) -> Report
 
   var search = Search(history.space, placed, plan.max_shift, plan.seed)
   while history.outcomes.size < limit {
+    invariant ask.calls.size == history.outcomes.size
+
     for position in search.propose(history) {
+      invariant ask.calls.size == history.outcomes.size
+
       if history.outcomes.size < limit { probe(edit history, position, outcome_at) }
     }
   }
@@ -88,5 +100,8 @@ fn probe<E>(edit history: History, position: Position, outcome_at: fn(Point) -> 
     fails E {
   if history.outcomes.has(position) { return }
   point = Point(history.space, position)
-  history.record(Probe { point, outcome: outcome_at(point) })
+  history.record(Probe { point, outcome: ask(point, outcome_at) })
 }
+
+// A claim can't name a closure's calls, so every call of the user's function goes through here.
+fn ask<E>(point: Point, outcome_at: fn(Point) -> Text fails E) -> Text fails E { outcome_at(point) }

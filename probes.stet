@@ -1,5 +1,6 @@
 // What the function answered, and the neighboring pairs among those answers.
 
+import ./promises { is_one_step }
 import ./space { Point, Position, Space, moved }
 
 // One call of the function.
@@ -11,6 +12,8 @@ Probe is Shown {
 
 // Two probes with different outcomes. The upper is one step above the lower in one input.
 pub type Pair { pub readonly lower: Probe, pub readonly upper: Probe, internal readonly axis: Int }
+  claim is_one_step(@lower.point.position, @upper.point.position, @axis)
+  claim @lower.outcome != @upper.outcome
 
 Pair is Shown {
   fn text(self) -> Text { "{@lower}, but {@upper}" }
