@@ -60,6 +60,14 @@ pub fn explore<E>(plan: Plan, outcome_at: fn(Point) -> Text fails E) -> Report
   claim before ask(point, _) { is_within(plan.inputs, point.position) }
   claim ask.calls.size <= plan.budget
 
+  // Each pair's outcomes are ones that the function gave at its points.
+  claim if succeeds {
+    every pair in result.pairs {
+      was_answered(pair.lower.point.position, pair.lower.outcome)
+        and was_answered(pair.upper.point.position, pair.upper.outcome)
+    }
+  }
+
   var history = History(Space(plan.inputs))
   placed = plan.documented.map(threshold => Target(history.space, threshold))
 
@@ -70,7 +78,7 @@ pub fn explore<E>(plan: Plan, outcome_at: fn(Point) -> Text fails E) -> Report
   }
 
   for done, position in promised {
-    invariant ask.calls.size == history.outcomes.size <= done
+    invariant is_true_record(history) and history.outcomes.size <= done
 
     probe(edit history, position, outcome_at)
   }
@@ -83,10 +91,10 @@ pub fn explore<E>(plan: Plan, outcome_at: fn(Point) -> Text fails E) -> Report
 
   var search = Search(history.space, placed, plan.max_shift, plan.seed)
   while history.outcomes.size < limit {
-    invariant ask.calls.size == history.outcomes.size
+    invariant is_true_record(history)
 
     for position in search.propose(history) {
-      invariant ask.calls.size == history.outcomes.size
+      invariant is_true_record(history)
 
       if history.outcomes.size < limit { probe(edit history, position, outcome_at) }
     }
@@ -105,3 +113,13 @@ fn probe<E>(edit history: History, position: Position, outcome_at: fn(Point) -> 
 
 // A claim can't name a closure's calls, so every call of the user's function goes through here.
 fn ask<E>(point: Point, outcome_at: fn(Point) -> Text fails E) -> Text fails E { outcome_at(point) }
+
+spec fn was_answered(position: [Int], outcome: Str) -> Bool {
+  any ask(point, _) returned answer { point.position == position and answer == outcome }
+}
+
+// The history has one entry for each call so far, and nothing that wasn't an answer.
+spec fn is_true_record(history: History) -> Bool {
+  ask.calls.size == history.outcomes.size
+    and every position, outcome in history.outcomes { was_answered(position, outcome) }
+}

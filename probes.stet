@@ -32,13 +32,24 @@ internal type History {
   internal readonly outcomes: Map<Position, Text> = Map(),
   internal readonly pairs: List<Pair> = [],
 }
+  claim every pair in @pairs {
+    @outcomes.get(pair.lower.point.position) == pair.lower.outcome
+      and @outcomes.get(pair.upper.point.position) == pair.upper.outcome
+  }
 
 internal fn History.new(take space: Space) -> History { History { space } }
 
 internal fn History.record(edit self, probe: Probe) {
   require not @outcomes.has(probe.point.position)
 
+  claim @outcomes.size == old @outcomes.size + 1 and identical(@space, old @space)
+  claim @outcomes.get(probe.point.position) == probe.outcome
+  claim every other: Position {
+    other == probe.point.position or @outcomes.get(other) == (old @outcomes).get(other)
+  }
+
   position = probe.point.position
+  @outcomes[position] = probe.outcome
   for axis, value in position {
     range = @space.range(axis)
     if value > range.low and @differing(probe, axis, value - 1) is some(lower) {
@@ -49,8 +60,6 @@ internal fn History.record(edit self, probe: Probe) {
       @pairs.push(Pair { lower: probe, upper, axis })
     }
   }
-
-  @outcomes[position] = probe.outcome
 }
 
 // Returns the earlier probe that has this value on this axis, is otherwise at the same point, and

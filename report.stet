@@ -20,6 +20,11 @@ pub data Report {
 }
 
 internal fn Report.of(history: History, targets: [Target], max_shift: Size) -> Report {
+  claim every pair in result.pairs {
+    history.outcomes.get(pair.lower.point.position) == pair.lower.outcome
+      and history.outcomes.get(pair.upper.point.position) == pair.upper.outcome
+  }
+
   pairs = history.pairs.sorted_by(pair => (pair.axis, pair.cut(), pair.lower.point.position[..]))
   comparison = compare.compare(history, pairs, targets, max_shift)
   Report {
