@@ -5,7 +5,7 @@ pub module
 import ./boundaries
 import ./compare
 import ./probes { History }
-import ./promises { is_within }
+import ./promises { is_within, must_try }
 import ./report
 import ./search { Search }
 import ./shifts
@@ -68,17 +68,30 @@ pub fn explore<E>(plan: Plan, outcome_at: fn(Point) -> Text fails E) -> Report
     }
   }
 
+  // Each threshold is tried at its value and on both sides, where the range allows.
+  claim if succeeds {
+    every threshold in plan.documented {
+      every axis: Int {
+        every value: Int {
+          if must_try(plan.inputs, threshold, axis, value) {
+            any ask(point, _) returned _ { point.position.get(axis) == value }
+          }
+        }
+      }
+    }
+  }
+
   var history = History(Space(plan.inputs))
   placed = plan.documented.map(threshold => Target(history.space, threshold))
 
-  // Thresholds that are close together may share probes.
-  promised = Set.of(placed.flat_map(target => target.promised(history.space))).keys()
+  promised = targets.promised_probes(history.space, placed)
   if promised.size > plan.budget {
     fail BudgetTooSmall { budget: plan.budget, needed: promised.size }
   }
 
   for done, position in promised {
     invariant is_true_record(history) and history.outcomes.size <= done
+    invariant every earlier in promised[..done] { history.outcomes.has(earlier) }
 
     probe(edit history, position, outcome_at)
   }
@@ -91,10 +104,10 @@ pub fn explore<E>(plan: Plan, outcome_at: fn(Point) -> Text fails E) -> Report
 
   var search = Search(history.space, placed, plan.max_shift, plan.seed)
   while history.outcomes.size < limit {
-    invariant is_true_record(history)
+    invariant is_true_record(history) and every tried in promised { history.outcomes.has(tried) }
 
     for position in search.propose(history) {
-      invariant is_true_record(history)
+      invariant is_true_record(history) and every tried in promised { history.outcomes.has(tried) }
 
       if history.outcomes.size < limit { probe(edit history, position, outcome_at) }
     }

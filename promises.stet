@@ -1,6 +1,7 @@
 // The words that the claims use. They are written from SPEC.md, and call none of the search's code.
 
 import ./space { Input }
+import ./thresholds { Threshold }
 
 internal spec fn is_allowed(input: Input, value: Int) -> Bool {
   match input.domain {
@@ -20,4 +21,25 @@ internal spec fn is_one_step(lower: [Int], upper: [Int], axis: Int) -> Bool {
     and 0 <= axis < lower.size
     and upper[axis] == lower[axis] + 1
     and every other in 0..lower.size { other == axis or upper[other] == lower[other] }
+}
+
+// Whether this value on this axis is a threshold's own or one beside it, and the range allows it.
+internal spec fn must_try(inputs: [Input], threshold: Threshold, axis: Int, value: Int) -> Bool {
+  inputs.find_where(input => input.name == threshold.input) == axis
+    and is_allowed(inputs[axis], value)
+    and match threshold.rule {
+      :at_least(stated) | :at_most(stated) => stated - 1 <= value <= stated + 1
+      :any_change => false
+    }
+}
+
+// Whether some positions try all that they must for a threshold.
+internal spec fn covers(positions: [List<Int>], inputs: [Input], threshold: Threshold) -> Bool {
+  every axis: Int {
+    every value: Int {
+      if must_try(inputs, threshold, axis, value) {
+        any position in positions { position.get(axis) == value }
+      }
+    }
+  }
 }

@@ -1,6 +1,7 @@
 // Thresholds that have been checked against the inputs, and placed in their space.
 
 import ./probes { Pair }
+import ./promises { covers }
 import ./space { Input, Position, Range, Space, moved }
 import ./thresholds { Condition, Threshold }
 
@@ -39,6 +40,8 @@ BadThreshold is Shown {
 }
 
 internal fn Target.new(space: Space, threshold: Threshold) -> Target fails BadThreshold {
+  claim if succeeds { result.threshold == threshold and result.is_in(space) }
+
   place(space, threshold) catch flaw { fail BadThreshold { threshold, flaw } }
 }
 
@@ -104,8 +107,33 @@ fn Values.typical(self) -> Int {
   }
 }
 
+internal spec fn Target.is_in(self, space: Space) -> Bool {
+  space.inputs.find_where(input => input.name == @threshold.input) == @axis
+}
+
+// The probes that are promised for all the thresholds. Those that are close together may share
+// some.
+internal fn promised_probes(space: Space, targets: [Target]) -> List<Position> {
+  proved require every target in targets { target.is_in(space) }
+  claim every target in targets { covers(result, space.inputs, target.threshold) }
+
+  var positions = Set<Position>()
+  for done, target in targets {
+    invariant every earlier in targets[..done] {
+      covers(positions.keys(), space.inputs, earlier.threshold)
+    }
+
+    positions.extend(target.promised(space))
+  }
+
+  positions.keys()
+}
+
 // The probes that are promised for a threshold: its value and both sides, where the range allows.
-internal fn Target.promised(self, space: Space) -> List<Position> {
+fn Target.promised(self, space: Space) -> List<Position> {
+  proved require @is_in(space)
+  claim covers(result, space.inputs, @threshold)
+
   value = @threshold.value() else return []
   range = space.range(@axis)
   base = @scope.map(values => values.typical())
