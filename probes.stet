@@ -15,6 +15,8 @@ pub type Pair { pub readonly lower: Probe, pub readonly upper: Probe, internal r
   claim is_one_step(@lower.point.position, @upper.point.position, @axis)
   claim @lower.outcome != @upper.outcome
 
+Pair is Equal
+
 Pair is Shown {
   fn text(self) -> Text { "{@lower}, but {@upper}" }
 }

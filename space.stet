@@ -63,6 +63,8 @@ BadInput is Shown {
 // Every Point holds its Space, so the inputs are shared and not copied.
 internal type Space { internal readonly inputs: Frozen<List<Input>> }
 
+Space is Equal
+
 internal fn Space.new(inputs: [Input]) -> Space fails BadInput {
   if first_repeat(inputs.map(input => input.name)) is some(name) { fail :repeated_name(name) }
 
@@ -125,6 +127,8 @@ internal fn Space.after(self, take position: Position) -> Position? {
 
 // The arguments for one call of the function.
 pub type Point { internal readonly space: Space, internal readonly position: Position }
+
+Point is Equal
 
 internal fn Point.new(take space: Space, take position: Position) -> Point {
   require space.has(position)

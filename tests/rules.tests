@@ -176,6 +176,6 @@ test "each pair that the documentation doesn't claim is flagged once" (case: Cas
 test "the same plan makes the same calls and the same report" (case: Case) {
   (first, first_calls) = case.run()
   (second, second_calls) = case.run()
-  expect first_calls == second_calls and "{first}" == "{second}"
+  expect first_calls == second_calls and first == second and "{first}" == "{second}"
   expect first.as_tests("f") == second.as_tests("f")
 }
