@@ -19,10 +19,10 @@ data Blame { target_index: Int, steps: Int }
 
 // The pairs must be in order of input and value.
 internal fn find(history: History, pairs: [Pair], targets: [Target], max_shift: Size) -> Shifts {
-  slopes = Slopes(pairs)
+  slopes = Slopes(pairs, targets, max_shift)
   blames = pairs.map(pair => {
     blame = try nearest_miss(history, pair, targets, max_shift)
-    if slopes.passes_by(pair, targets[blame.target_index], max_shift) { none } else { some(blame) }
+    if slopes.passes_by(pair, blame.target_index) { none } else { some(blame) }
   })
 
   // The budget may have run out before a threshold was tried beside every pair. One pair where it
@@ -77,31 +77,35 @@ fn trial(history: History, pair: Pair, target: Target) -> Trial {
   if lower == upper { :absent } else { :present }
 }
 
-// For each sloping kind of change and each choice of categories, the pairs at each cut.
-type Slopes { counts: Map<(Kind, Position), Map<Int, Int>> }
+// Counts the pairs of each sloping kind, with each choice of categories by itself.
+type Slopes { at_cut: Map<(Slope, Int), Int> = Map(), near_target: Map<(Slope, Int), Int> = Map() }
 
-fn Slopes.new(pairs: [Pair]) -> Slopes {
+type Slope = (Kind, Position)
+
+fn Slopes.new(pairs: [Pair], targets: [Target], max_shift: Size) -> Slopes {
   sloping = boundaries.sloping_kinds(pairs)
-  var counts = Map<(Kind, Position), Map<Int, Int>>()
+  var slopes = Slopes {}
   for pair in pairs {
-    if sloping.has(kind_of(pair)) {
-      counts.get_or_insert((kind_of(pair), categories_of(pair)), Map()).increment(pair.cut())
+    if not sloping.has(kind_of(pair)) { continue }
+
+    slope = (kind_of(pair), categories_of(pair))
+    slopes.at_cut.increment((slope, pair.cut()))
+    for index, target in targets {
+      if target.axis == pair.axis
+          and target.cut() is some(cut)
+          and (pair.cut() - cut).abs() <= max_shift {
+        slopes.near_target.increment((slope, index))
+      }
     }
   }
 
-  Slopes { counts }
+  slopes
 }
 
 // A sloping boundary comes close to any threshold that it crosses, and that isn't a shift. But it
 // may also run straight for a while, and then most of its pairs near the threshold share a cut.
-fn Slopes.passes_by(self, pair: Pair, target: Target, max_shift: Size) -> Bool {
-  counts = @counts.get((kind_of(pair), categories_of(pair))) else return false
-  claimed = target.cut() else return false
-
-  var nearby = 0
-  for cut, count in counts {
-    if (cut - claimed).abs() <= max_shift { nearby += count }
-  }
-
-  counts[pair.cut()] * 2 <= nearby
+fn Slopes.passes_by(self, pair: Pair, target_index: Int) -> Bool {
+  slope = (kind_of(pair), categories_of(pair))
+  here = @at_cut.get((slope, pair.cut())) else return false
+  here * 2 <= @near_target[(slope, target_index)]
 }
