@@ -85,9 +85,8 @@ Report is Shown {
   fn text(self) -> Text {
     var lines = @checks.flat_map(check_lines) + @undocumented.flat_map(boundary_lines)
     coverage = if @is_exhaustive { "the whole space" } else { "a sample of the space" }
-    lines.push(
-      "{@pairs.size.with_noun("pair", "pairs")} from {@probe_count.with_noun("probe", "probes")}, {coverage}"
-    )
+    found = @pairs.size.with_noun("pair", "pairs")
+    lines.push("{found} from {@probe_count.with_noun("probe", "probes")}, {coverage}")
     lines.join("\n")
   }
 }
