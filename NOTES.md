@@ -11,3 +11,16 @@
 4. My function is never called more often than my budget allows.
 5. I'm never told that the documentation is right when a change was seen that it doesn't mention, or when one of its thresholds wasn't seen.
 6. The same description and seed give me the same report.
+
+## Other rules
+- The whole budget is spent, unless the space has fewer points. No point is probed twice.
+- The promised probes come first, with each other integer in the middle of what the threshold's conditions allow, and each other category at the first that they allow.
+- A threshold whose conditions no point meets is refused, and so is one with a value and a condition on its own input.
+- A change near a threshold is only a shift if the threshold itself makes no difference with the same other inputs. Otherwise it's a second, undocumented change. If the budget ran out before that was tried, it goes with the other pairs at the same value, and is undocumented if none of them is a shift.
+- A change near several missing thresholds goes to the nearest, or on a tie to the first in the plan.
+- `depends_on` doesn't excuse a shift of another threshold on the same input.
+- A threshold that's both shifted and missing for a category is reported as shifted.
+- A threshold is only missing for a category if one of its pairs was tried again with just that category changed. Being hidden by an integer input, as a weight band is for a parcel that's too long, isn't flagged.
+- Undocumented pairs are grouped by their input and its value. But if the same two outcomes meet at more than five values of an input, with the same categories, they are one sloping boundary.
+- A sloping boundary that passes a threshold is only a shift if most of its pairs within `max_shift` of it lie at one value.
+- Asking a point for an input that wasn't declared, or as the wrong kind, panics.
