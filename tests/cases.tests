@@ -1,0 +1,126 @@
+// Makes plans of every kind from a seed, each with a function that follows it roughly. They have up
+// to 30 inputs and 12 categories, and every kind of threshold and condition. The ranges are narrow,
+// so that probes often land on the ends of a condition.
+
+import edges { Input, Plan, Point, Report, Threshold }
+import random { Rng }
+import ./model { Call, Values, ends_of, meets, values_at }
+
+// The function's outcome depends on which of the actual thresholds a point is above.
+pub data Case { plan: Plan, actual: List<Threshold> }
+
+pub fn Case.new(seed: Int) -> Case {
+  var rng = random.new(seed)
+  input_count = 1 + rng.below(if rng.chance(0.15) { 30 } else { 3 })
+  inputs = List.filled_by(input_count, axis => draw_input(edit rng, "in{axis}"))
+  documented = List.filled_by(rng.below(5), _ => draw_threshold(edit rng, inputs))
+
+  var actual = List<Threshold>()
+  for threshold in documented {
+    if rng.chance(0.9) { actual.push(misread(edit rng, inputs, threshold)) }
+  }
+
+  if rng.chance(0.2) { actual.push(draw_threshold(edit rng, inputs)) }
+
+  budget = 3 * documented.size + rng.below(if rng.chance(0.3) { 12 } else { 300 })
+  Case { plan: Plan { inputs, documented, budget, max_shift: rng.below(5), seed }, actual }
+}
+
+pub fn Case.outcome(self, values: Values) -> Text {
+  marks = @actual.map(threshold => {
+    if not threshold.conditions.all(condition => meets(@plan, condition, values)) { return 0 }
+
+    value = values[model.axis_of(@plan, threshold.input)]
+    match threshold.rule {
+      :at_least(stated) => if value >= stated { 1 } else { 0 }
+      :at_most(stated) => if value > stated { 1 } else { 0 }
+      :any_change => value.floor_mod(3)
+    }
+  })
+
+  "{marks}"
+}
+
+// Returns the report, and every call that the function got.
+pub fn run(plan: Plan, outcome_at: fn(Values) -> Text) -> (Report, List<Call>) {
+  var calls = List<Call>()
+  report = edges.explore(plan, point => {
+    values = values_at(plan, point)
+    outcome = outcome_at(values)
+    calls.push(Call { values, outcome })
+    outcome
+  })
+
+  (report, calls)
+}
+
+pub fn Case.run(self) -> (Report, List<Call>) { run(@plan, values => @outcome(values)) }
+
+fn draw_input(edit rng: Rng, name: Str) -> Input {
+  if rng.chance(0.4) {
+    return Input.category(name, List.filled_by(1 + rng.below(12), index => "c{index}"))
+  }
+
+  low = rng.below(20) - 10
+  Input.integer(name, low, low + rng.below(14))
+}
+
+// Its value may be just outside the range. Some point meets all of its conditions.
+fn draw_threshold(edit rng: Rng, inputs: [Input]) -> Threshold {
+  input = inputs[rng.below(inputs.size)]
+  (low, high) = ends_of(input)
+  value = low - 2 + rng.below(high - low + 5)
+  var threshold = if input.is_category() or rng.chance(0.2) {
+    Threshold.depends_on(input.name)
+  } else if rng.chance(0.5) {
+    Threshold.at_least(input.name, value)
+  } else {
+    Threshold.at_most(input.name, value)
+  }
+
+  anchor =
+    inputs.map(other => ends_of(other).0 + rng.below(ends_of(other).1 - ends_of(other).0 + 1))
+  for _ in 0..rng.below(3) {
+    axis = rng.below(inputs.size)
+    if inputs[axis].name != input.name or threshold.value() is none {
+      threshold = limited(edit rng, threshold, inputs[axis], anchor[axis])
+    }
+  }
+
+  threshold
+}
+
+// Adds a condition on an input, which the anchor meets.
+fn limited(edit rng: Rng, threshold: Threshold, input: Input, anchor: Int) -> Threshold {
+  :categories(names) = input.domain
+    else return threshold.when_between(input.name, anchor - rng.below(6), anchor + rng.below(6))
+
+  var chosen = names.filter(name => name == names[anchor] or rng.chance(0.6))
+  rng.shuffle(edit chosen)
+  threshold.when(input.name, chosen)
+}
+
+// The threshold as a programmer might write it: often right, and otherwise a little off in its
+// value or its conditions.
+fn misread(edit rng: Rng, inputs: [Input], threshold: Threshold) -> Threshold {
+  steps = if rng.chance(0.7) { 0 } else { rng.below(9) - 4 }
+  var written = match threshold.rule {
+    :at_least(value) => Threshold.at_least(threshold.input, value + steps)
+    :at_most(value) => Threshold.at_most(threshold.input, value + steps)
+    :any_change => Threshold.depends_on(threshold.input)
+  }
+
+  for condition in threshold.conditions {
+    if rng.chance(0.2) { continue }
+
+    written = match condition {
+      :among(name, categories) => written.when(name, categories)
+      :between(name, low, high) =>
+        written.when_between(name, low - rng.below(2), high + rng.below(2))
+    }
+  }
+
+  if rng.chance(0.7) { return written }
+  input = inputs[rng.below(inputs.size)]
+  limited(edit rng, written, input, ends_of(input).0)
+}

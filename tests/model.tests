@@ -1,0 +1,69 @@
+// A slow, plain reading of SPEC.md and NOTES.md. It sees only the plan and the calls that the
+// function got, and uses none of the package's own reasoning.
+
+import edges { Condition, Input, Pair, Plan, Point, Threshold }
+
+// A value for each input, where a category's is its place in the list.
+pub type Values = List<Int>
+
+pub data Call { values: Values, outcome: Text }
+
+// Two calls that are a step apart on an axis, and have different outcomes.
+pub data Change { axis: Int, lower: Call, upper: Call }
+
+pub fn axis_of(plan: Plan, name: Str) -> Int {
+  plan.inputs.find_where(input => input.name == name) else panic("an undeclared input")
+}
+
+pub fn ends_of(input: Input) -> (Int, Int) {
+  match input.domain {
+    :integers(low, high) => (low, high)
+    :categories(names) => (0, names.size - 1)
+  }
+}
+
+pub fn values_at(plan: Plan, point: Point) -> Values {
+  plan.inputs.map(input => {
+    :categories(names) = input.domain else return point.integer(input.name)
+    names.find(point.category(input.name)) else panic("an undeclared category")
+  })
+}
+
+pub fn replaced(take values: Values, axis: Int, value: Int) -> Values {
+  values[axis] = value
+  values
+}
+
+pub fn meets(plan: Plan, condition: Condition, values: Values) -> Bool {
+  match condition {
+    :between(name, low, high) => low <= values[axis_of(plan, name)] <= high
+    :among(name, categories) => {
+      axis = axis_of(plan, name)
+      plan.inputs[axis].domain is :categories(names) and categories.has(names[values[axis]])
+    }
+  }
+}
+
+pub fn change_of(plan: Plan, pair: Pair) -> Change {
+  Change {
+    axis: axis_of(plan, pair.input()),
+    lower: Call { values: values_at(plan, pair.lower.point), outcome: pair.lower.outcome },
+    upper: Call { values: values_at(plan, pair.upper.point), outcome: pair.upper.outcome },
+  }
+}
+
+pub fn Change.cut(self) -> Int { @lower.values[@axis] }
+
+// Every change among some calls, by input and then by value.
+pub fn changes_in(calls: [Call]) -> List<Change> {
+  by_values = Map.of(calls, call => (call.values, call))
+  var changes = List<Change>()
+  for lower in calls {
+    for axis, value in lower.values {
+      upper = by_values.get(replaced(lower.values, axis, value + 1)) else continue
+      if upper.outcome != lower.outcome { changes.push(Change { axis, lower, upper }) }
+    }
+  }
+
+  changes.sorted_by(change => (change.axis, change.cut(), change.lower.values[..]))
+}
