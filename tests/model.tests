@@ -67,3 +67,24 @@ pub fn changes_in(calls: [Call]) -> List<Change> {
 
   changes.sorted_by(change => (change.axis, change.cut(), change.lower.values[..]))
 }
+
+// The value just below the change that a threshold states, if it states one.
+pub fn stated_cut(threshold: Threshold) -> Int? {
+  match threshold.rule {
+    :at_least(value) => value - 1
+    :at_most(value) => value
+    :any_change => none
+  }
+}
+
+// Whether the step up from some values is in a threshold's input, and within its conditions.
+pub fn applies(plan: Plan, threshold: Threshold, lower: Values, axis: Int) -> Bool {
+  upper = replaced(lower, axis, lower[axis] + 1)
+  plan.inputs[axis].name == threshold.input
+    and threshold.conditions.all(it => meets(plan, it, lower) and meets(plan, it, upper))
+}
+
+// Whether a threshold says that the answer may change on the step up from some values.
+pub fn mentions(plan: Plan, threshold: Threshold, lower: Values, axis: Int) -> Bool {
+  (stated_cut(threshold) else lower[axis]) == lower[axis] and applies(plan, threshold, lower, axis)
+}

@@ -175,3 +175,43 @@ test "a sloping boundary that crosses a threshold neither fakes a shift nor hide
 
   expect steps_of(report.checks[0].verdict) == if steps == 0 { [] } else { [steps] }
 }
+
+test "a condition on an integer includes both of its ends, and nothing beyond them" {
+  (low, high) = each((4, 7), (3, 7), (4, 8))
+  plan = Plan {
+    inputs: [Input.integer("x", 0, 9), Input.integer("y", 0, 9)],
+    documented: [Threshold.at_least("x", 5).when_between("y", 4, 7), Threshold.depends_on("y")],
+  }
+
+  report = edges.explore(plan, point => {
+    "{point.integer("x") >= 5 and low <= point.integer("y") <= high}"
+  })
+
+  expect undocumented(report) == if (low, high) == (4, 7) { [] } else { ["x 1"] }
+}
+
+test "a step into or out of a condition on a threshold's own input is undocumented" {
+  plan = Plan {
+    inputs: [Input.integer("n", 0, 9)],
+    documented: [Threshold.depends_on("n").when_between("n", 4, 7)],
+  }
+
+  report = edges.explore(plan, point => "{point.integer("n").clamp(3, 8)}")
+  expect report.checks[0].pairs.map(pair => pair.lower.point.integer("n")) == [4, 5, 6]
+  expect report.undocumented.map(boundary => boundary.pairs[0].lower.point.integer("n")) == [3, 7]
+}
+
+test "a threshold can be missing for any one of many categories" {
+  names = List.filled_by(40, index => "c{index}")
+  name = names[each(0..40)]
+  plan = Plan {
+    inputs: [Input.integer("age", 0, 30), Input.category("country", names)],
+    documented: [Threshold.at_least("age", 18), Threshold.depends_on("country")],
+  }
+
+  report = edges.explore(plan, point => {
+    "{point.integer("age") >= 18 and point.category("country") != name}"
+  })
+
+  expect verdicts(report) == [:missing_for([Category { input: "country", name }]), :confirmed]
+}

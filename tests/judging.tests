@@ -1,0 +1,169 @@
+// Judges a run slowly and plainly, by the rules in NOTES.md, and compares that with its report.
+
+import edges { Category, Plan, Threshold, Verdict }
+import ./cases { Case }
+import ./model { Call, Change, Values, axis_of, change_of, mentions, replaced, stated_cut }
+
+data Run { plan: Plan, outcomes: Map<Values, Text>, changes: List<Change> }
+
+fn Run.new(plan: Plan, calls: [Call]) -> Run {
+  outcomes = Map.of(calls, call => (call.values, call.outcome))
+  Run { plan, outcomes, changes: model.changes_in(calls) }
+}
+
+fn Run.is_mentioned(self, change: Change, threshold: Threshold) -> Bool {
+  mentions(@plan, threshold, change.lower.values, change.axis)
+}
+
+fn Run.is_out_of_range(self, threshold: Threshold) -> Bool {
+  (low, high) = model.ends_of(@plan.inputs[axis_of(@plan, threshold.input)])
+  stated_cut(threshold) is some(cut) and (cut < low or cut + 1 > high)
+}
+
+// Whether the answer changes at a threshold, with the other inputs as they are in a change. It's
+// none if that wasn't tried.
+fn Run.holds_beside(self, change: Change, threshold: Threshold) -> Bool? {
+  if @is_out_of_range(threshold) { return false }
+  cut = try stated_cut(threshold)
+  lower = try @outcomes.get(replaced(change.lower.values, change.axis, cut))
+  upper = try @outcomes.get(replaced(change.lower.values, change.axis, cut + 1))
+  lower != upper
+}
+
+fn is_same_kind(a: Change, b: Change) -> Bool {
+  a.axis == b.axis and a.lower.outcome == b.lower.outcome and a.upper.outcome == b.upper.outcome
+}
+
+fn Run.has_same_categories(self, a: Change, b: Change) -> Bool {
+  every axis, input in @plan.inputs {
+    not input.is_category() or a.lower.values[axis] == b.lower.values[axis]
+  }
+}
+
+// The changes that separate the same outcomes in the same input, with the same categories.
+fn Run.relatives(self, change: Change, among: [Change]) -> List<Change> {
+  among.filter(other => is_same_kind(change, other) and @has_same_categories(change, other))
+}
+
+fn Run.slopes(self, change: Change, among: [Change]) -> Bool {
+  among
+    .filter(other => is_same_kind(change, other))
+    .any(other => Set.of(@relatives(other, among).map(relative => relative.cut())).size > 5)
+}
+
+// The index of the threshold that a change might be a shift of.
+fn Run.suspect(self, change: Change) -> Int? {
+  var nearest: (Int, Int)? = none
+  for index, threshold in @plan.documented {
+    cut = stated_cut(threshold) else continue
+    if @is_mentioned(change, threshold) { return none }
+
+    distance = (change.cut() - cut).abs()
+    if distance <= @plan.max_shift
+        and model.applies(@plan, threshold, change.lower.values, change.axis)
+        and @holds_beside(change, threshold) != true
+        and (if nearest is some((_, least)) { distance < least } else { true }) {
+      nearest = (index, distance)
+    }
+  }
+
+  (index, _) = try nearest
+  if not @slopes(change, @changes) { return index }
+
+  cut = try stated_cut(@plan.documented[index])
+  near = @relatives(change, @changes).filter(other => (other.cut() - cut).abs() <= @plan.max_shift)
+  if near.count(other => other.cut() == change.cut()) * 2 > near.size { index } else { none }
+}
+
+// The changes that are a threshold shifted.
+fn Run.shifts_of(self, index: Int) -> List<Change> {
+  suspects = @changes.filter(change => @suspect(change) == index)
+  suspects.filter(change => {
+    suspects.any(other => {
+      other.cut() == change.cut() and @holds_beside(other, @plan.documented[index]) == false
+    })
+  })
+}
+
+fn Run.missing_categories(self, threshold: Threshold, seen: [Change]) -> List<Category> {
+  var missing = List<Category>()
+  for axis, input in @plan.inputs {
+    :categories(names) = input.domain else continue
+    for value, name in names {
+      was_tried = seen.any(change => {
+        lower = replaced(change.lower.values, axis, value)
+        mentions(@plan, threshold, lower, change.axis)
+          and @outcomes.has(lower)
+          and @outcomes.has(replaced(change.upper.values, axis, value))
+      })
+
+      if was_tried and seen.all(change => change.lower.values[axis] != value) {
+        missing.push(Category { input: input.name, name })
+      }
+    }
+  }
+
+  missing
+}
+
+// The verdict on a threshold that has no shifts.
+fn Run.verdict(self, threshold: Threshold, seen: [Change]) -> Verdict {
+  if @is_out_of_range(threshold) { return :out_of_range }
+  if seen.is_empty() { return :never_observed }
+  if threshold.value() is none { return :confirmed }
+
+  missing = @missing_categories(threshold, seen)
+  if missing.is_empty() { :confirmed } else { :missing_for(missing) }
+}
+
+// The changes in each undocumented boundary.
+fn Run.boundaries(self, strays: [Change]) -> List<List<Change>> {
+  var groups = List<List<Change>>()
+  for change in strays {
+    slopes = @slopes(change, strays)
+    home = groups.find_where(group => {
+      first = group[0]
+      if slopes {
+        is_same_kind(first, change)
+      } else {
+        first.axis == change.axis and first.cut() == change.cut() and not @slopes(first, strays)
+      }
+    })
+
+    if home is some(index) { groups[index].push(change) } else { groups.push([change]) }
+  }
+
+  groups
+}
+
+test "every verdict and undocumented boundary is the one that the rules give" (seed: Int) {
+  case = Case(seed)
+  plan = case.plan
+  (report, calls) = case.run()
+  run = Run(plan, calls)
+  expect report.checks.map(check => check.threshold) == plan.documented
+
+  var strays = run.changes.filter(change => {
+    not plan.documented.any(threshold => run.is_mentioned(change, threshold))
+  })
+
+  for index, check in report.checks {
+    seen = run.changes.filter(change => run.is_mentioned(change, check.threshold))
+    expect check.pairs.map(pair => change_of(plan, pair)) == seen
+
+    shifted = run.shifts_of(index)
+    strays.retain(change => not shifted.has(change))
+    if shifted.is_empty() {
+      expect check.verdict == run.verdict(check.threshold, seen)
+      continue
+    }
+
+    :shifted(shifts) = check.verdict else panic("{check.threshold} should be shifted")
+    cut = stated_cut(check.threshold) else panic("only a threshold with a value can be shifted")
+    expect shifts.map(shift => (shift.steps, shift.pairs.map(pair => change_of(plan, pair))))
+      == shifted.group_by(change => change.cut() - cut).map((steps, group) => (steps, group))
+  }
+
+  expect report.undocumented.map(boundary => boundary.pairs.map(pair => change_of(plan, pair)))
+    == run.boundaries(strays)
+}
