@@ -6,8 +6,9 @@ import edges { Input, Plan, Point, Report, Threshold }
 import random { Rng }
 import ./model { Call, Values, ends_of, meets, values_at }
 
-// The function's outcome depends on which of the actual thresholds a point is above.
-pub data Case { plan: Plan, actual: List<Threshold> }
+// The function's outcome depends on which of the actual thresholds a point is above, and perhaps on
+// whether the sum of its values is over a limit, which makes a sloping boundary.
+pub data Case { plan: Plan, actual: List<Threshold>, sum_limit: Int? }
 
 pub fn Case.new(seed: Int) -> Case {
   var rng = random.new(seed)
@@ -23,10 +24,14 @@ pub fn Case.new(seed: Int) -> Case {
   if rng.chance(0.2) { actual.push(draw_threshold(edit rng, inputs)) }
 
   budget = 3 * documented.size + rng.below(if rng.chance(0.3) { 12 } else { 300 })
-  Case { plan: Plan { inputs, documented, budget, max_shift: rng.below(5), seed }, actual }
+  plan = Plan { inputs, documented, budget, max_shift: rng.below(5), seed }
+  middle = inputs.sum(input => ends_of(input).0 + ends_of(input).1) / 2
+  Case { plan, actual, sum_limit: if rng.chance(0.25) { middle + rng.below(5) } else { none } }
 }
 
 pub fn Case.outcome(self, values: Values) -> Text {
+  if @sum_limit is some(limit) and values.sum() > limit { return "over" }
+
   marks = @actual.map(threshold => {
     if not threshold.conditions.all(condition => meets(@plan, condition, values)) { return 0 }
 

@@ -1,6 +1,6 @@
 // Judges a run slowly and plainly, by the rules in NOTES.md, and compares that with its report.
 
-import edges { Category, Plan, Threshold, Verdict }
+import edges { Category, Pair, Plan, Threshold, Verdict }
 import ./cases { Case }
 import ./model { Call, Change, Values, axis_of, change_of, mentions, replaced, stated_cut }
 
@@ -166,4 +166,33 @@ test "every verdict and undocumented boundary is the one that the rules give" (s
 
   expect report.undocumented.map(boundary => boundary.pairs.map(pair => change_of(plan, pair)))
     == run.boundaries(strays)
+}
+
+// For each two outcomes that meet in a finding, its first pair, and its last if that's elsewhere.
+fn examples_of(plan: Plan, pairs: [Pair]) -> List<Change> {
+  changes = pairs.map(pair => change_of(plan, pair))
+  var chosen = List<Change>()
+  for change in changes {
+    kin = changes.filter(other => is_same_kind(change, other))
+    if kin[0] != change { continue }
+
+    chosen.push(change)
+    if kin.last() is some(last) and last.cut() != change.cut() { chosen.push(last) }
+  }
+
+  chosen
+}
+
+test "the examples show every finding, and none of them twice" (seed: Int) {
+  case = Case(seed)
+  (report, _) = case.run()
+  var findings = List<List<Pair>>()
+  for check in report.checks {
+    findings.push(check.pairs)
+    if check.verdict is :shifted(shifts) { findings.append(shifts.map(shift => shift.pairs)) }
+  }
+
+  findings.append(report.undocumented.map(boundary => boundary.pairs))
+  expected = Set.of(findings.flat_map(pairs => examples_of(case.plan, pairs))).keys()
+  expect report.examples().map(pair => change_of(case.plan, pair)) == expected
 }

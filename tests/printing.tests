@@ -85,3 +85,29 @@ test "the examples can be printed as tests, each of them once" {
 
     """
 }
+
+test "a report names every shift, and every category that lacks a threshold" {
+  plan = Plan {
+    inputs: [Input.integer("n", 0, 49), Input.category("kind", ["a", "b", "c"])],
+    documented: [
+      Threshold.at_least("n", 10),
+      Threshold.at_least("n", 30),
+      Threshold.depends_on("kind"),
+    ],
+  }
+
+  report = edges.explore(plan, point => {
+    n = point.integer("n")
+    if point.category("kind") == "a" { "{n >= 8 and n < 30}" } else { "{n >= 11}" }
+  })
+
+  expect "{report}" == """
+    shifted by -2: n >= 10
+      (n = 7, kind = a) gives false, but (n = 8, kind = a) gives true
+    shifted by +1: n >= 10
+      (n = 10, kind = b) gives false, but (n = 11, kind = b) gives true
+    never observed for kind = b, kind = c: n >= 30
+    confirmed: depends on kind
+    27 pairs from 150 probes, the whole space
+    """
+}
