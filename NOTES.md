@@ -3,6 +3,7 @@
 ## Open questions
 - **What is one step in a category?** SPEC.md doesn't say. Here it is a move to the next category in the order that they were declared. If any two categories differ, then so do two that are next to each other, so no change is lost.
 - **What if the budget is too small to try every threshold?** Both promises can't be kept then, so the run is refused before the first probe, and says how many probes it needs.
+- **Has a change been seen (rule 5) if the budget ran out before it was narrowed down to a pair?** Here it has, which is the safer reading. If two probes differ and no threshold could account for that, the report doesn't agree, and gives them as `unlocated`.
 
 ## Rules that must always hold
 1. Each pair that I'm given differs by one step in exactly one input, and my function really gave two different outcomes for it.
@@ -23,4 +24,6 @@
 - A threshold is only missing for a category if one of its pairs was tried again with just that category changed. Being hidden by an integer input, as a weight band is for a parcel that's too long, isn't flagged.
 - Undocumented pairs are grouped by their input and its value. But if the same two outcomes meet at more than five values of an input, with the same categories, they are one sloping boundary.
 - A sloping boundary that passes a threshold is only a shift if most of its pairs within `max_shift` of it lie at one value.
+- Two probes that aren't neighbors get the benefit of the doubt if a threshold might lie between them, if only one of them meets a threshold's condition, or if they differ in a category that a `depends_on` names and meet its conditions on the other inputs.
+- Only the first unlocated change is given, and only if there's no undocumented pair and no shift. It isn't a pair, so it isn't among the examples.
 - Asking a point for an input that wasn't declared, or as the wrong kind, panics.

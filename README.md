@@ -80,6 +80,8 @@ Before any probe, `explore` fails with `BadInput` or `BadThreshold` if the plan 
 | `:never_observed` | No change was seen there. |
 | `:out_of_range` | One of its sides is outside the input's range, so widen the range. |
 
+If the budget ran out before a change was narrowed down, `report.unlocated` may have two probes that differ with no threshold between them. The report then doesn't agree. Raise the budget to find the place.
+
 Unless `report.is_exhaustive`, the report comes from a sample. An undocumented special case in a tiny part of a large space, such as one value in a million, will probably be missed. A million probes of a cheap function take a few seconds, and up to about 1.5 GB if nearly all of them are in pairs.
 
 ## What's proved

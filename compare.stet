@@ -2,6 +2,7 @@
 
 import ./boundaries { Boundary }
 import ./probes { History, Pair }
+import ./regions { Unlocated }
 import ./shifts { Shift }
 import ./space { moved }
 import ./targets { Target }
@@ -27,7 +28,11 @@ pub type Verdict =
 
 pub data Category { input: Text, name: Text }
 
-internal data Comparison { checks: List<Check>, undocumented: List<Boundary> }
+internal data Comparison {
+  checks: List<Check>,
+  undocumented: List<Boundary>,
+  unlocated: Unlocated?,
+}
 
 // The pairs are the history's, in order of input and value.
 internal fn compare(
@@ -38,11 +43,15 @@ internal fn compare(
 ) -> Comparison {
   found = shifts.find(history, pairs, targets, max_shift)
   strays = found.others.filter(pair => not targets.any(target => target.documents(pair)))
+
+  // A stray pair or a shift splits a region, and probes on either side of it are bound to differ.
+  is_any_split = not strays.is_empty() or found.others.size < pairs.size
   Comparison {
     checks: List.filled_by(targets.size, index => {
       check(history, pairs, targets[index], found.by_target[index])
     }),
     undocumented: boundaries.group(strays),
+    unlocated: if is_any_split { none } else { regions.find_unlocated(history, targets) },
   }
 }
 

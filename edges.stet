@@ -6,6 +6,7 @@ import ./boundaries
 import ./compare
 import ./probes { History }
 import ./promises { is_within, must_try }
+import ./regions
 import ./report
 import ./search { Search }
 import ./shifts
@@ -25,6 +26,7 @@ pub type Flaw = targets.Flaw
 pub type Probe = probes.Probe
 pub type Pair = probes.Pair
 pub type Boundary = boundaries.Boundary
+pub type Unlocated = regions.Unlocated
 pub type Check = compare.Check
 pub type Verdict = compare.Verdict
 pub type Shift = shifts.Shift

@@ -4,6 +4,7 @@ import ./boundaries { Boundary }
 import ./compare { Check }
 import ./keeping
 import ./probes { History, Pair }
+import ./regions { Unlocated }
 import ./shifts { Shift }
 import ./targets { Target }
 
@@ -14,6 +15,9 @@ pub data Report {
   checks: List<Check>,
   // The changes that no threshold accounts for.
   undocumented: List<Boundary>,
+  // An undocumented change that was seen, but not narrowed down to a pair. It's only looked for if
+  // there are no undocumented pairs and no shifts.
+  unlocated: Unlocated? = none,
   probe_count: Int,
   // Whether every point was probed. If not, there may be changes that weren't found.
   is_exhaustive: Bool,
@@ -31,14 +35,17 @@ internal fn Report.of(history: History, targets: [Target], max_shift: Size) -> R
     pairs,
     checks: comparison.checks,
     undocumented: comparison.undocumented,
+    unlocated: comparison.unlocated,
     probe_count: history.outcomes.size,
     is_exhaustive: history.space.point_count() == history.outcomes.size,
   }
 }
 
-// Whether every threshold was confirmed, and no other change was found.
+// Whether every threshold was confirmed, and no other change was seen.
 pub fn Report.agrees(self) -> Bool {
-  @undocumented.is_empty() and @checks.all(check => check.verdict is :confirmed)
+  @undocumented.is_empty()
+    and @unlocated is none
+    and @checks.all(check => check.verdict is :confirmed)
 }
 
 // A few of the pairs, to keep as tests. For each threshold, shift and undocumented boundary, it has
@@ -84,6 +91,10 @@ pub fn Report.as_tests(self, function: Str) -> Text {
 Report is Shown {
   fn text(self) -> Text {
     var lines = @checks.flat_map(check_lines) + @undocumented.flat_map(boundary_lines)
+    if @unlocated is some(change) {
+      lines.append(["undocumented: a change that the budget was too small to locate", "  {change}"])
+    }
+
     coverage = if @is_exhaustive { "the whole space" } else { "a sample of the space" }
     found = @pairs.size.with_noun("pair", "pairs")
     lines.push("{found} from {@probe_count.with_noun("probe", "probes")}, {coverage}")

@@ -184,3 +184,30 @@ internal fn Target.miss(self, pair: Pair, max_shift: Size) -> Int? {
   offset = pair.cut() - try @cut()
   if 1 <= offset.abs() <= max_shift and @applies_to(pair) { Int(offset) } else { none }
 }
+
+// Where a position lies, as far as one threshold is concerned.
+internal type Side =
+  // It fails the conditions on this other axis.
+  | excluded_by(Int)
+  | below
+  | above
+  // The threshold has no value, so any step in its input may change the answer.
+  | at(Int)
+
+// If two positions are on the same side, then going from one to the other an input at a time never
+// takes a step that this threshold documents.
+internal fn Target.side_of(self, position: Position) -> Side {
+  for axis, value in position {
+    if axis != @axis and not @scope[axis].has(value) { return :excluded_by(axis) }
+  }
+
+  value = position[@axis]
+  if @cut() is some(cut) {
+    return if value <= cut { :below } else { :above }
+  }
+
+  match @scope[@axis] {
+    :integers(range) => :at(value.clamp(range.low, range.high))
+    :categories(_) => :at(value)
+  }
+}

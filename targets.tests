@@ -56,3 +56,15 @@ test "a refusal quotes the threshold" {
     == `can't check "age <= 5 when class is a or b and km is 1 to 9": `
       + "a isn't one of the input's categories"
 }
+
+test "a threshold only has two sides where its conditions are met" {
+  target = Target(travel(), Threshold.at_least("age", 18).when("class", ["first"]))
+  expect [17, 18].map(age => target.side_of([age, 1, 1])) == [:below, :above]
+  expect [17, 18].map(age => target.side_of([age, 1, 0])) == [:excluded_by(2), :excluded_by(2)]
+}
+
+test "a threshold with no value sets apart each value within its conditions" {
+  target = Target(travel(), Threshold.depends_on("age").when_between("age", 10, 12))
+  expect [0, 10, 11, 12, 99].map(age => target.side_of([age, 1, 0]))
+    == [:at(10), :at(10), :at(11), :at(12), :at(12)]
+}

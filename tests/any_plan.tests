@@ -1,6 +1,6 @@
 // The rules in NOTES.md, on plans with every kind of input, threshold and condition.
 
-import edges { Plan }
+import edges { Input, Plan }
 import ./cases { Case }
 import ./model { axis_of, change_of, ends_of, meets, replaced }
 
@@ -48,7 +48,7 @@ test "any plan gives the same calls and the same report again" (seed: Int) {
 }
 
 test "another seed samples other points" {
-  plan = Plan { inputs: [edges.Input.integer("n", 0, 1_000_000)], budget: 20 }
+  plan = Plan { inputs: [Input.integer("n", 0, 1_000_000)], budget: 20 }
   calls = [0, 1].map(seed => cases.run(Plan { ..plan, seed }, _ => "same").1)
   expect calls[0] != calls[1]
 }

@@ -1,0 +1,95 @@
+// Changes that were seen, but that the budget was too small to narrow down to a pair.
+
+import edges { Input, Plan, Threshold }
+import ./cases { Case }
+import ./model { Call, Values, axis_of, meets, mentions, replaced, values_at }
+
+test "an outcome that no threshold accounts for is flagged before its boundary is found" {
+  plan = Plan {
+    inputs: [Input.integer("n", 0, 1_000_000)],
+    documented: [Threshold.at_least("n", 18)],
+    budget: 10,
+  }
+
+  report =
+    edges.explore(plan, point => "{point.integer("n") >= 18} {point.integer("n") >= 400_000}")
+  expect not report.agrees() and report.undocumented.is_empty()
+  expect "{report}" == """
+    confirmed: n >= 18
+    undocumented: a change that the budget was too small to locate
+      (n = 18) gives true false, but (n = 818897) gives true true
+    1 pair from 10 probes, a sample of the space
+    """
+}
+
+test "a report never agrees once a rare outcome has been seen, however late in the run" {
+  plan = Plan {
+    inputs: [Input.integer("x", 0, 1_000_000), Input.integer("y", 0, 1_000_000)],
+    documented: [Threshold.at_least("x", 18)],
+    budget: 200,
+    seed: each(0..100),
+  }
+
+  var was_seen = false
+  report = edges.explore(plan, point => {
+    is_rare = 500_000 < point.integer("x") < 550_000 and 300_000 < point.integer("y") < 700_000
+    if is_rare { was_seen = true }
+    if is_rare { "rare" } else { "{point.integer("x") >= 18}" }
+  })
+
+  expect report.agrees() == not was_seen
+}
+
+// Whether the documentation allows a change on the way, going an input at a time.
+fn crosses_a_threshold(plan: Plan, start: Values, end: Values) -> Bool {
+  var corner = copy start
+  for axis in 0..start.size {
+    for value in min(start[axis], end[axis])..max(start[axis], end[axis]) {
+      lower = replaced(corner, axis, value)
+      if plan.documented.any(threshold => mentions(plan, threshold, lower, axis)) { return true }
+    }
+
+    corner[axis] = end[axis]
+  }
+
+  false
+}
+
+test "an unlocated change is real, and right documentation would have mentioned it" (seed: Int) {
+  case = Case(seed)
+  (report, calls) = case.run()
+  change = report.unlocated else return
+  [first, second] = [change.first, change.second].map(probe => {
+    Call { values: values_at(case.plan, probe.point), outcome: probe.outcome }
+  }) else panic("there are two")
+
+  expect calls.has(first) and calls.has(second) and first.outcome != second.outcome
+  expect not crosses_a_threshold(case.plan, first.values, second.values)
+  expect not report.agrees() and report.undocumented.is_empty() and not report.is_exhaustive
+  expect report.checks.all(check => check.verdict is not :shifted(_))
+}
+
+// Whether NOTES.md gives two calls the benefit of the doubt, other than for a threshold between
+// them.
+fn are_excused(plan: Plan, a: Values, b: Values) -> Bool {
+  plan.documented.any(threshold => {
+    axis = axis_of(plan, threshold.input)
+    threshold.conditions.any(condition => meets(plan, condition, a) != meets(plan, condition, b))
+      or (plan.inputs[axis].is_category() and a[axis] != b[axis])
+  })
+}
+
+test "if a report agrees, the documentation accounts for any two calls that differ" (seed: Int) {
+  case = Case(seed)
+  plan = Plan { ..case.plan, budget: min(case.plan.budget, 40) }
+  (report, calls) = cases.run(plan, values => case.outcome(values))
+  if not report.agrees() { return }
+
+  for index, a in calls {
+    for b in calls[..index] {
+      expect a.outcome == b.outcome
+        or crosses_a_threshold(plan, a.values, b.values)
+        or are_excused(plan, a.values, b.values)
+    }
+  }
+}
