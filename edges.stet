@@ -56,9 +56,9 @@ BudgetTooSmall is Shown {
 
 // Probes a function, and reports where its outcome changes. `outcome_at` calls the function at a
 // point, and names the class of its output. It's called at most once for each point, and if it
-// fails, so does the exploration.
+// fails, so does the exploration. Nothing else, such as the clock, has any effect on the report.
 pub fn explore<E>(plan: Plan, outcome_at: fn(Point) -> Text fails E) -> Report
-    fails BadInput | BadThreshold | BudgetTooSmall | E {
+    fails BadInput | BadThreshold | BudgetTooSmall | E uses nothing {
   claim before ask(point, _) { is_within(plan.inputs, point.position) }
   claim ask.calls.size <= plan.budget
 
@@ -127,7 +127,9 @@ fn probe<E>(edit history: History, position: Position, outcome_at: fn(Point) -> 
 }
 
 // A claim can't name a closure's calls, so every call of the user's function goes through here.
-fn ask<E>(point: Point, outcome_at: fn(Point) -> Text fails E) -> Text fails E { outcome_at(point) }
+internal fn ask<E>(point: Point, outcome_at: fn(Point) -> Text fails E) -> Text fails E {
+  outcome_at(point)
+}
 
 spec fn was_answered(position: [Int], outcome: Str) -> Bool {
   any ask(point, _) returned answer { point.position == position and answer == outcome }

@@ -33,6 +33,13 @@ test "a function of no inputs is called once" {
   expect found.probe_count == 1 and found.is_exhaustive and found.pairs.is_empty()
 }
 
+test "the function may use ports, though the search uses none" {
+  start = Clock.now()
+  found =
+    explore(ticket_plan(8), point => if Clock.now() < start { "early" } else { ticket(point) })
+  expect found == explore(ticket_plan(8), ticket)
+}
+
 data Offline {}
 
 test "the function's failure stops the exploration" {

@@ -1,6 +1,7 @@
 // This file is only here for its proofs, and the package's users can't import it.
 
 import ./edges { Plan, Point, Report }
+import ./promises { is_within }
 
 pub data Refused {}
 
@@ -10,6 +11,30 @@ pub port AnyFunction {
 }
 
 // A function that takes a closure is only proved for its callers. This one passes any plan.
+//
+// The claims on `explore` can only name its calls of `ask`. These name the function's own calls,
+// however they are made.
 pub fn explore_anything(plan: Plan) -> Report {
+  claim before AnyFunction.outcome_at(point) { is_within(plan.inputs, point.position) }
+  claim AnyFunction.outcome_at.calls.size <= plan.budget
+
+  // There's one for each call of `ask`, so none goes round it.
+  claim before AnyFunction.outcome_at(_) {
+    AnyFunction.outcome_at.calls.size == edges.ask.calls.size
+  }
+
+  claim AnyFunction.outcome_at.calls.size == edges.ask.calls.size
+
   edges.explore(plan, point => AnyFunction.outcome_at(point))
+}
+
+// What the claims say of `ask` is true of the function, since it passes on the point and the
+// answer.
+pub fn ask_anything(point: Point) -> Text {
+  claim AnyFunction.outcome_at.calls.size == 1
+  claim before AnyFunction.outcome_at(given) { given == point }
+  claim if succeeds { AnyFunction.outcome_at returned result }
+  claim fails == AnyFunction.outcome_at failed _
+
+  edges.ask(point, given => AnyFunction.outcome_at(given))
 }
