@@ -5,7 +5,7 @@ pub module
 import ./boundaries
 import ./compare
 import ./probes { History }
-import ./promises { is_within, must_try }
+import ./promises { must_try }
 import ./regions
 import ./report
 import ./search { Search }
@@ -59,7 +59,7 @@ BudgetTooSmall is Shown {
 // fails, so does the exploration. Nothing else, such as the clock, has any effect on the report.
 pub fn explore<E>(plan: Plan, outcome_at: fn(Point) -> Text fails E) -> Report
     fails BadInput | BadThreshold | BudgetTooSmall | E uses nothing {
-  claim before ask(point, _) { is_within(plan.inputs, point.position) }
+  claim before ask(point, _) { point.is_in(plan.inputs) }
   claim ask.calls.size <= plan.budget
 
   // Each pair's outcomes are ones that the function gave at its points.
@@ -121,6 +121,20 @@ pub fn explore<E>(plan: Plan, outcome_at: fn(Point) -> Text fails E) -> Report
 // Calls the function at a position, unless its answer there is already known.
 fn probe<E>(edit history: History, position: Position, outcome_at: fn(Point) -> Text fails E)
     fails E {
+  claim identical(history.space, old history.space)
+  claim ask.calls.size == if (old history).outcomes.has(position) { 0 } else { 1 }
+
+  // The answer is recorded, and the earlier ones are kept.
+  claim if succeeds {
+    history.outcomes.has(position)
+      and history.outcomes.size == old history.outcomes.size + ask.calls.size
+  }
+
+  claim every known, outcome in old history.outcomes { history.outcomes.get(known) == outcome }
+  claim every known, outcome in history.outcomes {
+    (old history).outcomes.get(known) == outcome or was_answered(known, outcome)
+  }
+
   if history.outcomes.has(position) { return }
   point = Point(history.space, position)
   history.record(Probe { point, outcome: ask(point, outcome_at) })

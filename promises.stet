@@ -15,6 +15,19 @@ internal spec fn is_within(inputs: [Input], position: [Int]) -> Bool {
     and every axis in 0..inputs.size { is_allowed(inputs[axis], position[axis]) }
 }
 
+// Whether a name picks out one input, and one of its categories.
+internal spec fn is_unambiguous(inputs: [Input]) -> Bool {
+  has_no_repeat(inputs.map(input => input.name)) and every input in inputs {
+    if input.domain is :categories(names) { has_no_repeat(names) }
+  }
+}
+
+internal spec fn has_no_repeat(names: [Text]) -> Bool {
+  every later in 0..names.size {
+    every earlier in 0..later { names[earlier] != names[later] }
+  }
+}
+
 // Whether upper is one step above lower on this axis, and the same on every other.
 internal spec fn is_one_step(lower: [Int], upper: [Int], axis: Int) -> Bool {
   lower.size == upper.size

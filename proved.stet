@@ -1,7 +1,6 @@
 // This file is only here for its proofs, and the package's users can't import it.
 
 import ./edges { Plan, Point, Report }
-import ./promises { is_within }
 
 pub data Refused {}
 
@@ -15,7 +14,7 @@ pub port AnyFunction {
 // The claims on `explore` can only name its calls of `ask`. These name the function's own calls,
 // however they are made.
 pub fn explore_anything(plan: Plan) -> Report {
-  claim before AnyFunction.outcome_at(point) { is_within(plan.inputs, point.position) }
+  claim before AnyFunction.outcome_at(point) { point.is_in(plan.inputs) }
   claim AnyFunction.outcome_at.calls.size <= plan.budget
 
   // There's one for each call of `ask`, so none goes round it.

@@ -1,5 +1,7 @@
 // The inputs of a function, and the points that they span.
 
+import ./promises { has_no_repeat, is_unambiguous, is_within }
+
 // One input of the function that is being probed.
 pub type Input { pub readonly name: Text, pub readonly domain: Domain }
 
@@ -62,10 +64,13 @@ BadInput is Shown {
 
 // Every Point holds its Space, so the inputs are shared and not copied.
 internal type Space { internal readonly inputs: Frozen<List<Input>> }
+  claim is_unambiguous(@inputs)
 
 Space is Equal
 
 internal fn Space.new(inputs: [Input]) -> Space fails BadInput {
+  claim if succeeds { identical(result.inputs[..], inputs) }
+
   if first_repeat(inputs.map(input => input.name)) is some(name) { fail :repeated_name(name) }
 
   for input in inputs {
@@ -79,8 +84,13 @@ internal fn Space.new(inputs: [Input]) -> Space fails BadInput {
 }
 
 fn first_repeat(names: [Text]) -> Text? {
+  claim (result is none) == has_no_repeat(names)
+
   var seen = Set<Text>()
-  for name in names {
+  for done, name in names {
+    invariant has_no_repeat(names[..done])
+    invariant every other: Text { seen.has(other) == names[..done].has(other) }
+
     if not seen.add(name) { return name }
   }
 
@@ -127,6 +137,7 @@ internal fn Space.after(self, take position: Position) -> Position? {
 
 // The arguments for one call of the function.
 pub type Point { internal readonly space: Space, internal readonly position: Position }
+  claim is_within(@space.inputs, @position)
 
 Point is Equal
 
@@ -136,9 +147,19 @@ internal fn Point.new(take space: Space, take position: Position) -> Point {
   Point { space, position }
 }
 
+// Whether a point has just these inputs, and is inside their ranges.
+internal spec fn Point.is_in(self, inputs: [Input]) -> Bool {
+  identical(@space.inputs[..], inputs) and is_within(inputs, @position)
+}
+
 // Returns the value of an integer input. It's a mistake to ask for one that wasn't declared.
 pub fn Point.integer(self, name: Str) -> Int {
   require @space.inputs.any(input => input.name == name and not input.is_category())
+  claim every axis, input in @space.inputs {
+    if input.name == name {
+      result == @position[axis] and input.domain is :integers(low, high) and low <= result <= high
+    }
+  }
 
   @position[@axis_named(name)]
 }
@@ -146,6 +167,11 @@ pub fn Point.integer(self, name: Str) -> Int {
 // Returns the value of a categorical input. It's a mistake to ask for one that wasn't declared.
 pub fn Point.category(self, name: Str) -> Text {
   require @space.inputs.any(input => input.name == name and input.is_category())
+  claim every axis, input in @space.inputs {
+    if input.name == name {
+      input.domain is :categories(names) and result == names[@position[axis]]
+    }
+  }
 
   axis = @axis_named(name)
   @space.inputs[axis].value_text(@position[axis])
