@@ -1,7 +1,7 @@
 // A slow, plain reading of SPEC.md and NOTES.md. It sees only the plan and the calls that the
 // function got, and uses none of the package's own reasoning.
 
-import edges { Condition, Input, Pair, Plan, Point, Threshold }
+import edges { Condition, Input, Pair, Plan, Point, Probe, Threshold }
 
 // A value for each input, where a category's is its place in the list.
 pub type Values = List<Int>
@@ -44,11 +44,15 @@ pub fn meets(plan: Plan, condition: Condition, values: Values) -> Bool {
   }
 }
 
+pub fn call_of(plan: Plan, probe: Probe) -> Call {
+  Call { values: values_at(plan, probe.point), outcome: probe.outcome }
+}
+
 pub fn change_of(plan: Plan, pair: Pair) -> Change {
   Change {
     axis: axis_of(plan, pair.input()),
-    lower: Call { values: values_at(plan, pair.lower.point), outcome: pair.lower.outcome },
-    upper: Call { values: values_at(plan, pair.upper.point), outcome: pair.upper.outcome },
+    lower: call_of(plan, pair.lower),
+    upper: call_of(plan, pair.upper),
   }
 }
 

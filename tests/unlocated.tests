@@ -2,7 +2,7 @@
 
 import edges { Input, Plan, Threshold }
 import ./cases { Case }
-import ./model { Call, Values, axis_of, meets, mentions, replaced, values_at }
+import ./model { Values, axis_of, call_of, meets, mentions, replaced }
 
 test "an outcome that no threshold accounts for is flagged before its boundary is found" {
   plan = Plan {
@@ -55,18 +55,22 @@ fn crosses_a_threshold(plan: Plan, start: Values, end: Values) -> Bool {
   false
 }
 
+// The case's plan with each of the smallest budgets, so that some run ends just after a difference.
+fn short_plans(case: Case) -> List<Plan> {
+  List.filled_by(16, spare => Plan { ..case.plan, budget: 3 * case.plan.documented.size + spare })
+}
+
 test "an unlocated change is real, and right documentation would have mentioned it" (seed: Int) {
   case = Case(seed)
-  (report, calls) = case.run()
-  change = report.unlocated else return
-  [first, second] = [change.first, change.second].map(probe => {
-    Call { values: values_at(case.plan, probe.point), outcome: probe.outcome }
-  }) else panic("there are two")
-
-  expect calls.has(first) and calls.has(second) and first.outcome != second.outcome
-  expect not crosses_a_threshold(case.plan, first.values, second.values)
-  expect not report.agrees() and report.undocumented.is_empty() and not report.is_exhaustive
-  expect report.checks.all(check => check.verdict is not :shifted(_))
+  for plan in short_plans(case) {
+    (report, calls) = cases.run(plan, values => case.outcome(values))
+    change = report.unlocated else continue
+    (first, second) = (call_of(plan, change.first), call_of(plan, change.second))
+    expect calls.has(first) and calls.has(second) and first.outcome != second.outcome
+    expect not crosses_a_threshold(plan, first.values, second.values)
+    expect not report.agrees() and report.undocumented.is_empty() and not report.is_exhaustive
+    expect report.checks.all(check => check.verdict is not :shifted(_))
+  }
 }
 
 // Whether NOTES.md gives two calls the benefit of the doubt, other than for a threshold between
@@ -81,15 +85,16 @@ fn are_excused(plan: Plan, a: Values, b: Values) -> Bool {
 
 test "if a report agrees, the documentation accounts for any two calls that differ" (seed: Int) {
   case = Case(seed)
-  plan = Plan { ..case.plan, budget: min(case.plan.budget, 40) }
-  (report, calls) = cases.run(plan, values => case.outcome(values))
-  if not report.agrees() { return }
+  for plan in short_plans(case) + [Plan { ..case.plan, budget: min(case.plan.budget, 40) }] {
+    (report, calls) = cases.run(plan, values => case.outcome(values))
+    if not report.agrees() { continue }
 
-  for index, a in calls {
-    for b in calls[..index] {
-      expect a.outcome == b.outcome
-        or crosses_a_threshold(plan, a.values, b.values)
-        or are_excused(plan, a.values, b.values)
+    for index, a in calls {
+      for b in calls[..index] {
+        expect a.outcome == b.outcome
+          or crosses_a_threshold(plan, a.values, b.values)
+          or are_excused(plan, a.values, b.values)
+      }
     }
   }
 }
