@@ -1,7 +1,8 @@
 // What the function answered, and the neighboring pairs among those answers.
 
-import ./promises { is_one_step }
-import ./space { Point, Position, Space, moved }
+import ./promises { is_one_step, mentions }
+import ./space { Input, Point, Position, Space, moved }
+import ./thresholds { Threshold }
 
 // One call of the function.
 pub data Probe { point: Point, outcome: Text }
@@ -13,6 +14,7 @@ Probe is Shown {
 // Two probes with different outcomes. The upper is one step above the lower in one input.
 pub type Pair { pub readonly lower: Probe, pub readonly upper: Probe, internal readonly axis: Int }
   claim is_one_step(@lower.point.position, @upper.point.position, @axis)
+  claim identical(@lower.point.space, @upper.point.space)
   claim @lower.outcome != @upper.outcome
 
 Pair is Equal
@@ -26,6 +28,10 @@ pub fn Pair.input(self) -> Text { @lower.point.space.inputs[@axis].name }
 
 // A cut is the place between two neighboring values of an input, and is named by the lower one.
 internal fn Pair.cut(self) -> Int { @lower.point.position[@axis] }
+
+internal spec fn Pair.is_mentioned_by(self, inputs: [Input], threshold: Threshold) -> Bool {
+  mentions(inputs, threshold, @lower.point.position, @upper.point.position, @axis)
+}
 
 // Every answer so far. A pair is noticed as soon as both of its points have been probed, whatever
 // the search meant them for.
@@ -43,6 +49,7 @@ internal fn History.new(take space: Space) -> History { History { space } }
 
 internal fn History.record(edit self, probe: Probe) {
   require not @outcomes.has(probe.point.position)
+  proved require identical(probe.point.space, @space)
 
   claim @outcomes.size == old @outcomes.size + 1 and identical(@space, old @space)
   claim @outcomes.get(probe.point.position) == probe.outcome

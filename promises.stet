@@ -1,7 +1,7 @@
 // The words that the claims use. They are written from SPEC.md, and call none of the search's code.
 
 import ./space { Input }
-import ./thresholds { Threshold }
+import ./thresholds { Condition, Threshold }
 
 internal spec fn is_allowed(input: Input, value: Int) -> Bool {
   match input.domain {
@@ -34,6 +34,46 @@ internal spec fn is_one_step(lower: [Int], upper: [Int], axis: Int) -> Bool {
     and 0 <= axis < lower.size
     and upper[axis] == lower[axis] + 1
     and every other in 0..lower.size { other == axis or upper[other] == lower[other] }
+}
+
+// Whether a condition lets an input have a value, as any condition on another input does.
+internal spec fn permits(condition: Condition, input: Input, value: Int) -> Bool {
+  match condition {
+    :between(name, low, high) => name != input.name or low <= value <= high
+    :among(name, wanted) => name != input.name or {
+      input.domain is :categories(names) and 0 <= value < names.size and wanted.has(names[value])
+    }
+  }
+}
+
+internal spec fn is_in_scope(conditions: [Condition], input: Input, value: Int) -> Bool {
+  is_allowed(input, value) and every condition in conditions { permits(condition, input, value) }
+}
+
+// Whether a position is in range, and meets all of a threshold's conditions.
+internal spec fn applies_at(inputs: [Input], threshold: Threshold, position: [Int]) -> Bool {
+  position.size == inputs.size and every axis in 0..inputs.size {
+    is_in_scope(threshold.conditions, inputs[axis], position[axis])
+  }
+}
+
+// Whether a threshold says that the answer changes on the step from lower to upper on this axis.
+internal spec fn mentions(
+  inputs: [Input],
+  threshold: Threshold,
+  lower: [Int],
+  upper: [Int],
+  axis: Int,
+) -> Bool {
+  0 <= axis < inputs.size
+    and inputs[axis].name == threshold.input
+    and applies_at(inputs, threshold, lower)
+    and applies_at(inputs, threshold, upper)
+    and match threshold.rule {
+      :at_least(stated) => upper[axis] == stated
+      :at_most(stated) => lower[axis] == stated
+      :any_change => true
+    }
 }
 
 // Whether this value on this axis is a threshold's own or one beside it, and the range allows it.

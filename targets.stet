@@ -1,7 +1,7 @@
 // Thresholds that have been checked against the inputs, and placed in their space.
 
 import ./probes { Pair }
-import ./promises { covers }
+import ./promises { applies_at, covers, has_no_repeat, is_allowed, is_in_scope, permits }
 import ./space { Input, Position, Range, Space, moved }
 import ./thresholds { Condition, Threshold }
 
@@ -46,16 +46,17 @@ internal fn Target.new(space: Space, threshold: Threshold) -> Target fails BadTh
 }
 
 fn place(space: Space, threshold: Threshold) -> Target fails Flaw {
+  claim if succeeds { result.threshold == threshold and result.is_in(space) }
+
   axis = space.axis_named(threshold.input) else fail :unknown_input(threshold.input)
   has_value = threshold.value() is not none
   if has_value and space.inputs[axis].is_category() { fail :not_an_integer(threshold.input) }
 
   var scope = space.inputs.map(Values.of_input)
-  for condition in threshold.conditions {
-    name = match condition {
-      :among(input, _) | :between(input, _, _) => input
-    }
+  for done, condition in threshold.conditions {
+    invariant is_scope_of(scope, space.inputs, threshold.conditions[..done])
 
+    name = condition.input()
     limited = space.axis_named(name) else fail :unknown_input(name)
     if has_value and limited == axis { fail :condition_on_itself }
     scope[limited].limit(space.inputs[limited], condition)
@@ -66,6 +67,8 @@ fn place(space: Space, threshold: Threshold) -> Target fails Flaw {
 }
 
 fn Values.of_input(input: Input) -> Values {
+  claim every value: Int { result.has(value) == is_allowed(input, value) }
+
   match input.domain {
     :integers(_, _) => :integers(input.range())
     :categories(names) => :categories(Set.of(List.filled_by(names.size, index => index)))
@@ -73,6 +76,14 @@ fn Values.of_input(input: Input) -> Values {
 }
 
 fn Values.limit(edit self, input: Input, condition: Condition) fails Flaw {
+  proved require condition.input() == input.name
+  proved require if input.domain is :categories(names) { has_no_repeat(names) }
+  claim if succeeds {
+    every value: Int {
+      @has(value) == ((old self).has(value) and permits(condition, input, value))
+    }
+  }
+
   match condition {
     :between(_, low, high) => {
       :integers(range) = self else fail :not_an_integer(input.name)
@@ -107,8 +118,18 @@ fn Values.typical(self) -> Int {
   }
 }
 
+// Whether a target's axis and scope say just what its threshold does.
 internal spec fn Target.is_in(self, space: Space) -> Bool {
   space.inputs.find_where(input => input.name == @threshold.input) == @axis
+    and is_scope_of(@scope, space.inputs, @threshold.conditions)
+}
+
+spec fn is_scope_of(scope: [Values], inputs: [Input], conditions: [Condition]) -> Bool {
+  scope.size == inputs.size and every axis in 0..inputs.size {
+    every value: Int {
+      scope[axis].has(value) == is_in_scope(conditions, inputs[axis], value)
+    }
+  }
 }
 
 // The probes that are promised for all the thresholds. Those that are close together may share
@@ -166,6 +187,12 @@ internal fn Target.reachable_cut(self, space: Space) -> Int? {
 
 // Whether a pair is a change that this threshold claims.
 internal fn Target.documents(self, pair: Pair) -> Bool {
+  spec space = pair.lower.point.space
+
+  claim if @is_in(space) { result == pair.is_mentioned_by(space.inputs, @threshold) }
+
+  proof admits_where_it_applies(self, space, pair.lower.point.position)
+  proof admits_where_it_applies(self, space, pair.upper.point.position)
   (if @cut() is some(cut) { pair.cut() == cut } else { true }) and @applies_to(pair)
 }
 
@@ -176,6 +203,12 @@ fn Target.applies_to(self, pair: Pair) -> Bool {
 
 fn Target.admits(self, position: Position) -> Bool {
   every axis in 0..position.size { @scope[axis].has(position[axis]) }
+}
+
+proof fn admits_where_it_applies(target: Target, space: Space, position: Position) {
+  claim if target.is_in(space) and position.size == space.inputs.size {
+    target.admits(position) == applies_at(space.inputs, target.threshold, position)
+  }
 }
 
 // How far above the claimed cut a pair is, if the threshold applies to it, and it's off by at least

@@ -11,6 +11,12 @@ pub type Rule = at_least(Int) | at_most(Int) | any_change
 // Each case starts with the name of an input.
 pub type Condition = among(Text, List<Text>) | between(Text, Int, Int)
 
+internal fn Condition.input(self) -> Text {
+  match self {
+    :among(input, _) | :between(input, _, _) => input
+  }
+}
+
 // "From 18 on": the answer changes between value - 1 and value.
 pub fn Threshold.at_least(take input: Text, value: Int) -> Threshold {
   Threshold { input, rule: :at_least(value) }
