@@ -5,7 +5,7 @@ pub module
 import ./boundaries
 import ./compare
 import ./probes { History }
-import ./promises { must_try }
+import ./promises { applies_at, must_try }
 import ./regions
 import ./report
 import ./search { Search }
@@ -73,13 +73,7 @@ pub fn explore<E>(plan: Plan, outcome_at: fn(Point) -> Text fails E) -> Report
   // Each threshold is tried at its value and on both sides, where the range allows.
   claim if succeeds {
     every threshold in plan.documented {
-      every axis: Int {
-        every value: Int {
-          if must_try(plan.inputs, threshold, axis, value) {
-            any ask(point, _) returned _ { point.position.get(axis) == value }
-          }
-        }
-      }
+      any base: Position { was_tried_from(base, plan.inputs, threshold) }
     }
   }
 
@@ -115,6 +109,14 @@ pub fn explore<E>(plan: Plan, outcome_at: fn(Point) -> Text fails E) -> Report
     }
   }
 
+  prove every tried in promised {
+    any ask(point, _) returned _ { point.position == tried }
+  }
+
+  prove every index, target in placed {
+    was_tried_from(target.base(), plan.inputs, plan.documented[index])
+  }
+
   Report.of(history, placed, plan.max_shift)
 }
 
@@ -147,6 +149,21 @@ internal fn ask<E>(point: Point, outcome_at: fn(Point) -> Text fails E) -> Text 
 
 spec fn was_answered(position: [Int], outcome: Str) -> Bool {
   any ask(point, _) returned answer { point.position == position and answer == outcome }
+}
+
+// Whether the calls tried all that they must for a threshold. Those calls meet its conditions, and
+// are the same as the base in every other input.
+spec fn was_tried_from(base: [Int], inputs: [Input], threshold: Threshold) -> Bool {
+  base.size == inputs.size and every axis: Int {
+    every value: Int {
+      if must_try(inputs, threshold, axis, value) {
+        any ask(point, _) returned _ {
+          point.position == base.with_item_at(axis, value)
+            and applies_at(inputs, threshold, point.position)
+        }
+      }
+    }
+  }
 }
 
 // The history has one entry for each call so far, and nothing that wasn't an answer.

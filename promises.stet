@@ -86,12 +86,19 @@ internal spec fn must_try(inputs: [Input], threshold: Threshold, axis: Int, valu
     }
 }
 
-// Whether some positions try all that they must for a threshold.
-internal spec fn covers(positions: [List<Int>], inputs: [Input], threshold: Threshold) -> Bool {
-  every axis: Int {
+// Whether some positions try all that they must for a threshold. Those meet its conditions, and are
+// the same as the base in every other input.
+internal spec fn covers_from(
+  base: [Int],
+  positions: [List<Int>],
+  inputs: [Input],
+  threshold: Threshold,
+) -> Bool {
+  base.size == inputs.size and every axis: Int {
     every value: Int {
       if must_try(inputs, threshold, axis, value) {
-        any position in positions { position.get(axis) == value }
+        applies_at(inputs, threshold, base.with_item_at(axis, value))
+          and positions.has(base.with_item_at(axis, value))
       }
     }
   }

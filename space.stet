@@ -65,6 +65,7 @@ BadInput is Shown {
 // Every Point holds its Space, so the inputs are shared and not copied.
 internal type Space { internal readonly inputs: Frozen<List<Input>> }
   claim is_unambiguous(@inputs)
+  claim every input in @inputs { input.range().low <= input.range().high }
 
 Space is Equal
 

@@ -1,7 +1,7 @@
 // Thresholds that have been checked against the inputs, and placed in their space.
 
 import ./probes { Pair }
-import ./promises { applies_at, covers, has_no_repeat, is_allowed, is_in_scope, permits }
+import ./promises { applies_at, covers_from, has_no_repeat, is_allowed, is_in_scope, permits }
 import ./space { Input, Position, Range, Space, moved }
 import ./thresholds { Condition, Threshold }
 
@@ -55,6 +55,9 @@ fn place(space: Space, threshold: Threshold) -> Target fails Flaw {
   var scope = space.inputs.map(Values.of_input)
   for done, condition in threshold.conditions {
     invariant is_scope_of(scope, space.inputs, threshold.conditions[..done])
+    invariant every values in scope { not values.is_empty() }
+    invariant not has_value
+      or every earlier in threshold.conditions[..done] { earlier.input() != threshold.input }
 
     name = condition.input()
     limited = space.axis_named(name) else fail :unknown_input(name)
@@ -112,6 +115,8 @@ internal fn Values.has(self, value: Int) -> Bool {
 }
 
 fn Values.typical(self) -> Int {
+  claim if not @is_empty() { @has(result) and result == @held_at() }
+
   match self {
     :integers(range) => range.middle()
     :categories(indexes) => indexes.key_at(0)
@@ -122,6 +127,9 @@ fn Values.typical(self) -> Int {
 internal spec fn Target.is_in(self, space: Space) -> Bool {
   space.inputs.find_where(input => input.name == @threshold.input) == @axis
     and is_scope_of(@scope, space.inputs, @threshold.conditions)
+    and (every values in @scope { not values.is_empty() })
+    and (@threshold.rule is :any_change
+      or every condition in @threshold.conditions { condition.input() != @threshold.input })
 }
 
 spec fn is_scope_of(scope: [Values], inputs: [Input], conditions: [Condition]) -> Bool {
@@ -136,13 +144,11 @@ spec fn is_scope_of(scope: [Values], inputs: [Input], conditions: [Condition]) -
 // some.
 internal fn promised_probes(space: Space, targets: [Target]) -> List<Position> {
   proved require every target in targets { target.is_in(space) }
-  claim every target in targets { covers(result, space.inputs, target.threshold) }
+  claim every target in targets { target.is_covered_by(result, space) }
 
   var positions = Set<Position>()
   for done, target in targets {
-    invariant every earlier in targets[..done] {
-      covers(positions.keys(), space.inputs, earlier.threshold)
-    }
+    invariant every earlier in targets[..done] { earlier.is_covered_by(positions.keys(), space) }
 
     positions.extend(target.promised(space))
   }
@@ -150,14 +156,30 @@ internal fn promised_probes(space: Space, targets: [Target]) -> List<Position> {
   positions.keys()
 }
 
+internal spec fn Target.is_covered_by(self, positions: [Position], space: Space) -> Bool {
+  covers_from(@base(), positions, space.inputs, @threshold)
+}
+
+// Where the other inputs are held for a threshold's promised probes.
+internal spec fn Target.base(self) -> [Int] { @scope.map(values => values.held_at()) }
+
+spec fn Values.held_at(self) -> Int {
+  match self {
+    :integers(range) => (range.low + range.high).floor_div(2)
+    :categories(indexes) => indexes.keys().first() else 0
+  }
+}
+
 // The probes that are promised for a threshold: its value and both sides, where the range allows.
 fn Target.promised(self, space: Space) -> List<Position> {
   proved require @is_in(space)
-  claim covers(result, space.inputs, @threshold)
+  claim @is_covered_by(result, space)
 
   value = @threshold.value() else return []
   range = space.range(@axis)
   base = @scope.map(values => values.typical())
+  prove base == @base()
+  prove applies_at(space.inputs, @threshold, base)
 
   var positions = List<Position>()
   for offset in [-1, 0, 1] {
