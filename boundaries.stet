@@ -1,6 +1,6 @@
 // Groups pairs, so that a report has a line for each boundary and not for each pair.
 
-import ./probes { Pair }
+import ./probes { Pair, are_among }
 import ./space { Position }
 
 // Pairs that vary the same input, in order of its value. Either they all lie at the same value, or
@@ -51,6 +51,8 @@ type Grouping = straight(Int, Int) | sloping(Kind)
 
 // The pairs must be in order of input and value.
 internal fn group(pairs: [Pair]) -> List<Boundary> {
+  claim every boundary in result { are_among(boundary.pairs, pairs) }
+
   sloping = sloping_kinds(pairs)
   groups = pairs.group_by(pair => {
     kind = kind_of(pair)

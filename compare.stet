@@ -1,9 +1,9 @@
 // Compares the pairs that were found with the thresholds that are documented.
 
 import ./boundaries { Boundary }
-import ./probes { History, Pair }
+import ./probes { History, Pair, are_among }
 import ./regions { Unlocated }
-import ./shifts { Shift }
+import ./shifts { Shift, are_drawn_from }
 import ./space { moved }
 import ./targets { Target }
 import ./thresholds { Threshold }
@@ -14,6 +14,10 @@ pub data Check {
   verdict: Verdict,
   // The pairs that lie just where the threshold says.
   pairs: List<Pair>,
+}
+
+internal spec fn Check.is_drawn_from(self, pairs: [Pair]) -> Bool {
+  are_among(@pairs, pairs) and if @verdict is :shifted(shifts) { are_drawn_from(shifts, pairs) }
 }
 
 pub type Verdict =
@@ -41,6 +45,10 @@ internal fn compare(
   targets: [Target],
   max_shift: Size,
 ) -> Comparison {
+  claim every check in result.checks { check.is_drawn_from(pairs) }
+  claim every boundary in result.undocumented { are_among(boundary.pairs, pairs) }
+  claim if result.unlocated is some(change) { change.is_in(history) }
+
   found = shifts.find(history, pairs, targets, max_shift)
   strays = found.others.filter(pair => not targets.any(target => target.documents(pair)))
 
@@ -56,6 +64,8 @@ internal fn compare(
 }
 
 fn check(history: History, pairs: [Pair], target: Target, its_shifts: [Shift]) -> Check {
+  claim if are_drawn_from(its_shifts, pairs) { result.is_drawn_from(pairs) }
+
   seen = pairs.filter(pair => target.documents(pair))
   Check {
     threshold: target.threshold,

@@ -4,7 +4,7 @@ pub module
 
 import ./boundaries
 import ./compare
-import ./probes { History }
+import ./probes { History, are_among }
 import ./promises { applies_at, must_try }
 import ./regions
 import ./report
@@ -64,10 +64,18 @@ pub fn explore<E>(plan: Plan, outcome_at: fn(Point) -> Text fails E) -> Report
 
   // Each pair's outcomes are ones that the function gave at its points.
   claim if succeeds {
-    every pair in result.pairs {
-      was_answered(pair.lower.point.position, pair.lower.outcome)
-        and was_answered(pair.upper.point.position, pair.upper.outcome)
-    }
+    every pair in result.pairs { is_real(plan, pair.lower) and is_real(plan, pair.upper) }
+  }
+
+  // So are those in every finding.
+  claim if succeeds {
+    result.cites_only_its_pairs() and are_among(result.examples(), result.pairs)
+  }
+
+  claim if succeeds and result.unlocated is some(change) {
+    is_real(plan, change.first)
+      and is_real(plan, change.second)
+      and change.first.outcome != change.second.outcome
   }
 
   // Each threshold is tried at its value and on both sides, where the range allows.
@@ -149,6 +157,10 @@ internal fn ask<E>(point: Point, outcome_at: fn(Point) -> Text fails E) -> Text 
 
 spec fn was_answered(position: [Int], outcome: Str) -> Bool {
   any ask(point, _) returned answer { point.position == position and answer == outcome }
+}
+
+spec fn is_real(plan: Plan, probe: Probe) -> Bool {
+  probe.point.is_in(plan.inputs) and was_answered(probe.point.position, probe.outcome)
 }
 
 // Whether the calls tried all that they must for a threshold. Those calls meet its conditions, and

@@ -33,6 +33,10 @@ internal spec fn Pair.is_mentioned_by(self, inputs: [Input], threshold: Threshol
   mentions(inputs, threshold, @lower.point.position, @upper.point.position, @axis)
 }
 
+internal spec fn are_among(some_pairs: [Pair], all_pairs: [Pair]) -> Bool {
+  every pair in some_pairs { all_pairs.has(pair) }
+}
+
 // Every answer so far. A pair is noticed as soon as both of its points have been probed, whatever
 // the search meant them for.
 internal type History {
@@ -40,10 +44,12 @@ internal type History {
   internal readonly outcomes: Map<Position, Text> = Map(),
   internal readonly pairs: List<Pair> = [],
 }
-  claim every pair in @pairs {
-    @outcomes.get(pair.lower.point.position) == pair.lower.outcome
-      and @outcomes.get(pair.upper.point.position) == pair.upper.outcome
-  }
+  claim every pair in @pairs { @has(pair.lower) and @has(pair.upper) }
+
+// Whether a probe is one of the answers.
+internal spec fn History.has(self, probe: Probe) -> Bool {
+  identical(probe.point.space, @space) and @outcomes.get(probe.point.position) == probe.outcome
+}
 
 internal fn History.new(take space: Space) -> History { History { space } }
 

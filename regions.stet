@@ -13,8 +13,14 @@ Unlocated is Shown {
   fn text(self) -> Text { "{@first}, but {@second}" }
 }
 
+internal spec fn Unlocated.is_in(self, history: History) -> Bool {
+  history.has(@first) and history.has(@second) and @first.outcome != @second.outcome
+}
+
 // The earliest probe that differs from the first one in its region, along with that one.
 internal fn find_unlocated(history: History, targets: [Target]) -> Unlocated? {
+  claim if result is some(change) { change.is_in(history) }
+
   var first_in_region = Map<List<Side>, Position>()
   for position, outcome in history.outcomes {
     region = targets.map(target => target.side_of(position))

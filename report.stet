@@ -3,7 +3,7 @@
 import ./boundaries { Boundary }
 import ./compare { Check }
 import ./keeping
-import ./probes { History, Pair }
+import ./probes { History, Pair, are_among }
 import ./regions { Unlocated }
 import ./shifts { Shift }
 import ./targets { Target }
@@ -23,11 +23,16 @@ pub data Report {
   is_exhaustive: Bool,
 }
 
+// Whether each pair in a check, a shift or a boundary is one of `pairs`.
+internal spec fn Report.cites_only_its_pairs(self) -> Bool {
+  (every check in @checks { check.is_drawn_from(@pairs) })
+    and every boundary in @undocumented { are_among(boundary.pairs, @pairs) }
+}
+
 internal fn Report.of(history: History, targets: [Target], max_shift: Size) -> Report {
-  claim every pair in result.pairs {
-    history.outcomes.get(pair.lower.point.position) == pair.lower.outcome
-      and history.outcomes.get(pair.upper.point.position) == pair.upper.outcome
-  }
+  claim every pair in result.pairs { history.has(pair.lower) and history.has(pair.upper) }
+  claim result.cites_only_its_pairs()
+  claim if result.unlocated is some(change) { change.is_in(history) }
 
   pairs = history.pairs.sorted_by(pair => (pair.axis, pair.cut(), pair.lower.point.position[..]))
   comparison = compare.compare(history, pairs, targets, max_shift)
@@ -51,15 +56,27 @@ pub fn Report.agrees(self) -> Bool {
 // A few of the pairs, to keep as tests. For each threshold, shift and undocumented boundary, it has
 // one for each two outcomes that meet there, and one more at its far end if it slopes.
 pub fn Report.examples(self) -> List<Pair> {
+  claim if @cites_only_its_pairs() { are_among(result, @pairs) }
+
   var chosen = List<Pair>()
   for check in @checks {
+    invariant if @cites_only_its_pairs() { are_among(chosen, @pairs) }
+
     chosen.append(representatives(check.pairs))
     if check.verdict is :shifted(shifts) {
-      for shift in shifts { chosen.append(representatives(shift.pairs)) }
+      for shift in shifts {
+        invariant if @cites_only_its_pairs() { are_among(chosen, @pairs) }
+
+        chosen.append(representatives(shift.pairs))
+      }
     }
   }
 
-  for boundary in @undocumented { chosen.append(representatives(boundary.pairs)) }
+  for boundary in @undocumented {
+    invariant if @cites_only_its_pairs() { are_among(chosen, @pairs) }
+
+    chosen.append(representatives(boundary.pairs))
+  }
 
   // Two thresholds may share a pair.
   var seen = Set<(Int, List<Int>)>()
@@ -67,6 +84,8 @@ pub fn Report.examples(self) -> List<Pair> {
 }
 
 fn representatives(pairs: [Pair]) -> List<Pair> {
+  claim are_among(result, pairs)
+
   var chosen = List<Pair>()
   for _, members in pairs.group_by(boundaries.kind_of) {
     (first, last) = (members[0], members[members.size - 1])

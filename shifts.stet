@@ -1,12 +1,16 @@
 // Decides which changes are a documented threshold in the wrong place.
 
 import ./boundaries { Kind, categories_of, kind_of }
-import ./probes { History, Pair }
+import ./probes { History, Pair, are_among }
 import ./space { Position, moved }
 import ./targets { Target }
 
 // The pairs that lie some steps above a threshold, or below it if that number is negative.
 pub data Shift { steps: Int, pairs: List<Pair> }
+
+internal spec fn are_drawn_from(shifts: [Shift], pairs: [Pair]) -> Bool {
+  every shift in shifts { are_among(shift.pairs, pairs) }
+}
 
 internal data Shifts {
   // For each target, its shifts in ascending order.
@@ -19,6 +23,10 @@ data Blame { target_index: Int, steps: Int }
 
 // The pairs must be in order of input and value.
 internal fn find(history: History, pairs: [Pair], targets: [Target], max_shift: Size) -> Shifts {
+  claim result.by_target.size == targets.size
+  claim are_among(result.others, pairs)
+  claim every shifts in result.by_target { are_drawn_from(shifts, pairs) }
+
   slopes = Slopes(pairs, targets, max_shift)
   blames = pairs.map(pair => {
     blame = try nearest_miss(history, pair, targets, max_shift)
@@ -37,6 +45,8 @@ internal fn find(history: History, pairs: [Pair], targets: [Target], max_shift: 
 
   var shifted = Map<Blame, List<Pair>>(), others = List<Pair>()
   for index, pair in pairs {
+    invariant are_among(others, pairs) and every _, members in shifted { are_among(members, pairs) }
+
     if blames[index] is some(blame) and established.has(blame) {
       shifted.get_or_insert(blame, []).push(pair)
     } else {
@@ -46,6 +56,8 @@ internal fn find(history: History, pairs: [Pair], targets: [Target], max_shift: 
 
   var by_target = targets.map(_ => List<Shift>())
   for blame, members in shifted {
+    invariant every shifts in by_target { are_drawn_from(shifts, pairs) }
+
     by_target[blame.target_index].push(Shift { steps: blame.steps, pairs: members })
   }
 
