@@ -4,8 +4,8 @@ pub module
 
 import ./boundaries
 import ./compare
-import ./probes { History, are_among }
-import ./promises { applies_at, must_try }
+import ./probes { History, are_among, are_paired }
+import ./promises { applies_at, is_one_step, must_try }
 import ./regions
 import ./report
 import ./search { Search }
@@ -78,6 +78,19 @@ pub fn explore<E>(plan: Plan, outcome_at: fn(Point) -> Text fails E) -> Report
       and change.first.outcome != change.second.outcome
   }
 
+  // No change between two neighboring calls is left out.
+  claim if succeeds {
+    every ask(lower, _) returned below {
+      every ask(upper, _) returned above {
+        every axis: Int {
+          if is_one_step(lower.position, upper.position, axis) and below != above {
+            are_paired(result.pairs, lower.position, upper.position)
+          }
+        }
+      }
+    }
+  }
+
   // Each threshold is tried at its value and on both sides, where the range allows.
   claim if succeeds {
     every threshold in plan.documented {
@@ -140,6 +153,7 @@ fn probe<E>(edit history: History, position: Position, outcome_at: fn(Point) -> 
       and history.outcomes.size == old history.outcomes.size + ask.calls.size
   }
 
+  claim every ask(point, _) returned answer { history.outcomes.get(point.position) == answer }
   claim every known, outcome in old history.outcomes { history.outcomes.get(known) == outcome }
   claim every known, outcome in history.outcomes {
     (old history).outcomes.get(known) == outcome or was_answered(known, outcome)
@@ -181,5 +195,6 @@ spec fn was_tried_from(base: [Int], inputs: [Input], threshold: Threshold) -> Bo
 // The history has one entry for each call so far, and nothing that wasn't an answer.
 spec fn is_true_record(history: History) -> Bool {
   ask.calls.size == history.outcomes.size
-    and every position, outcome in history.outcomes { was_answered(position, outcome) }
+    and (every position, outcome in history.outcomes { was_answered(position, outcome) })
+    and every ask(point, _) returned answer { history.outcomes.get(point.position) == answer }
 }

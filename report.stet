@@ -31,6 +31,7 @@ internal spec fn Report.cites_only_its_pairs(self) -> Bool {
 
 internal fn Report.of(history: History, targets: [Target], max_shift: Size) -> Report {
   claim every pair in result.pairs { history.has(pair.lower) and history.has(pair.upper) }
+  claim history.has_every_change_in(result.pairs)
   claim result.cites_only_its_pairs()
   claim if result.unlocated is some(change) { change.is_in(history) }
 
