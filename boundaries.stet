@@ -51,6 +51,7 @@ type Grouping = straight(Int, Int) | sloping(Kind)
 
 // The pairs must be in order of input and value.
 internal fn group(pairs: [Pair]) -> List<Boundary> {
+  claim result.is_empty() == pairs.is_empty()
   claim every boundary in result { are_among(boundary.pairs, pairs) }
 
   sloping = sloping_kinds(pairs)

@@ -4,7 +4,7 @@ import ./boundaries { Boundary }
 import ./probes { History, Pair, are_among }
 import ./regions { Unlocated }
 import ./shifts { Shift, are_drawn_from }
-import ./space { moved }
+import ./space { Space, moved }
 import ./targets { Target }
 import ./thresholds { Threshold }
 
@@ -38,6 +38,20 @@ internal data Comparison {
   unlocated: Unlocated?,
 }
 
+internal spec fn Comparison.finds_no_fault(self) -> Bool {
+  @undocumented.is_empty() and every check in @checks { check.verdict is :confirmed }
+}
+
+// Whether each pair is mentioned by a threshold, and each threshold mentions a pair.
+internal spec fn match_up(space: Space, pairs: [Pair], targets: [Target]) -> Bool {
+  (every pair in pairs {
+    any target in targets { pair.is_mentioned_by(space.inputs, target.threshold) }
+  })
+    and every target in targets {
+      any pair in pairs { pair.is_mentioned_by(space.inputs, target.threshold) }
+    }
+}
+
 // The pairs are the history's, in order of input and value.
 internal fn compare(
   history: History,
@@ -45,6 +59,9 @@ internal fn compare(
   targets: [Target],
   max_shift: Size,
 ) -> Comparison {
+  proved require every target in targets { target.is_in(history.space) }
+  proved require every pair in pairs { history.has(pair.lower) }
+  claim if result.finds_no_fault() { match_up(history.space, pairs, targets) }
   claim every check in result.checks { check.is_drawn_from(pairs) }
   claim every boundary in result.undocumented { are_among(boundary.pairs, pairs) }
   claim if result.unlocated is some(change) { change.is_in(history) }
@@ -64,6 +81,12 @@ internal fn compare(
 }
 
 fn check(history: History, pairs: [Pair], target: Target, its_shifts: [Shift]) -> Check {
+  proved require target.is_in(history.space) and every pair in pairs { history.has(pair.lower) }
+  claim if result.verdict is :confirmed {
+    its_shifts.is_empty()
+      and any pair in pairs { pair.is_mentioned_by(history.space.inputs, target.threshold) }
+  }
+
   claim if are_drawn_from(its_shifts, pairs) { result.is_drawn_from(pairs) }
 
   seen = pairs.filter(pair => target.documents(pair))
@@ -75,6 +98,9 @@ fn check(history: History, pairs: [Pair], target: Target, its_shifts: [Shift]) -
 }
 
 fn verdict(history: History, seen: [Pair], target: Target, its_shifts: [Shift]) -> Verdict {
+  claim if result is :confirmed { its_shifts.is_empty() and not seen.is_empty() }
+  claim if result is :shifted(shifts) { identical(shifts[..], its_shifts) }
+
   if not its_shifts.is_empty() { return :shifted(copy its_shifts) }
   if target.cut() is none {
     return if seen.is_empty() { :never_observed } else { :confirmed }

@@ -98,6 +98,19 @@ pub fn explore<E>(plan: Plan, outcome_at: fn(Point) -> Text fails E) -> Report
     }
   }
 
+  // A report only agrees if the documentation mentions every pair, and each threshold has a pair.
+  claim if succeeds and result.agrees() {
+    every pair in result.pairs {
+      any threshold in plan.documented { pair.is_mentioned_by(plan.inputs, threshold) }
+    }
+  }
+
+  claim if succeeds and result.agrees() {
+    every threshold in plan.documented {
+      any pair in result.pairs { pair.is_mentioned_by(plan.inputs, threshold) }
+    }
+  }
+
   var history = History(Space(plan.inputs))
   placed = plan.documented.map(threshold => Target(history.space, threshold))
 

@@ -25,6 +25,13 @@ data Blame { target_index: Int, steps: Int }
 internal fn find(history: History, pairs: [Pair], targets: [Target], max_shift: Size) -> Shifts {
   claim result.by_target.size == targets.size
   claim are_among(result.others, pairs)
+  claim result.others.size <= pairs.size
+  claim if result.others.size == pairs.size {
+    identical(result.others[..], pairs)
+  } else {
+    any shifts in result.by_target { not shifts.is_empty() }
+  }
+
   claim every shifts in result.by_target { are_drawn_from(shifts, pairs) }
 
   slopes = Slopes(pairs, targets, max_shift)
@@ -46,6 +53,11 @@ internal fn find(history: History, pairs: [Pair], targets: [Target], max_shift: 
   var shifted = Map<Blame, List<Pair>>(), others = List<Pair>()
   for index, pair in pairs {
     invariant are_among(others, pairs) and every _, members in shifted { are_among(members, pairs) }
+    invariant if shifted.is_empty() {
+      identical(others[..], pairs[..index])
+    } else {
+      others.size < index
+    }
 
     if blames[index] is some(blame) and established.has(blame) {
       shifted.get_or_insert(blame, []).push(pair)
@@ -57,6 +69,7 @@ internal fn find(history: History, pairs: [Pair], targets: [Target], max_shift: 
   var by_target = targets.map(_ => List<Shift>())
   for blame, members in shifted {
     invariant every shifts in by_target { are_drawn_from(shifts, pairs) }
+    invariant _rest.size() == shifted.size or any shifts in by_target { not shifts.is_empty() }
 
     by_target[blame.target_index].push(Shift { steps: blame.steps, pairs: members })
   }
