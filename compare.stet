@@ -39,7 +39,9 @@ internal data Comparison {
 }
 
 internal spec fn Comparison.finds_no_fault(self) -> Bool {
-  @undocumented.is_empty() and every check in @checks { check.verdict is :confirmed }
+  @undocumented.is_empty()
+    and @unlocated is none
+    and every check in @checks { check.verdict is :confirmed }
 }
 
 // Whether each pair is mentioned by a threshold, and each threshold mentions a pair.
@@ -62,6 +64,7 @@ internal fn compare(
   proved require every target in targets { target.is_in(history.space) }
   proved require every pair in pairs { history.has(pair.lower) }
   claim if result.finds_no_fault() { match_up(history.space, pairs, targets) }
+  claim if result.finds_no_fault() { regions.are_uniform(history, targets) }
   claim every check in result.checks { check.is_drawn_from(pairs) }
   claim every boundary in result.undocumented { are_among(boundary.pairs, pairs) }
   claim if result.unlocated is some(change) { change.is_in(history) }

@@ -5,7 +5,7 @@ pub module
 import ./boundaries
 import ./compare
 import ./probes { History, are_among, are_paired }
-import ./promises { applies_at, is_one_step, must_try }
+import ./promises { applies_at, is_one_step, must_try, treats_alike }
 import ./regions
 import ./report
 import ./search { Search }
@@ -108,6 +108,17 @@ pub fn explore<E>(plan: Plan, outcome_at: fn(Point) -> Text fails E) -> Report
   claim if succeeds and result.agrees() {
     every threshold in plan.documented {
       any pair in result.pairs { pair.is_mentioned_by(plan.inputs, threshold) }
+    }
+  }
+
+  // Nor does it agree if any two calls differ, however far apart, and no threshold gives a reason.
+  claim if succeeds and result.agrees() {
+    every ask(first, _) returned first_answer {
+      every ask(second, _) returned second_answer {
+        first_answer == second_answer or any threshold in plan.documented {
+          not treats_alike(plan.inputs, threshold, first.position, second.position)
+        }
+      }
     }
   }
 

@@ -76,6 +76,28 @@ internal spec fn mentions(
     }
 }
 
+// Whether a threshold gives no reason for the answers at two positions to differ. They meet the
+// same of its conditions, and either it doesn't apply to them or it isn't between them.
+internal spec fn treats_alike(inputs: [Input], threshold: Threshold, a: [Int], b: [Int]) -> Bool {
+  conditions = threshold.conditions
+
+  a.size == inputs.size
+    and b.size == inputs.size
+    and (every axis, input in inputs {
+      is_in_scope(conditions, input, a[axis]) == is_in_scope(conditions, input, b[axis])
+    })
+    and ((any axis, input in inputs {
+      input.name != threshold.input and not is_in_scope(conditions, input, a[axis])
+    })
+      or every axis, input in inputs {
+        input.name != threshold.input or match threshold.rule {
+          :at_least(stated) => (a[axis] >= stated) == (b[axis] >= stated)
+          :at_most(stated) => (a[axis] <= stated) == (b[axis] <= stated)
+          :any_change => a[axis] == b[axis]
+        }
+      })
+}
+
 // Whether this value on this axis is a threshold's own or one beside it, and the range allows it.
 internal spec fn must_try(inputs: [Input], threshold: Threshold, axis: Int, value: Int) -> Bool {
   inputs.find_where(input => input.name == threshold.input) == axis

@@ -32,6 +32,7 @@ internal spec fn Report.cites_only_its_pairs(self) -> Bool {
 internal fn Report.of(history: History, targets: [Target], max_shift: Size) -> Report {
   proved require every target in targets { target.is_in(history.space) }
   claim if result.agrees() { compare.match_up(history.space, result.pairs, targets) }
+  claim if result.agrees() { regions.are_uniform(history, targets) }
   claim every pair in result.pairs { history.has(pair.lower) and history.has(pair.upper) }
   claim history.has_every_change_in(result.pairs)
   claim result.cites_only_its_pairs()

@@ -1,7 +1,9 @@
 // Thresholds that have been checked against the inputs, and placed in their space.
 
 import ./probes { Pair }
-import ./promises { applies_at, covers_from, has_no_repeat, is_allowed, is_in_scope, permits }
+import ./promises {
+  applies_at, covers_from, has_no_repeat, is_allowed, is_in_scope, permits, treats_alike,
+}
 import ./space { Input, Position, Range, Space, moved }
 import ./thresholds { Condition, Threshold }
 
@@ -252,6 +254,9 @@ internal type Side =
 // If two positions are on the same side, then going from one to the other an input at a time never
 // takes a step that this threshold documents.
 internal fn Target.side_of(self, position: Position) -> Side {
+  proved require position.size == @scope.size and 0 <= @axis < position.size
+  claim result == @side_at(position)
+
   for axis, value in position {
     if axis != @axis and not @scope[axis].has(value) { return :excluded_by(axis) }
   }
@@ -265,4 +270,37 @@ internal fn Target.side_of(self, position: Position) -> Side {
     :integers(range) => :at(value.clamp(range.low, range.high))
     :categories(_) => :at(value)
   }
+}
+
+// What `side_of` returns. Proofs use this, since it has a value for every position.
+internal spec fn Target.side_at(self, position: Position) -> Side {
+  if position.size != @scope.size or not (0 <= @axis < position.size) { return :below }
+  if range_list(0, position.size).find_where(axis => @excludes(position, axis)) is some(axis) {
+    return :excluded_by(axis)
+  }
+
+  value = position[@axis]
+  if @cut() is some(cut) {
+    return if value <= cut { :below } else { :above }
+  }
+
+  if @scope[@axis] is :integers(range) {
+    :at(min(max(value, range.low), range.high))
+  } else {
+    :at(value)
+  }
+}
+
+spec fn Target.excludes(self, position: [Int], axis: Int) -> Bool {
+  axis != @axis
+    and @scope.get(axis) is some(values)
+    and position.get(axis) is some(value)
+    and not values.has(value)
+}
+
+internal proof fn alike_share_a_side(space: Space, target: Target, a: Position, b: Position) {
+  require target.is_in(space), treats_alike(space.inputs, target.threshold, a, b)
+  claim target.side_at(a) == target.side_at(b)
+
+  prove every axis in 0..a.size { target.excludes(a, axis) == target.excludes(b, axis) }
 }
