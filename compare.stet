@@ -2,9 +2,10 @@
 
 import ./boundaries { Boundary }
 import ./probes { History, Pair, are_among }
+import ./promises { is_in_scope }
 import ./regions { Unlocated }
 import ./shifts { Shift, are_drawn_from }
-import ./space { Space, moved }
+import ./space { Input, Space, moved }
 import ./targets { Target }
 import ./thresholds { Threshold }
 
@@ -18,6 +19,35 @@ pub data Check {
 
 internal spec fn Check.is_drawn_from(self, pairs: [Pair]) -> Bool {
   are_among(@pairs, pairs) and if @verdict is :shifted(shifts) { are_drawn_from(shifts, pairs) }
+}
+
+// Whether a check has just those of some pairs that its threshold mentions, and is only confirmed
+// if there are any.
+internal spec fn Check.has_its_pairs(self, inputs: [Input], pairs: [Pair]) -> Bool {
+  @pairs == pairs.filter(pair => pair.is_mentioned_by(inputs, @threshold))
+    and if @verdict is :confirmed { not @pairs.is_empty() }
+}
+
+// Whether a threshold with a value is only confirmed if it vanished for none of its categories.
+internal spec fn Check.overlooks_no_category(self, history: History) -> Bool {
+  if @verdict is :confirmed and @threshold.rule is not :any_change {
+    every axis, input in history.space.inputs {
+      every category: Int {
+        not (input.is_category()
+          and is_in_scope(@threshold.conditions, input, category)
+          and vanished(history, @pairs, axis, category))
+      }
+    }
+  }
+}
+
+// Whether one of some pairs was tried again with this value on this axis, and none of them has it.
+spec fn vanished(history: History, seen: [Pair], axis: Int, value: Int) -> Bool {
+  (every pair in seen { pair.lower.point.position.get(axis) != value }) and any pair in seen {
+    0 <= axis < pair.lower.point.position.size
+      and history.outcomes.has(pair.lower.point.position.with_item_at(axis, value))
+      and history.outcomes.has(pair.upper.point.position.with_item_at(axis, value))
+  }
 }
 
 pub type Verdict =
@@ -65,6 +95,12 @@ internal fn compare(
   proved require every pair in pairs { history.has(pair.lower) }
   claim if result.finds_no_fault() { match_up(history.space, pairs, targets) }
   claim if result.finds_no_fault() { regions.are_uniform(history, targets) }
+  claim result.checks.size == targets.size and every index, check in result.checks {
+    check.threshold == targets[index].threshold
+      and check.has_its_pairs(history.space.inputs, pairs)
+      and check.overlooks_no_category(history)
+  }
+
   claim every check in result.checks { check.is_drawn_from(pairs) }
   claim every boundary in result.undocumented { are_among(boundary.pairs, pairs) }
   claim if result.unlocated is some(change) { change.is_in(history) }
@@ -85,11 +121,9 @@ internal fn compare(
 
 fn check(history: History, pairs: [Pair], target: Target, its_shifts: [Shift]) -> Check {
   proved require target.is_in(history.space) and every pair in pairs { history.has(pair.lower) }
-  claim if result.verdict is :confirmed {
-    its_shifts.is_empty()
-      and any pair in pairs { pair.is_mentioned_by(history.space.inputs, target.threshold) }
-  }
-
+  claim result.threshold == target.threshold and result.has_its_pairs(history.space.inputs, pairs)
+  claim result.overlooks_no_category(history)
+  claim if result.verdict is :confirmed { its_shifts.is_empty() }
   claim if are_drawn_from(its_shifts, pairs) { result.is_drawn_from(pairs) }
 
   seen = pairs.filter(pair => target.documents(pair))
@@ -102,6 +136,10 @@ fn check(history: History, pairs: [Pair], target: Target, its_shifts: [Shift]) -
 
 fn verdict(history: History, seen: [Pair], target: Target, its_shifts: [Shift]) -> Verdict {
   claim if result is :confirmed { its_shifts.is_empty() and not seen.is_empty() }
+  claim if result is :confirmed and target.threshold.rule is not :any_change {
+    every axis in 0..history.space.inputs.size { has_every_category(history, seen, target, axis) }
+  }
+
   claim if result is :shifted(shifts) { identical(shifts[..], its_shifts) }
 
   if not its_shifts.is_empty() { return :shifted(copy its_shifts) }
@@ -119,11 +157,23 @@ fn verdict(history: History, seen: [Pair], target: Target, its_shifts: [Shift]) 
 // A category only counts if a pair was carried to it and vanished. Where it was merely sampled, the
 // value of some other input may be what hid the threshold.
 fn missing_categories(history: History, seen: [Pair], target: Target) -> List<Category> {
+  claim result.is_empty() == every axis in 0..history.space.inputs.size {
+    has_every_category(history, seen, target, axis)
+  }
+
   var missing = List<Category>()
   for axis, input in history.space.inputs {
+    invariant missing.is_empty()
+      == every earlier in 0..axis { has_every_category(history, seen, target, earlier) }
+
     :categories(names) = input.domain else continue
     present = Set.of(seen.map(pair => pair.lower.point.position[axis]))
+    spec had_none = missing.is_empty()
     for index, name in names {
+      invariant missing.is_empty()
+        == (had_none
+          and every earlier in 0..index { not is_missing(history, seen, target, axis, earlier) })
+
       if target.scope[axis].has(index)
           and not present.has(index)
           and seen.any(pair => was_carried(history, pair, axis, index)) {
@@ -133,6 +183,24 @@ fn missing_categories(history: History, seen: [Pair], target: Target) -> List<Ca
   }
 
   missing
+}
+
+spec fn has_every_category(history: History, seen: [Pair], target: Target, axis: Int) -> Bool {
+  if history.space.inputs.get(axis)?.domain is some(:categories(names)) {
+    every category in 0..names.size { not is_missing(history, seen, target, axis, category) }
+  }
+}
+
+spec fn is_missing(
+  history: History,
+  seen: [Pair],
+  target: Target,
+  axis: Int,
+  category: Int,
+) -> Bool {
+  target.scope.get(axis) is some(values)
+    and values.has(category)
+    and vanished(history, seen, axis, category)
 }
 
 fn was_carried(history: History, pair: Pair, axis: Int, value: Int) -> Bool {

@@ -5,7 +5,7 @@ pub module
 import ./boundaries
 import ./compare
 import ./probes { History, are_among, are_paired }
-import ./promises { applies_at, is_one_step, must_try, treats_alike }
+import ./promises { applies_at, is_in_scope, is_one_step, must_try, treats_alike }
 import ./regions
 import ./report
 import ./search { Search }
@@ -95,6 +95,31 @@ pub fn explore<E>(plan: Plan, outcome_at: fn(Point) -> Text fails E) -> Report
   claim if succeeds {
     every threshold in plan.documented {
       any base: Position { was_tried_from(base, plan.inputs, threshold) }
+    }
+  }
+
+  // Each threshold has its check, with just the pairs that it mentions.
+  claim if succeeds {
+    result.checks.size == plan.documented.size and every index, check in result.checks {
+      check.threshold == plan.documented[index] and check.has_its_pairs(plan.inputs, result.pairs)
+    }
+  }
+
+  // A threshold with a value isn't confirmed if it vanished for a category that it covers. That is,
+  // one of its pairs was tried again with that category, and it has no pair there.
+  claim if succeeds {
+    every check in result.checks {
+      if check.verdict is :confirmed and check.threshold.rule is not :any_change {
+        every axis, input in plan.inputs {
+          every category: Int {
+            if input.is_category()
+                and is_in_scope(check.threshold.conditions, input, category)
+                and any pair in check.pairs { was_retried(pair, axis, category) } {
+              any pair in check.pairs { pair.lower.point.position[axis] == category }
+            }
+          }
+        }
+      }
     }
   }
 
@@ -199,6 +224,17 @@ spec fn was_answered(position: [Int], outcome: Str) -> Bool {
 
 spec fn is_real(plan: Plan, probe: Probe) -> Bool {
   probe.point.is_in(plan.inputs) and was_answered(probe.point.position, probe.outcome)
+}
+
+// Whether both points of a pair were also tried with this value on this axis.
+spec fn was_retried(pair: Pair, axis: Int, value: Int) -> Bool {
+  0 <= axis < pair.lower.point.position.size
+    and (any ask(point, _) returned _ {
+      point.position == pair.lower.point.position.with_item_at(axis, value)
+    })
+    and any ask(point, _) returned _ {
+      point.position == pair.upper.point.position.with_item_at(axis, value)
+    }
 }
 
 // Whether the calls tried all that they must for a threshold. Those calls meet its conditions, and

@@ -35,6 +35,12 @@ internal fn Report.of(history: History, targets: [Target], max_shift: Size) -> R
   claim if result.agrees() { regions.are_uniform(history, targets) }
   claim every pair in result.pairs { history.has(pair.lower) and history.has(pair.upper) }
   claim history.has_every_change_in(result.pairs)
+  claim result.checks.size == targets.size and every index, check in result.checks {
+    check.threshold == targets[index].threshold
+      and check.has_its_pairs(history.space.inputs, result.pairs)
+      and check.overlooks_no_category(history)
+  }
+
   claim result.cites_only_its_pairs()
   claim if result.unlocated is some(change) { change.is_in(history) }
 
