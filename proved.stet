@@ -1,6 +1,6 @@
 // This file is only here for its proofs, and the package's users can't import it.
 
-import ./edges { Plan, Point, Report }
+import ./edges { BudgetTooSmall, Plan, Point, Report }
 
 pub data Refused {}
 
@@ -16,6 +16,10 @@ pub port AnyFunction {
 pub fn explore_anything(plan: Plan) -> Report {
   claim before AnyFunction.outcome_at(point) { point.is_in(plan.inputs) }
   claim AnyFunction.outcome_at.calls.size <= plan.budget
+
+  // A plan is only refused before the first call, and three probes for each threshold are enough.
+  claim if fails and AnyFunction.outcome_at called { fails Refused(_) }
+  claim if fails BudgetTooSmall(_) { plan.budget < 3 * plan.documented.size }
 
   // There's one for each call of `ask`, so none goes round it.
   claim before AnyFunction.outcome_at(_) {

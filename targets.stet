@@ -147,9 +147,11 @@ spec fn is_scope_of(scope: [Values], inputs: [Input], conditions: [Condition]) -
 internal fn promised_probes(space: Space, targets: [Target]) -> List<Position> {
   proved require every target in targets { target.is_in(space) }
   claim every target in targets { target.is_covered_by(result, space) }
+  claim result.size <= 3 * targets.size
 
   var positions = Set<Position>()
   for done, target in targets {
+    invariant positions.size <= 3 * done
     invariant every earlier in targets[..done] { earlier.is_covered_by(positions.keys(), space) }
 
     positions.extend(target.promised(space))
@@ -175,7 +177,7 @@ spec fn Values.held_at(self) -> Int {
 // The probes that are promised for a threshold: its value and both sides, where the range allows.
 fn Target.promised(self, space: Space) -> List<Position> {
   proved require @is_in(space)
-  claim @is_covered_by(result, space)
+  claim @is_covered_by(result, space) and result.size <= 3
 
   value = @threshold.value() else return []
   range = space.range(@axis)
