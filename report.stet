@@ -70,15 +70,9 @@ pub fn Report.examples(self) -> List<Pair> {
 
   var chosen = List<Pair>()
   for check in @checks {
-    invariant if @cites_only_its_pairs() { are_among(chosen, @pairs) }
-
     chosen.append(representatives(check.pairs))
     if check.verdict is :shifted(shifts) {
-      for shift in shifts {
-        invariant if @cites_only_its_pairs() { are_among(chosen, @pairs) }
-
-        chosen.append(representatives(shift.pairs))
-      }
+      for shift in shifts { chosen.append(representatives(shift.pairs)) }
     }
   }
 

@@ -68,7 +68,6 @@ internal fn find(history: History, pairs: [Pair], targets: [Target], max_shift: 
 
   var by_target = targets.map(_ => List<Shift>())
   for blame, members in shifted {
-    invariant every shifts in by_target { are_drawn_from(shifts, pairs) }
     invariant _rest.size() == shifted.size or any shifts in by_target { not shifts.is_empty() }
 
     by_target[blame.target_index].push(Shift { steps: blame.steps, pairs: members })

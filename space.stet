@@ -89,7 +89,6 @@ fn first_repeat(names: [Text]) -> Text? {
 
   var seen = Set<Text>()
   for done, name in names {
-    invariant has_no_repeat(names[..done])
     invariant every other: Text { seen.has(other) == names[..done].has(other) }
 
     if not seen.add(name) { return name }

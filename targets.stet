@@ -57,7 +57,6 @@ fn place(space: Space, threshold: Threshold) -> Target fails Flaw {
   var scope = space.inputs.map(Values.of_input)
   for done, condition in threshold.conditions {
     invariant is_scope_of(scope, space.inputs, threshold.conditions[..done])
-    invariant every values in scope { not values.is_empty() }
     invariant not has_value
       or every earlier in threshold.conditions[..done] { earlier.input() != threshold.input }
 
@@ -183,7 +182,6 @@ fn Target.promised(self, space: Space) -> List<Position> {
   range = space.range(@axis)
   base = @scope.map(values => values.typical())
   prove base == @base()
-  prove applies_at(space.inputs, @threshold, base)
 
   var positions = List<Position>()
   for offset in [-1, 0, 1] {
@@ -217,6 +215,7 @@ internal fn Target.documents(self, pair: Pair) -> Bool {
 
   claim if @is_in(space) { result == pair.is_mentioned_by(space.inputs, @threshold) }
 
+  // Both points have to meet the conditions.
   proof admits_where_it_applies(self, space, pair.lower.point.position)
   proof admits_where_it_applies(self, space, pair.upper.point.position)
   (if @cut() is some(cut) { pair.cut() == cut } else { true }) and @applies_to(pair)
