@@ -33,7 +33,7 @@ internal spec fn Check.overlooks_no_category(self, history: History) -> Bool {
   if @verdict is :confirmed and @threshold.rule is not :any_change {
     every axis, input in history.space.inputs {
       every category: Int {
-        not (input.is_category()
+        not (input.domain is :categories(_)
           and is_in_scope(@threshold.conditions, input, category)
           and vanished(history, @pairs, axis, category))
       }

@@ -112,7 +112,7 @@ pub fn explore<E>(plan: Plan, outcome_at: fn(Point) -> Text fails E) -> Report
       if check.verdict is :confirmed and check.threshold.rule is not :any_change {
         every axis, input in plan.inputs {
           every category: Int {
-            if input.is_category()
+            if input.domain is :categories(_)
                 and is_in_scope(check.threshold.conditions, input, category)
                 and any pair in check.pairs { was_retried(pair, axis, category) } {
               any pair in check.pairs { pair.lower.point.position[axis] == category }
@@ -252,7 +252,7 @@ spec fn was_tried_from(base: [Int], inputs: [Input], threshold: Threshold) -> Bo
   }
 }
 
-// The history has one entry for each call so far, and nothing that wasn't an answer.
+// The history has the answer to each call so far, and nothing else.
 spec fn is_true_record(history: History) -> Bool {
   ask.calls.size == history.outcomes.size
     and (every position, outcome in history.outcomes { was_answered(position, outcome) })

@@ -1,4 +1,5 @@
-// The words that the claims use. They are written from SPEC.md, and call none of the search's code.
+// The words that the claims use. They are written from SPEC.md and NOTES.md, and call none of the
+// search's code.
 
 import ./space { Input }
 import ./thresholds { Condition, Threshold }

@@ -14,19 +14,20 @@ pub port AnyFunction {
 // The claims on `explore` can only name its calls of `ask`. These name the function's own calls,
 // however they are made.
 pub fn explore_anything(plan: Plan) -> Report {
-  claim before AnyFunction.outcome_at(point) { point.is_in(plan.inputs) }
-  claim AnyFunction.outcome_at.calls.size <= plan.budget
-
-  // A plan is only refused before the first call, and three probes for each threshold are enough.
-  claim if fails and AnyFunction.outcome_at called { fails Refused(_) }
-  claim if fails BudgetTooSmall(_) { plan.budget < 3 * plan.documented.size }
-
   // There's one for each call of `ask`, so none goes round it.
   claim before AnyFunction.outcome_at(_) {
     AnyFunction.outcome_at.calls.size == edges.ask.calls.size
   }
 
   claim AnyFunction.outcome_at.calls.size == edges.ask.calls.size
+
+  // No call leaves the ranges, or starts once the budget is spent.
+  claim before AnyFunction.outcome_at(point) { point.is_in(plan.inputs) }
+  claim before AnyFunction.outcome_at(_) { AnyFunction.outcome_at.calls.size < plan.budget }
+
+  // A plan is only refused before the first call, and three probes for each threshold are enough.
+  claim if fails and AnyFunction.outcome_at called { fails Refused(_) }
+  claim if fails BudgetTooSmall(_) { plan.budget < 3 * plan.documented.size }
 
   edges.explore(plan, point => AnyFunction.outcome_at(point))
 }
