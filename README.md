@@ -85,10 +85,33 @@ If the budget ran out before a change was narrowed down, `report.unlocated` may 
 Unless `report.is_exhaustive`, the report comes from a sample. An undocumented special case in a tiny part of a large space, such as one value in a million, will probably be missed. A million probes of a cheap function take a few seconds, and up to about 1.5 GB if nearly all of them are in pairs.
 
 ## What's proved
-- Each pair differs by one step in exactly one input, and has two different outcomes. For `report.pairs`, those are proved to be the outcomes that your closure returned at those points.
-- Whenever a report is returned, each threshold with a value has been tried at that value and on both sides, where the range allows.
+These hold for any plan and any closure. The claims are on `explore` in edges.stet, on `Pair` and `Point`, and in proved.stet, and promises.stet defines their words.
+
+**Calls**
 - Your closure is never called more often than the budget allows.
+- `point.integer` and `point.category` give the value of the input that you name, and it's one that you declared.
+- Whenever a report is returned, each threshold with a value has been tried at that value and on both sides, where the range allows. Those probes meet its conditions, and differ in no other input.
+- A plan is only refused before the first call, and never for its budget if that has three probes for each threshold.
 
-That no probe leaves the declared ranges is checked on every call. It's proved that no call gets past that check, and tested that the search never trips it.
+**Pairs**
+- Each pair differs by one step in exactly one input, and has two different outcomes, which your closure returned at those points. That covers `report.pairs`, and the pairs in checks, shifts, boundaries and `examples()`.
+- Any two calls that are a step apart and have different outcomes are in `report.pairs`.
+- The two probes in `report.unlocated` are real calls with different outcomes.
 
-The rest is only tested, on examples and on generated plans and functions: that a sound plan isn't refused, that a threshold's promised probes meet its conditions and differ in nothing else, that a point gives the right value for a name, that no point is probed twice, that the search ends, how much it finds, and all of the verdicts and printing.
+**Being told that the documentation is right**
+- If `report.agrees()`, then every pair is one that a threshold mentions, with both of its points inside that threshold's conditions, and every threshold has such a pair.
+- If it agrees, any two calls with different outcomes, however far apart, are told apart by some threshold. They lie on its two sides, or differ in an input that it says the answer depends on, or only one of them meets its conditions on some input. That's a possible reason for the difference, and may not be the true one.
+- Each check has just the pairs that its threshold mentions, and is only `:confirmed` if there are some.
+- A threshold with a value isn't `:confirmed` if one of its pairs was tried again with another category that it covers, and it has no pair in that category.
+
+These are about the calls that were made. They say nothing of the points that weren't probed.
+
+**Checked, but not by a proof.** That no probe leaves the declared ranges is checked on every call. It's proved that no call gets past that check, and tested that the search never trips it. The compiler checks that `explore` reads no clock, random source or anything else outside its arguments, and it's tested that the same plan gives the same report.
+
+**Only tested,** on examples and on generated plans and functions:
+- that right documentation does agree, that a sound plan isn't refused as `BadInput` or `BadThreshold`, and that one which makes no sense is
+- that `Input.integer`, `Threshold.at_least`, `when_between` and the like store what you give them. The proofs start from the plan's fields
+- which flag a mistake gets, how pairs are grouped into shifts and boundaries, and which become examples. These are compared with a plain model in tests/judging.tests
+- that no threshold could account for an unlocated change
+- that no point is probed twice, that the search ends without a panic, how much it finds, `probe_count` and `is_exhaustive`
+- all of the printing, including `as_tests`
