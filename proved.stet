@@ -14,12 +14,10 @@ pub port AnyFunction {
 // The claims on `explore` can only name its calls of `ask`. These name the function's own calls,
 // however they are made.
 pub fn explore_anything(plan: Plan) -> Report {
-  // There's one for each call of `ask`, so none goes round it.
+  // Each call follows as many calls of `ask`, which lets `explore`'s count stand for this one.
   claim before AnyFunction.outcome_at(_) {
     AnyFunction.outcome_at.calls.size == edges.ask.calls.size
   }
-
-  claim AnyFunction.outcome_at.calls.size == edges.ask.calls.size
 
   // No call leaves the ranges, or starts once the budget is spent.
   claim before AnyFunction.outcome_at(point) { point.is_in(plan.inputs) }
@@ -41,4 +39,18 @@ pub fn ask_anything(point: Point) -> Text {
   claim fails == AnyFunction.outcome_at failed _
 
   edges.ask(point, given => AnyFunction.outcome_at(given))
+}
+
+// The function is only ever called by `ask`, so no answer goes unrecorded. A rule with `inside` has
+// to be about an export, which gets a port of its own, and its plan as a handle.
+claim before AnyAnswer.next() inside edges.ask { AnyAnswer.next never called }
+
+pub port AnyAnswer {
+  next() -> Text fails Refused
+}
+
+pub type AnyPlan { plan: Plan }
+
+export fn explore_only_through_ask(given: AnyPlan) {
+  _ = edges.explore(given.plan, _ => AnyAnswer.next()) catch _ { return }
 }
