@@ -40,6 +40,34 @@ test "a report never agrees once a rare outcome has been seen, however late in t
   expect report.agrees() == not was_seen
 }
 
+test "an outcome that's only seen outside a threshold's conditions is flagged" {
+  plan = Plan {
+    inputs: [Input.integer("income", 0, 100_000), Input.integer("age", 0, 120)],
+    documented: [Threshold.at_least("income", 1000).when_between("age", 18, 64)],
+    budget: each(10, 15, 20),
+  }
+
+  (report, calls) = cases.run(plan, values => {
+    if 18 <= values[1] <= 64 { "{values[0] >= 1000}" } else { "error" }
+  })
+
+  expect calls.any(call => call.outcome == "error") and not report.agrees()
+}
+
+test "an outcome in a category that a `depends_on` leaves out is flagged" {
+  zones = List.filled_by(12, index => "z{index}")
+  plan = Plan {
+    inputs: [Input.category("zone", zones), Input.integer("grams", 0, 1_000_000)],
+    documented: [Threshold.depends_on("zone").when("zone", ["z0", "z1"])],
+    budget: 12,
+    seed: each(0..20),
+  }
+
+  (report, calls) =
+    cases.run(plan, values => if values[0] == 7 { "error" } else { "{values[0] == 0}" })
+  if calls.any(call => call.outcome == "error") { expect not report.agrees() }
+}
+
 // Whether the documentation allows a change on the way, going an input at a time.
 fn crosses_a_threshold(plan: Plan, start: Values, end: Values) -> Bool {
   var corner = copy start
