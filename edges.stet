@@ -5,7 +5,7 @@ pub module
 import ./boundaries
 import ./compare
 import ./probes { History, are_among, are_paired }
-import ./promises { applies_at, is_in_scope, is_one_step, must_try, treats_alike }
+import ./promises { applies_at, is_in_scope, is_one_step, lies_between, must_try, treats_alike }
 import ./regions
 import ./report
 import ./search { Search }
@@ -142,6 +142,17 @@ pub fn explore<E>(plan: Plan, outcome_at: fn(Point) -> Text fails E) -> Report
       every ask(second, _) returned second_answer {
         first_answer == second_answer or any threshold in plan.documented {
           not treats_alike(plan.inputs, threshold, first.position, second.position)
+        }
+      }
+    }
+  }
+
+  // A condition is never the only reason. Some threshold lies between the two.
+  claim if succeeds and result.agrees() {
+    every ask(first, _) returned first_answer {
+      every ask(second, _) returned second_answer {
+        first_answer == second_answer or any threshold in plan.documented {
+          lies_between(plan.inputs, threshold, first.position, second.position)
         }
       }
     }

@@ -77,6 +77,18 @@ internal spec fn mentions(
     }
 }
 
+// Whether two positions are on opposite sides of a threshold's value, or if it has none, differ in
+// its input. Its conditions play no part.
+internal spec fn lies_between(inputs: [Input], threshold: Threshold, a: [Int], b: [Int]) -> Bool {
+  a.size == inputs.size and b.size == inputs.size and any axis, input in inputs {
+    input.name == threshold.input and match threshold.rule {
+      :at_least(stated) => (a[axis] >= stated) != (b[axis] >= stated)
+      :at_most(stated) => (a[axis] <= stated) != (b[axis] <= stated)
+      :any_change => a[axis] != b[axis]
+    }
+  }
+}
+
 // Whether a threshold gives no reason for the answers at two positions to differ. They meet the
 // same of its conditions, and either it doesn't apply to them or it isn't between them.
 internal spec fn treats_alike(inputs: [Input], threshold: Threshold, a: [Int], b: [Int]) -> Bool {
@@ -89,14 +101,7 @@ internal spec fn treats_alike(inputs: [Input], threshold: Threshold, a: [Int], b
     })
     and ((any axis, input in inputs {
       input.name != threshold.input and not is_in_scope(conditions, input, a[axis])
-    })
-      or every axis, input in inputs {
-        input.name != threshold.input or match threshold.rule {
-          :at_least(stated) => (a[axis] >= stated) == (b[axis] >= stated)
-          :at_most(stated) => (a[axis] <= stated) == (b[axis] <= stated)
-          :any_change => a[axis] == b[axis]
-        }
-      })
+    }) or not lies_between(inputs, threshold, a, b))
 }
 
 // Whether this value on this axis is a threshold's own or one beside it, and the range allows it.

@@ -2,7 +2,7 @@
 
 import edges { Input, Plan, Threshold }
 import ./cases { Case }
-import ./model { Values, axis_of, call_of, meets, mentions, replaced }
+import ./model { Values, call_of, meets, mentions, replaced }
 
 test "an outcome that no threshold accounts for is flagged before its boundary is found" {
   plan = Plan {
@@ -101,14 +101,32 @@ test "an unlocated change is real, and right documentation would have mentioned 
   }
 }
 
-// Whether NOTES.md gives two calls the benefit of the doubt, other than for a threshold between
-// them.
-fn are_excused(plan: Plan, a: Values, b: Values) -> Bool {
+// Whether only one of two calls meets some condition.
+fn differ_in_a_condition(plan: Plan, a: Values, b: Values) -> Bool {
   plan.documented.any(threshold => {
-    axis = axis_of(plan, threshold.input)
     threshold.conditions.any(condition => meets(plan, condition, a) != meets(plan, condition, b))
-      or (plan.inputs[axis].is_category() and a[axis] != b[axis])
   })
+}
+
+// The plan, as if each threshold held whatever the other inputs are.
+fn unconditional(plan: Plan) -> Plan {
+  documented = plan.documented.map(threshold => {
+    if threshold.rule is :at_least(value) { return Threshold.at_least(threshold.input, value) }
+    if threshold.rule is :at_most(value) { return Threshold.at_most(threshold.input, value) }
+
+    var kept = Threshold.depends_on(threshold.input)
+    for condition in threshold.conditions {
+      match condition {
+        :among(name, categories) if name == kept.input => kept = kept.when(name, categories)
+        :between(name, low, high) if name == kept.input => kept = kept.when_between(name, low, high)
+        else => {}
+      }
+    }
+
+    kept
+  })
+
+  Plan { ..plan, documented }
 }
 
 test "if a report agrees, the documentation accounts for any two calls that differ" (seed: Int) {
@@ -117,11 +135,14 @@ test "if a report agrees, the documentation accounts for any two calls that diff
     (report, calls) = cases.run(plan, values => case.outcome(values))
     if not report.agrees() { continue }
 
+    widest = unconditional(plan)
     for index, a in calls {
       for b in calls[..index] {
-        expect a.outcome == b.outcome
-          or crosses_a_threshold(plan, a.values, b.values)
-          or are_excused(plan, a.values, b.values)
+        if a.outcome == b.outcome { continue }
+
+        expect crosses_a_threshold(widest, a.values, b.values)
+        expect crosses_a_threshold(plan, a.values, b.values)
+          or differ_in_a_condition(plan, a.values, b.values)
       }
     }
   }
