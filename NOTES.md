@@ -24,6 +24,6 @@
 - A threshold is only missing for a category if one of its pairs was tried again with just that category changed. Being hidden by an integer input, as a weight band is for a parcel that's too long, isn't flagged.
 - Undocumented pairs are grouped by their input and its value. But if the same two outcomes meet at more than five values of an input, with the same categories, they are one sloping boundary.
 - A sloping boundary that passes a threshold is only a shift if most of its pairs within `max_shift` of it lie at one value.
-- Two probes that aren't neighbors get the benefit of the doubt if a threshold might lie between them, if only one of them meets a threshold's condition, or if they differ in a category that a `depends_on` names and meet its conditions on the other inputs.
+- Two probes that aren't neighbors get the benefit of the doubt if a threshold lies between them and both meet its conditions. They also get it if one lies between them, whatever its conditions on other inputs, and only one of the two meets some threshold's condition.
 - Only the first unlocated change is given, and only if there's no undocumented pair and no shift. It isn't a pair, so it isn't among the examples.
 - Asking a point for an input that wasn't declared, or as the wrong kind, panics.

@@ -100,7 +100,7 @@ These hold for any plan and any closure. The claims are on `explore` in edges.st
 
 **Being told that the documentation is right**
 - If `report.agrees()`, then every pair is one that a threshold mentions, with both of its points inside that threshold's conditions, and every threshold has such a pair.
-- If it agrees, any two calls with different outcomes, however far apart, are told apart by some threshold. They lie on its two sides, or differ in an input that it says the answer depends on, or only one of them meets its conditions on some input. That's a possible reason for the difference, and may not be the true one.
+- If it agrees, any two calls with different outcomes, however far apart, have a threshold between them: they lie on its two sides, or differ in an input that it says the answer depends on. Both calls meet that threshold's conditions on other inputs, unless there's a condition in the plan that only one of them meets. That's a possible reason for the difference, and may not be the true one.
 - Each check has just the pairs that its threshold mentions, and is only `:confirmed` if there are some.
 - A threshold with a value isn't `:confirmed` if one of its pairs was tried again with another category that it covers, and it has no pair in that category.
 

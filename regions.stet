@@ -2,9 +2,8 @@
 // outcome. Two probes can show that it doesn't, even if they aren't neighbors.
 
 import ./probes { History, Probe }
-import ./promises { treats_alike }
 import ./space { Point, Position, Space }
-import ./targets { Side, Target, alike_share_a_side }
+import ./targets { Reach, Side, Target, alike_share_a_side }
 
 // Two probes with different outcomes and no threshold between them. The answer changes somewhere on
 // the way from one to the other, but the budget ran out before the search found where.
@@ -18,21 +17,35 @@ internal spec fn Unlocated.is_in(self, history: History) -> Bool {
   history.has(@first) and history.has(@second) and @first.outcome != @second.outcome
 }
 
-// Whether any two probes that differ are set apart by a threshold.
 internal spec fn are_uniform(history: History, targets: [Target]) -> Bool {
+  are_uniform_with(:as_stated, history, targets) and are_uniform_with(:everywhere, history, targets)
+}
+
+// Whether any two probes that differ are set apart by a threshold with this reach.
+spec fn are_uniform_with(reach: Reach, history: History, targets: [Target]) -> Bool {
   every first, first_outcome in history.outcomes {
     every second, second_outcome in history.outcomes {
       first_outcome == second_outcome or any target in targets {
-        not treats_alike(history.space.inputs, target.threshold, first, second)
+        not target.is_silent_on(reach, history.space.inputs, first, second)
       }
     }
   }
 }
 
-// The earliest probe that differs from the first one in its region, along with that one.
+// Each reach finds changes that the other misses. A threshold only divides the points that meet its
+// conditions, but the end of a condition isn't a documented change itself.
 internal fn find_unlocated(history: History, targets: [Target]) -> Unlocated? {
   proved require every target in targets { target.is_in(history.space) }
   claim if result is none { are_uniform(history, targets) }
+  claim if result is some(change) { change.is_in(history) }
+
+  find_with(:as_stated, history, targets) else find_with(:everywhere, history, targets)
+}
+
+// The earliest probe that differs from the first one in its region, along with that one.
+fn find_with(reach: Reach, history: History, targets: [Target]) -> Unlocated? {
+  proved require every target in targets { target.is_in(history.space) }
+  claim if result is none { are_uniform_with(reach, history, targets) }
   claim if result is some(change) { change.is_in(history) }
 
   var first_in_region = Map<List<Side>, Position>()
@@ -40,12 +53,12 @@ internal fn find_unlocated(history: History, targets: [Target]) -> Unlocated? {
     invariant every _, first in first_in_region { history.outcomes.has(first) }
     invariant every done, done_outcome in history.outcomes {
       _rest.has(done)
-        or (first_in_region.get(region_of(targets, done)) is some(first)
+        or (first_in_region.get(region_of(targets, reach, done)) is some(first)
           and history.outcomes.get(first) == done_outcome)
     }
 
-    region = targets.map(target => target.side_of(position))
-    prove region == region_of(targets, position)
+    region = targets.map(target => target.side_of(reach, position))
+    prove region == region_of(targets, reach, position)
     first = first_in_region.get(region) else {
       first_in_region[region] = position
       continue
@@ -59,31 +72,37 @@ internal fn find_unlocated(history: History, targets: [Target]) -> Unlocated? {
   prove every first, _ in history.outcomes {
     every second, _ in history.outcomes {
       if every target in targets {
-        treats_alike(history.space.inputs, target.threshold, first, second)
+        target.is_silent_on(reach, history.space.inputs, first, second)
       } {
-        region_of(targets, first) == region_of(targets, second)
+        region_of(targets, reach, first) == region_of(targets, reach, second)
       }
     }
   } by {
-    alike_share_a_region(history.space, targets, first, second)
+    alike_share_a_region(history.space, targets, reach, first, second)
   }
 
   none
 }
 
-spec fn region_of(targets: [Target], position: Position) -> [Side] {
-  targets.map(target => target.side_at(position))
+spec fn region_of(targets: [Target], reach: Reach, position: Position) -> [Side] {
+  targets.map(target => target.side_at(reach, position))
 }
 
-proof fn alike_share_a_region(space: Space, targets: [Target], a: Position, b: Position) {
+proof fn alike_share_a_region(
+  space: Space,
+  targets: [Target],
+  reach: Reach,
+  a: Position,
+  b: Position,
+) {
   require every target in targets { target.is_in(space) }
-  claim if every target in targets { treats_alike(space.inputs, target.threshold, a, b) } {
-    region_of(targets, a) == region_of(targets, b)
+  claim if every target in targets { target.is_silent_on(reach, space.inputs, a, b) } {
+    region_of(targets, reach, a) == region_of(targets, reach, b)
   }
 
-  if every target in targets { treats_alike(space.inputs, target.threshold, a, b) } {
-    prove every target in targets { target.side_at(a) == target.side_at(b) } by {
-      alike_share_a_side(space, target, a, b)
+  if every target in targets { target.is_silent_on(reach, space.inputs, a, b) } {
+    prove every target in targets { target.side_at(reach, a) == target.side_at(reach, b) } by {
+      alike_share_a_side(space, target, reach, a, b)
     }
   }
 }

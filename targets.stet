@@ -2,7 +2,8 @@
 
 import ./probes { Pair }
 import ./promises {
-  applies_at, covers_from, has_no_repeat, is_allowed, is_in_scope, permits, treats_alike,
+  applies_at, covers_from, has_no_repeat, is_allowed, is_in_scope, lies_between, permits,
+  treats_alike,
 }
 import ./space { Input, Position, Range, Space, moved }
 import ./thresholds { Condition, Threshold }
@@ -12,6 +13,8 @@ internal type Target {
   internal readonly axis: Int,
   // For each axis, the values that meet the threshold's conditions.
   internal readonly scope: List<Values>,
+  // If its input is a category, how many of the steps before each one meet the conditions.
+  steps_before: List<Int>,
 }
 
 internal type Values = integers(Range) | categories(Set<Int>)
@@ -67,7 +70,18 @@ fn place(space: Space, threshold: Threshold) -> Target fails Flaw {
     if scope[limited].is_empty() { fail :never_applies }
   }
 
-  Target { threshold, axis, scope }
+  Target { threshold, axis, scope, steps_before: count_steps(space.inputs[axis], scope[axis]) }
+}
+
+fn count_steps(input: Input, values: Values) -> List<Int> {
+  :categories(names) = input.domain else return []
+  var counts = List<Int>(), count = 0
+  for category in 0..names.size {
+    counts.push(count)
+    if values.has(category) and values.has(category + 1) { count += 1 }
+  }
+
+  counts
 }
 
 fn Values.of_input(input: Input) -> Values {
@@ -249,17 +263,37 @@ internal type Side =
   | excluded_by(Int)
   | below
   | above
-  // The threshold has no value, so any step in its input may change the answer.
+  // The threshold has no value, so any step within its conditions may change the answer.
   | at(Int)
 
-// If two positions are on the same side, then going from one to the other an input at a time never
-// takes a step that this threshold documents.
-internal fn Target.side_of(self, position: Position) -> Side {
-  proved require position.size == @scope.size and 0 <= @axis < position.size
-  claim result == @side_at(position)
+// Whether a threshold's conditions on other inputs are heeded, or it's taken to hold everywhere.
+internal type Reach = as_stated | everywhere
 
-  for axis, value in position {
-    if axis != @axis and not @scope[axis].has(value) { return :excluded_by(axis) }
+// Whether a threshold with this reach gives no reason for the answers at two positions to differ.
+internal spec fn Target.is_silent_on(
+  self,
+  reach: Reach,
+  inputs: [Input],
+  a: [Int],
+  b: [Int],
+) -> Bool {
+  match reach {
+    :as_stated => treats_alike(inputs, @threshold, a, b)
+    :everywhere =>
+      a.size == inputs.size and b.size == inputs.size and not lies_between(inputs, @threshold, a, b)
+  }
+}
+
+// If two positions are on the same side, with either reach, then going from one to the other an
+// input at a time never takes a step that this threshold documents.
+internal fn Target.side_of(self, reach: Reach, position: Position) -> Side {
+  proved require position.size == @scope.size and 0 <= @axis < position.size
+  claim result == @side_at(reach, position)
+
+  if reach is :as_stated {
+    for axis, value in position {
+      if axis != @axis and not @scope[axis].has(value) { return :excluded_by(axis) }
+    }
   }
 
   value = position[@axis]
@@ -269,14 +303,15 @@ internal fn Target.side_of(self, position: Position) -> Side {
 
   match @scope[@axis] {
     :integers(range) => :at(value.clamp(range.low, range.high))
-    :categories(_) => :at(value)
+    :categories(_) => :at(@steps_before[value])
   }
 }
 
 // What `side_of` returns. Proofs use this, since it has a value for every position.
-internal spec fn Target.side_at(self, position: Position) -> Side {
+internal spec fn Target.side_at(self, reach: Reach, position: Position) -> Side {
   if position.size != @scope.size or not (0 <= @axis < position.size) { return :below }
-  if range_list(0, position.size).find_where(axis => @excludes(position, axis)) is some(axis) {
+  if reach is :as_stated
+      and range_list(0, position.size).find_where(axis => @excludes(position, axis)) is some(axis) {
     return :excluded_by(axis)
   }
 
@@ -288,7 +323,7 @@ internal spec fn Target.side_at(self, position: Position) -> Side {
   if @scope[@axis] is :integers(range) {
     :at(min(max(value, range.low), range.high))
   } else {
-    :at(value)
+    :at(@steps_before.get(value) else 0)
   }
 }
 
@@ -299,9 +334,17 @@ spec fn Target.excludes(self, position: [Int], axis: Int) -> Bool {
     and not values.has(value)
 }
 
-internal proof fn alike_share_a_side(space: Space, target: Target, a: Position, b: Position) {
-  require target.is_in(space), treats_alike(space.inputs, target.threshold, a, b)
-  claim target.side_at(a) == target.side_at(b)
+internal proof fn alike_share_a_side(
+  space: Space,
+  target: Target,
+  reach: Reach,
+  a: Position,
+  b: Position,
+) {
+  require target.is_in(space), target.is_silent_on(reach, space.inputs, a, b)
+  claim target.side_at(reach, a) == target.side_at(reach, b)
 
-  prove every axis in 0..a.size { target.excludes(a, axis) == target.excludes(b, axis) }
+  if reach is :as_stated {
+    prove every axis in 0..a.size { target.excludes(a, axis) == target.excludes(b, axis) }
+  }
 }
