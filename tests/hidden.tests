@@ -1,6 +1,7 @@
 // Right documentation, where another rule hides a threshold in much of each category.
 
-import edges { Input, Plan, Threshold }
+import edges { Category, Input, Plan, Point, Threshold, Verdict }
+import random
 
 test "a weight band isn't missing for the countries that take shorter parcels" {
   countries = List.filled_by(27, index => "c{index}")
@@ -27,4 +28,75 @@ test "a weight band isn't missing for the countries that take shorter parcels" {
   })
 
   expect report.checks[0].verdict == :confirmed and report.agrees()
+}
+
+// Weight bands for every country and service. Each country also has one of a few limits on length,
+// either way up, which refuses from a tenth to four fifths of all parcels.
+data Tariff { plan: Plan, bands: List<Int>, limits: Map<Text, Threshold> }
+
+fn Tariff.new(seed: Int) -> Tariff {
+  var rng = random.new(seed)
+  countries = List.filled_by(2 + rng.below(29), index => "c{index}")
+  services = List.filled_by(1 + rng.below(3), index => "s{index}")
+  bands = List.filled_by(1 + rng.below(2), index => 10_000 * index + 1 + rng.below(9000))
+  tiers = List.filled_by(2 + rng.below(2), _ => {
+    refused = 100 + rng.below(700)
+    if rng.chance(0.5) {
+      Threshold.at_least("mm", refused)
+    } else {
+      Threshold.at_most("mm", 1000 - refused)
+    }
+  })
+
+  limits = Map.of(countries, country => (country, tiers[rng.below(tiers.size)]))
+  var documented = bands.map(band => Threshold.at_most("grams", band))
+  documented.push(Threshold.depends_on("country"))
+  for tier in tiers {
+    members = countries.filter(country => limits[country] == tier)
+    if not members.is_empty() { documented.push(tier.when("country", members)) }
+  }
+
+  inputs: List<Input> = [
+    Input.integer("grams", 1, 30_000),
+    Input.integer("mm", 1, 1000),
+    Input.category("country", countries),
+    Input.category("service", services),
+  ]
+
+  Tariff { plan: Plan { inputs, documented, seed }, bands, limits }
+}
+
+fn Tariff.price(self, point: Point, grams: Int) -> Text {
+  country = point.category("country")
+  is_taken = match @limits[country].rule {
+    :at_least(shortest) => point.integer("mm") >= shortest
+    :at_most(longest) => point.integer("mm") <= longest
+    :any_change => panic("a limit has a value")
+  }
+
+  if is_taken { "{country} {@bands.count(band => grams > band)}" } else { "refused" }
+}
+
+// The seeds are fixed, since a sample can always be unlucky, or end in the middle of a hunt.
+test "a right tariff agrees, whatever hides its bands in each country" {
+  tariff = Tariff(each(0..40))
+  report = edges.explore(tariff.plan, point => tariff.price(point, point.integer("grams")))
+  expect report.checks.all(check => check.verdict is :confirmed) and report.agrees()
+}
+
+test "a band that one country really lacks is flagged for just that one, if it's tried there" {
+  tariff = Tariff(each(0..40))
+  band = tariff.bands[0]
+  var tried = Set<(Int, Int, Text)>()
+  report = edges.explore(tariff.plan, point => {
+    grams = point.integer("grams")
+    if point.category("country") != "c1" { return tariff.price(point, grams) }
+    tried.add((grams, point.integer("mm"), point.category("service")))
+    tariff.price(point, max(grams, band + 1))
+  })
+
+  was_tried =
+    tried.any(((grams, mm, service)) => grams == band and tried.has((band + 1, mm, service)))
+  missing = Verdict.missing_for([Category { input: "country", name: "c1" }])
+  expect report.checks[0].verdict == if was_tried { missing } else { :confirmed }
 }
