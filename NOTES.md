@@ -21,7 +21,7 @@
 - A change near several missing thresholds goes to the nearest, or on a tie to the first in the plan.
 - `depends_on` doesn't excuse a shift of another threshold on the same input.
 - A threshold that's both shifted and missing for a category is reported as shifted.
-- A threshold is only missing for a category if one of its pairs was tried again with just that category changed. Being hidden by an integer input, as a weight band is for a parcel that's too long, isn't flagged.
+- A threshold is only missing for a category if one of its pairs was tried again with just that category changed. Another input may only be hiding it, as length does a weight band for a parcel that's too long. So the search keeps trying it in that category with other values, and it's only flagged if it hasn't shown there when the budget runs out.
 - Undocumented pairs are grouped by their input and its value. But if the same two outcomes meet at more than five values of an input, with the same categories, they are one sloping boundary.
 - A sloping boundary that passes a threshold is only a shift if most of its pairs within `max_shift` of it lie at one value.
 - Two probes that aren't neighbors get the benefit of the doubt if a threshold lies between them and both meet its conditions. They also get it if one lies between them, whatever its conditions on other inputs, and only one of the two meets some threshold's condition.

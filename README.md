@@ -76,7 +76,7 @@ Before any probe, `explore` fails with `BadInput` or `BadThreshold` if the plan 
 |-|-|
 | `:confirmed` | The answer changes just there, and none of the below was seen. |
 | `:shifted(shifts)` | For at least some values of the other inputs, it changes nearby instead. Each shift has its `steps` and its `pairs`. |
-| `:missing_for(categories)` | It was seen, but never for these categories. If that's intended, add a `when`. |
+| `:missing_for(categories)` | It was seen, but never for these categories. In a sample, another input may still be hiding it there, so try a larger budget. If it's intended, add a `when`. |
 | `:never_observed` | No change was seen there. |
 | `:out_of_range` | One of its sides is outside the input's range, so widen the range. |
 

@@ -7,6 +7,7 @@
 import random { Rng }
 import ./cuts { KnownCuts, are_neighbors }
 import ./draws
+import ./hunts { Hunts }
 import ./leads { Leads }
 import ./probes { History, Pair }
 import ./space { Position, Space, moved }
@@ -23,6 +24,8 @@ type Activity =
   | following
   // Narrowing the gaps that the other activities passed over.
   | backlog
+  // Looking for a threshold in the categories where it has made no difference so far.
+  | hunting
 
 type Lane { jobs: Deque<Job> = Deque(), spent: Int = 0 }
 
@@ -55,6 +58,7 @@ internal type Search {
   pairs_noted: Int = 0,
   known: KnownCuts,
   leads: Leads = Leads(),
+  hunts: Hunts = Hunts(),
   // The outcomes that are on one side of some pair.
   bordered: Set<Text> = Set(),
   last_sample: Position? = none,
@@ -82,6 +86,7 @@ internal fn Search.propose(edit self, history: History) -> List<Position> {
   if @pending.take() is some((activity, proposal)) {
     @queue_fallback(history, activity, proposal)
     @queue_gaps(history, activity, proposal)
+    for position in proposal.path { @hunts.note_probe(@targets, history, position) }
   }
 
   turn = Activity.all.min_by(activity => @lanes[Int(activity)].spent) else panic("no activities")
@@ -102,6 +107,7 @@ fn Search.note_pairs(edit self, history: History) {
     @bordered.add(pair.lower.outcome)
     @bordered.add(pair.upper.outcome)
     @queue_near_misses(pair)
+    @hunts.note_pair(@targets, pair, @max_shift)
   }
 
   @pairs_noted = history.pairs.size
@@ -136,6 +142,7 @@ fn Search.next_proposal(edit self, history: History, activity: Activity) -> Prop
       none
     }
     :backlog => none
+    :hunting => @hunt()
   }
 }
 
@@ -221,6 +228,13 @@ fn Search.check_next_target(edit self) -> Proposal? {
   }
 
   Proposal { path: across(@space, position, target.axis, cut, @max_shift) }
+}
+
+fn Search.hunt(edit self) -> Proposal? {
+  (index, position) = try @hunts.next(edit @rng, @targets)
+  target = @targets[index]
+  cut = target.cut() else panic("only a threshold with a value is hunted")
+  Proposal { path: across(@space, position, target.axis, cut, 0) }
 }
 
 // A path along an axis that stops on both sides of a cut, and at a distance beyond each. It stops

@@ -240,7 +240,7 @@ fn Target.applies_to(self, pair: Pair) -> Bool {
   pair.axis == @axis and @admits(pair.lower.point.position) and @admits(pair.upper.point.position)
 }
 
-fn Target.admits(self, position: Position) -> Bool {
+internal fn Target.admits(self, position: Position) -> Bool {
   every axis in 0..position.size { @scope[axis].has(position[axis]) }
 }
 
