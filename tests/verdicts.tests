@@ -176,6 +176,25 @@ test "a sloping boundary that crosses a threshold neither fakes a shift nor hide
   expect steps_of(report.checks[0].verdict) == if steps == 0 { [] } else { [steps] }
 }
 
+test "a threshold that's off by one in places is shifted, though others have the same outcomes" {
+  // A shop opens at 9 every day, except that on Mondays late in the year it opens at 10.
+  opening = List.filled_by(7, day => Threshold.at_least("hour", 24 * day + 9))
+  closing = List.filled_by(7, day => Threshold.at_least("hour", 24 * day + 17))
+  plan = Plan {
+    inputs: [Input.integer("hour", 0, 167), Input.integer("month", 1, 12)],
+    documented: opening + closing,
+    budget: 168 * 12,
+  }
+
+  report = edges.explore(plan, point => {
+    hour = point.integer("hour")
+    opens = if hour < 24 and point.integer("month") >= 10 { 10 } else { 9 }
+    "{opens <= hour % 24 < 17}"
+  })
+
+  expect steps_of(report.checks[0].verdict) == [1] and undocumented(report) == ["month 1"]
+}
+
 test "a condition on an integer includes both of its ends, and nothing beyond them" {
   (low, high) = each((4, 7), (3, 7), (4, 8))
   plan = Plan {
