@@ -1,6 +1,7 @@
 // How the changes that were found are compared with the documentation.
 
 import edges { Category, Input, Plan, Point, Report, Threshold, Verdict }
+import random
 
 fn parcels(take documented: List<Threshold>) -> Plan {
   Plan {
@@ -193,6 +194,31 @@ test "a threshold that's off by one in places is shifted, though others have the
   })
 
   expect steps_of(report.checks[0].verdict) == [1] and undocumented(report) == ["month 1"]
+}
+
+test "of any number of straight bands, just those that were moved are shifted" (seed: Int) {
+  var rng = random.new(seed)
+  (count, outcome_count) = (1 + rng.below(20), 2 + rng.below(2))
+
+  // Band i starts at 10 * i + 5, and from some value of y on, it may be moved by a few steps.
+  moves = List.filled_by(count, _ => if rng.chance(0.3) { rng.below(7) - 3 } else { 0 })
+  moved_from = List.filled_by(count, _ => rng.below(5))
+  plan = Plan {
+    inputs: [Input.integer("x", 0, 10 * count - 1), Input.integer("y", 0, 4)],
+    documented: List.filled_by(count, band => Threshold.at_least("x", 10 * band + 5)),
+  }
+
+  report = edges.explore(plan, point => {
+    (x, y) = (point.integer("x"), point.integer("y"))
+    band = x / 10
+    start = 10 * band + 5 + if y >= moved_from[band] { moves[band] } else { 0 }
+    "{(if x >= start { band + 1 } else { band }) % outcome_count}"
+  })
+
+  for band, steps in moves {
+    verdict = report.checks[band].verdict
+    expect if steps == 0 { verdict is :confirmed } else { steps_of(verdict) == [steps] }
+  }
 }
 
 test "a condition on an integer includes both of its ends, and nothing beyond them" {
