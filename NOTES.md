@@ -23,7 +23,7 @@
 - A threshold that's both shifted and missing for a category is reported as shifted.
 - A threshold is only missing for a category if one of its pairs was tried again with just that category changed. Another input may only be hiding it, as length does a weight band for a parcel that's too long. So the search keeps trying it in that category with other values, and it's only flagged if it hasn't shown there when the budget runs out.
 - Undocumented pairs are grouped by their input and its value. But if the same two outcomes meet at more than five values of an input, with the same categories, they are one sloping boundary.
-- A sloping boundary that passes a threshold is only a shift if most of its pairs within `max_shift` of it lie at one value.
+- A sloping boundary that passes a threshold is only a shift if most of its pairs within `max_shift` of it lie at one value. For this, a boundary only slopes if changes between its two outcomes also divide the other integer inputs into more than five parts, not counting changes at a threshold's value. So a row of straight bands isn't a slope.
 - Two probes that aren't neighbors get the benefit of the doubt if a threshold lies between them and both meet its conditions. They also get it if one lies between them, whatever its conditions on other inputs, and only one of the two meets some threshold's condition.
 - Only the first unlocated change is given, and only if there's no undocumented pair and no shift. It isn't a pair, so it isn't among the examples.
 - Asking a point for an input that wasn't declared, or as the wrong kind, panics.

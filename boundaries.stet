@@ -29,7 +29,7 @@ internal fn categories_of(pair: Pair) -> Position {
 }
 
 // Up to this many changes of one kind are taken for separate thresholds.
-const most_separate_cuts = 5
+internal const most_separate_cuts = 5
 
 // The kinds of change that were seen at many values. Each category is counted by itself, since it's
 // common for each to have a threshold of its own.

@@ -51,6 +51,32 @@ fn Run.slopes(self, change: Change, among: [Change]) -> Bool {
     .any(other => Set.of(@relatives(other, among).map(relative => relative.cut())).size > 5)
 }
 
+fn Run.is_stated(self, change: Change) -> Bool {
+  @plan.documented.any(
+    threshold => threshold.value() is not none and @is_mentioned(change, threshold)
+  )
+}
+
+// Whether the changes between the same two outcomes, other than at a threshold's value, divide the
+// other integer inputs into more than five parts.
+fn Run.is_moved_by_others(self, change: Change) -> Bool {
+  outcomes = [change.lower.outcome, change.upper.outcome]
+  kin = @changes.filter(other => {
+    outcomes.has(other.lower.outcome)
+      and outcomes.has(other.upper.outcome)
+      and not @is_stated(other)
+  })
+
+  var parts = 1
+  for axis, input in @plan.inputs {
+    if axis == change.axis or input.is_category() { continue }
+    cuts = Set.of(kin.filter(other => other.axis == axis).map(other => other.cut()))
+    parts = min(parts * (cuts.size + 1), 6)
+  }
+
+  parts > 5
+}
+
 // The index of the threshold that a change might be a shift of.
 fn Run.suspect(self, change: Change) -> Int? {
   var nearest: (Int, Int)? = none
@@ -68,7 +94,7 @@ fn Run.suspect(self, change: Change) -> Int? {
   }
 
   (index, _) = try nearest
-  if not @slopes(change, @changes) { return index }
+  if not (@slopes(change, @changes) and @is_moved_by_others(change)) { return index }
 
   cut = try stated_cut(@plan.documented[index])
   near = @relatives(change, @changes).filter(other => (other.cut() - cut).abs() <= @plan.max_shift)

@@ -177,6 +177,22 @@ test "a sloping boundary that crosses a threshold neither fakes a shift nor hide
   expect steps_of(report.checks[0].verdict) == if steps == 0 { [] } else { [steps] }
 }
 
+test "a sloping boundary fakes no shift where it crosses a row of bands" {
+  plan = Plan {
+    inputs: [Input.integer("x", 0, 99), Input.integer("y", 0, 99)],
+    documented: List.filled_by(9, band => Threshold.at_least("x", 10 * band + 10)),
+    budget: each(2000, 10_000),
+    seed: each(0..5),
+  }
+
+  report = edges.explore(plan, point => {
+    x = point.integer("x")
+    "{x / 10 % 2 == 0 and x + point.integer("y") <= 120}"
+  })
+
+  expect verdicts(report).all(verdict => verdict is :confirmed)
+}
+
 test "a threshold that's off by one in places is shifted, though others have the same outcomes" {
   // A shop opens at 9 every day, except that on Mondays late in the year it opens at 10.
   opening = List.filled_by(7, day => Threshold.at_least("hour", 24 * day + 9))
