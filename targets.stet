@@ -109,10 +109,25 @@ fn Values.limit(edit self, input: Input, condition: Condition) fails Flaw {
     }
     :among(_, wanted) => {
       :categories(names) = input.domain else fail :not_a_category(input.name)
-      indexes = wanted.map(name => names.find(name) else fail Flaw.unknown_category(name))
+      index_of = indexes_of(names)
+      indexes = wanted.map(name => index_of.get(name) else fail Flaw.unknown_category(name))
       self = :categories(Set.of(indexes.filter(index => @has(index))))
     }
   }
+}
+
+fn indexes_of(names: [Text]) -> Map<Text, Int> {
+  proved require has_no_repeat(names)
+  claim every name: Text { result.get(name) == names.find(name) }
+
+  var indexes = Map<Text, Int>()
+  for index, name in names {
+    invariant every other: Text { indexes.get(other) == names[..index].find(other) }
+
+    indexes[name] = index
+  }
+
+  indexes
 }
 
 fn Values.is_empty(self) -> Bool {
@@ -143,6 +158,7 @@ internal spec fn Target.is_in(self, space: Space) -> Bool {
   space.inputs.find_where(input => input.name == @threshold.input) == @axis
     and is_scope_of(@scope, space.inputs, @threshold.conditions)
     and (every values in @scope { not values.is_empty() })
+    and (@threshold.rule is :any_change or not space.inputs[@axis].is_category())
     and (@threshold.rule is :any_change
       or every condition in @threshold.conditions { condition.input() != @threshold.input })
 }
