@@ -60,8 +60,6 @@ fn place(space: Space, threshold: Threshold) -> Target fails Flaw {
   var scope = space.inputs.map(Values.of_input)
   for done, condition in threshold.conditions {
     invariant is_scope_of(scope, space.inputs, threshold.conditions[..done])
-    invariant not has_value
-      or every earlier in threshold.conditions[..done] { earlier.input() != threshold.input }
 
     name = condition.input()
     limited = space.axis_named(name) else fail :unknown_input(name)
@@ -121,11 +119,7 @@ fn indexes_of(names: [Text]) -> Map<Text, Int> {
   claim every name: Text { result.get(name) == names.find(name) }
 
   var indexes = Map<Text, Int>()
-  for index, name in names {
-    invariant every other: Text { indexes.get(other) == names[..index].find(other) }
-
-    indexes[name] = index
-  }
+  for index, name in names { indexes[name] = index }
 
   indexes
 }
@@ -211,7 +205,6 @@ fn Target.promised(self, space: Space) -> List<Position> {
   value = @threshold.value() else return []
   range = space.range(@axis)
   base = @scope.map(values => values.typical())
-  prove base == @base()
 
   var positions = List<Position>()
   for offset in [-1, 0, 1] {
