@@ -3,7 +3,12 @@
 ## Open questions
 - **What is one step in a category?** SPEC.md doesn't say. Here it is a move to the next category in the order that they were declared. If any two categories differ, then so do two that are next to each other, so no change is lost.
 - **What if the budget is too small to try every threshold?** Both promises can't be kept then, so the run is refused before the first probe, and says how many probes it needs.
-- **Has a change been seen (rule 5) if the budget ran out before it was narrowed down to a pair?** Here it has, which is the safer reading. If two probes differ and no threshold could account for that, the report doesn't agree, and gives them as `unlocated`.
+- **Has a change been seen (rule 5) if the budget ran out before it was narrowed down to a pair?** Here it has, which is the safer reading. If two probes differ and no threshold could account for that, the report doesn't agree, and gives them as `unlocated`. One gap is left, in the benefit of the doubt below: a threshold may lie between two probes only where its conditions don't hold. On generated plans, that let 2% of agreeing runs through, all with budgets under 30. Closing it would mean comparing every two probes, which is too slow for a large budget.
+- **Should a condition document the changes at its own ends?** Here it doesn't. A function that does just what `at_least("income", 1000).when_between("age", 18, 64)` says is flagged for undocumented changes at 18 and 65. The alternative is to accept those, and miss an unrelated change at the same ages.
+- **Should a threshold that's missing for a combination of categories be flagged?** Here each category is judged by itself. If an age limit is missing just for first class abroad, and both inputs have a `depends_on`, the report agrees, even with every point probed. The alternative is to flag combinations, which a sample would often do wrongly.
+- **Should a threshold be confirmed before it's been tried in every category?** Here it is. With up to 30 countries and the default budget, a band that one country lacked went untried there in about one run out of twelve. The other way round, a run that ends while another input still hides a threshold in some category flags right documentation, in up to two runs out of 100 with 50 to 200 countries. The alternative to both is a verdict of "not sure" that doesn't agree.
+- **Should many separate undocumented changes be listed one by one?** Here more than five between the same two outcomes are one finding. A test for a byte in nine ranges has 18 edges, and the printed report and `as_tests` show four. The alternative is to group only true slopes, and print a line for each stripe of a function such as `n % 2`.
+- **Can a threshold that's out of range be shifted?** Here it can, so that `< 200` is caught where the limit and the range both end at 200. But with ages from 0, `at_least("age", 0)` makes an unrelated change at 3 a shift of +3. The alternative is to call both undocumented.
 
 ## Rules that must always hold
 1. Each pair that I'm given differs by one step in exactly one input, and my function really gave two different outcomes for it.

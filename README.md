@@ -65,12 +65,14 @@ The closure calls your function and returns a name for the class of its output, 
 | …but only at home | `.when("zone", ["home"])`, after any of those |
 | …but only for ages 18 to 64 | `.when_between("age", 18, 64)` |
 
+A condition only says where a threshold holds. If the answer also changes at the condition's own ends, as it does at ages 18 and 65 for a rule that's only for ages 18 to 64, those need thresholds too, and a `when` usually needs a `depends_on`.
+
 For a limit on a sum, such as length plus girth, make the sum an input and work out one of its parts in the closure.
 
 Before any probe, `explore` fails with `BadInput` or `BadThreshold` if the plan makes no sense, and with `BudgetTooSmall` if the budget can't try every threshold. Three probes for each are always enough for that.
 
 ## Reading a report
-`report.pairs` has every pair that was found, and `report.examples()` a few for each finding. A pair has a `lower` and an `upper` probe, each with a `point` and an `outcome`. `report.undocumented` groups the pairs that no threshold accounts for. `report.checks` has a verdict for each threshold:
+`report.pairs` has every pair that was found, and `report.examples()` a few for each finding. A pair has a `lower` and an `upper` probe, each with a `point` and an `outcome`. `report.undocumented` groups the pairs that no threshold accounts for. More than five undocumented changes between the same two outcomes are one finding, and `examples()` and `as_tests` only keep its first and last, so document them or use `report.pairs` to pin them all down. `report.checks` has a verdict for each threshold:
 
 | Verdict | Meaning |
 |-|-|
@@ -82,7 +84,9 @@ Before any probe, `explore` fails with `BadInput` or `BadThreshold` if the plan 
 
 If the budget ran out before a change was narrowed down, `report.unlocated` may have two probes that differ with no threshold between them. The report then doesn't agree. Raise the budget to find the place.
 
-Unless `report.is_exhaustive`, the report comes from a sample. An undocumented special case in a tiny part of a large space, such as one value in a million, will probably be missed. A million probes of a cheap function take a few seconds, and up to about 1.5 GB if nearly all of them are in pairs.
+Unless `report.is_exhaustive`, the report comes from a sample. An undocumented special case in a tiny part of a large space, such as one value in a million, will probably be missed. With dozens of categories, the default budget may confirm a threshold without having tried it in each.
+
+A million probes of a cheap function take a few seconds, unless they find a great many pairs. Each pair takes 1 to 2 KB, or more with dozens of inputs, and there can be several pairs for each probe. Six inputs whose answer changed at every step gave 5.4 million pairs from a million probes, in 20 s and 6.6 GB.
 
 ## What's proved
 These hold for any plan and any closure. The claims are on `explore` in edges.stet, on `Pair` and `Point`, and in proved.stet, and promises.stet defines their words.
@@ -109,9 +113,9 @@ These are about the calls that were made. They say nothing of the points that we
 **Checked, but not by a proof.** That no probe leaves the declared ranges is checked on every call. It's proved that no call gets past that check, and tested that the search never trips it. The compiler checks that `explore` reads no clock, random source or anything else outside its arguments, and it's tested that the same plan gives the same report.
 
 **Only tested,** on examples and on generated plans and functions:
-- that right documentation does agree, that a sound plan isn't refused as `BadInput` or `BadThreshold`, and that one which makes no sense is
+- that right documentation does agree, given enough budget, that a sound plan isn't refused as `BadInput` or `BadThreshold`, and that one which makes no sense is
 - that `Input.integer`, `Threshold.at_least`, `when_between` and the like store what you give them. The proofs start from the plan's fields
 - which flag a mistake gets, how pairs are grouped into shifts and boundaries, and which become examples. These are compared with a plain model in tests/judging.tests
-- that no threshold could account for an unlocated change
-- that no point is probed twice, that the search ends without a panic, how much it finds, `probe_count` and `is_exhaustive`
+- that no threshold could account for an unlocated change, and that a `depends_on` which is limited to part of its own input doesn't excuse distant calls that only differ outside that part
+- that no point is probed twice, that the search ends without a panic, how much it finds, `probe_count`, `is_exhaustive` and `pair.input()`
 - all of the printing, including `as_tests`

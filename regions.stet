@@ -17,11 +17,11 @@ internal spec fn Unlocated.is_in(self, history: History) -> Bool {
   history.has(@first) and history.has(@second) and @first.outcome != @second.outcome
 }
 
+// Whether any two probes that differ are set apart by a threshold, with each reach.
 internal spec fn are_uniform(history: History, targets: [Target]) -> Bool {
   are_uniform_with(:as_stated, history, targets) and are_uniform_with(:everywhere, history, targets)
 }
 
-// Whether any two probes that differ are set apart by a threshold with this reach.
 spec fn are_uniform_with(reach: Reach, history: History, targets: [Target]) -> Bool {
   every first, first_outcome in history.outcomes {
     every second, second_outcome in history.outcomes {
