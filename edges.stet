@@ -105,6 +105,22 @@ pub fn explore<E>(plan: Plan, outcome_at: fn(Point) -> Text fails E) -> Report
     }
   }
 
+  // A threshold with a value is only confirmed if it was seen in every category that it covers.
+  claim if succeeds {
+    every check in result.checks {
+      if check.verdict is :confirmed and check.threshold.rule is not :any_change {
+        every axis, input in plan.inputs {
+          every category: Int {
+            if input.domain is :categories(_)
+                and is_in_scope(check.threshold.conditions, input, category) {
+              any pair in check.pairs { pair.lower.point.position[axis] == category }
+            }
+          }
+        }
+      }
+    }
+  }
+
   // A threshold with a value isn't confirmed if it vanished for a category that it covers. That is,
   // one of its pairs was tried again with that category, and it has no pair there.
   claim if succeeds {

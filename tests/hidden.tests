@@ -1,4 +1,4 @@
-// Right documentation, where another rule hides a threshold in much of each category.
+// Tariffs where another rule hides a threshold in much of each category.
 
 import edges { Category, Input, Plan, Point, Threshold, Verdict }
 import random
@@ -99,4 +99,22 @@ test "a band that one country really lacks is flagged for just that one, if it's
     tried.any(((grams, mm, service)) => grams == band and tried.has((band + 1, mm, service)))
   missing = Verdict.missing_for([Category { input: "country", name: "c1" }])
   expect report.checks[0].verdict == if was_tried { missing } else { :confirmed }
+}
+
+test "a band that's a few grams off in any one country is shifted, whatever hides it there" {
+  seed = each(0..60)
+  tariff = Tariff(seed)
+  var rng = random.new(-seed)
+  countries = tariff.limits.keys()
+  (odd_one, index) = (countries[rng.below(countries.size)], rng.below(tariff.bands.size))
+  (band, steps) = (tariff.bands[index], [-3, -2, -1, 1, 2, 3][rng.below(6)])
+  report = edges.explore(tariff.plan, point => {
+    grams = point.integer("grams")
+    is_off = point.category("country") == odd_one and (grams - band).abs() < 10
+    tariff.price(point, if is_off { grams - steps } else { grams })
+  })
+
+  :shifted([shift]) = report.checks[index].verdict else panic("expected one shift")
+  expect shift.steps == steps
+  expect shift.pairs.all(pair => pair.lower.point.category("country") == odd_one)
 }
