@@ -1,6 +1,7 @@
-// A threshold that makes no difference in some category may be missing there, or only hidden by
-// another input, as a weight band is for a parcel that's too long. A hunt tells which, by trying it
-// in that category with other values of the other inputs until it shows.
+// A threshold has to be seen in each category that it covers, so once it has a pair, that's tried
+// in all of them. Where it makes no difference it may be missing, or only hidden by another input,
+// as a weight band is for a parcel that's too long. A hunt tells which, by trying it in that
+// category with other values of the other inputs until it shows.
 
 import random { Rng }
 import ./draws
@@ -11,13 +12,16 @@ import ./targets { Target }
 // One threshold in one category.
 data Hunt { target_index: Int, axis: Int, category: Int }
 
-type Progress = new | under_way | over
+// A change close to the threshold ends a hunt, but it may turn out not to be a shift.
+type Progress = under_way | nearly_found | found
 
 internal type Hunts {
+  // The categories that a threshold's pair is still to be tried in.
+  untried: Deque<Hunt> = Deque(),
   waiting: Deque<Hunt> = Deque(),
   progress: Map<Hunt, Progress> = Map(),
-  // For each threshold, where a hunt last found it, or else where it was first seen. That's likely
-  // to work in the next category too, so each hunt tries it once.
+  // For each threshold, the pair that last ended a hunt, or else its first. What worked there is
+  // likely to work in the next category too.
   last_find: Map<Int, Position> = Map(),
 }
 
@@ -29,17 +33,29 @@ internal fn Hunts.note_pair(edit self, targets: [Target], pair: Pair, max_shift:
   point = pair.lower.point
   for index, target in targets {
     shows = if is_stated {
-      target.documents(pair)
+      target.cut() is not none and target.documents(pair)
     } else {
       target.miss(pair, max_shift) is not none
     }
 
     if not shows { continue }
 
-    if not @last_find.has(index) { @last_find[index] = point.position }
-    for hunt in hunts_at(point.space, index, point.position) {
-      if @progress.put(hunt, :over) is some(:under_way) { @last_find[index] = point.position }
+    if is_stated and not @last_find.has(index) {
+      @last_find[index] = point.position
+      @queue_categories(index, target)
     }
+
+    for hunt in hunts_at(point.space, index, point.position) {
+      earlier = @progress.put(hunt, if is_stated { :found } else { :nearly_found })
+      if is_stated and earlier is some(:under_way) { @last_find[index] = point.position }
+    }
+  }
+}
+
+fn Hunts.queue_categories(edit self, target_index: Int, target: Target) {
+  for axis, values in target.scope {
+    :categories(covered) = values else continue
+    for category in covered { @untried.push_back(Hunt { target_index, axis, category }) }
   }
 }
 
@@ -50,7 +66,7 @@ internal fn Hunts.note_probe(edit self, targets: [Target], history: History, pos
 
     for hunt in hunts_at(history.space, index, position) {
       if @progress.has(hunt) { continue }
-      @progress[hunt] = :new
+      @progress[hunt] = :under_way
       @waiting.push_front(hunt)
     }
   }
@@ -62,7 +78,7 @@ fn is_blank(history: History, target: Target, position: Position) -> Bool {
   if not (cut <= value <= cut + 1 and target.admits(position)) { return false }
 
   opposite = moved(position, target.axis, if value == cut { cut + 1 } else { cut })
-  history.outcomes.get(opposite) == history.outcomes[position]
+  history.outcomes.get(position) is some(outcome) and history.outcomes.get(opposite) == outcome
 }
 
 fn hunts_at(space: Space, target_index: Int, position: Position) -> List<Hunt> {
@@ -76,20 +92,39 @@ fn hunts_at(space: Space, target_index: Int, position: Position) -> List<Hunt> {
   hunts
 }
 
-// Returns the next threshold to try, and the values for the other inputs. New hunts go first, and
+internal fn Hunts.has_untried(self) -> Bool { not @untried.is_empty() }
+
+// Returns a threshold, and one of its pairs moved to a category where it hasn't been seen.
+internal fn Hunts.next_untried(edit self) -> (Int, Position)? {
+  while @untried.pop_front() is some(hunt) {
+    if @progress.get(hunt) is some(:found) { continue }
+
+    return (hunt.target_index, moved(@last_find[hunt.target_index], hunt.axis, hunt.category))
+  }
+
+  none
+}
+
+// Returns the next threshold to hunt, and the values for the other inputs. New hunts go first, and
 // the rest take turns.
-internal fn Hunts.next(edit self, edit rng: Rng, targets: [Target]) -> (Int, Position)? {
+internal fn Hunts.next(
+  edit self,
+  edit rng: Rng,
+  targets: [Target],
+  history: History,
+) -> (Int, Position)? {
   while @waiting.pop_front() is some(hunt) {
-    if @progress[hunt] is :over { continue }
+    if @progress[hunt] is not :under_way { continue }
 
     @waiting.push_back(hunt)
-    position = if @progress[hunt] is :new and @last_find.get(hunt.target_index) is some(find) {
-      @progress[hunt] = :under_way
-      copy find
-    } else {
-      targets[hunt.target_index].scope.map(values => draws.one_of(edit rng, values))
+    if @last_find.get(hunt.target_index) is some(find) {
+      likely = moved(find, hunt.axis, hunt.category)
+      if not is_blank(history, targets[hunt.target_index], likely) {
+        return (hunt.target_index, likely)
+      }
     }
 
+    position = targets[hunt.target_index].scope.map(values => draws.one_of(edit rng, values))
     return (hunt.target_index, moved(position, hunt.axis, hunt.category))
   }
 

@@ -13,8 +13,8 @@ import ./probes { History, Pair }
 import ./space { Position, Space, moved }
 import ./targets { Target }
 
-// The kinds of work take turns and get equal shares of the budget, so that a function that changes
-// everywhere in one region can't keep the search from the rest.
+// The kinds of work take turns and share the budget, so that a function that changes everywhere in
+// one region can't keep the search from the rest.
 type Activity =
   // Probing at random, and narrowing in on the first change that this shows.
   | sampling
@@ -26,6 +26,10 @@ type Activity =
   | backlog
   // Looking for a threshold in the categories where it has made no difference so far.
   | hunting
+  // Trying a threshold that has been seen in each of the other categories that it covers.
+  | covering
+
+const equal_sharers = Activity.all.filter(activity => activity is not :covering)
 
 type Lane { jobs: Deque<Job> = Deque(), spent: Int = 0 }
 
@@ -37,7 +41,8 @@ data Gap { start: Position, end: Position }
 data Carry { pair_index: Int, axis: Int, value: Int }
 
 // Looks along an axis for a change that was expected just above a position, but isn't there.
-data Seek { position: Position, axis: Int, distance: i128 }
+// If it keeps widening, it looks further each time that it finds nothing.
+data Seek { position: Position, axis: Int, distance: i128, keeps_widening: Bool }
 
 data Proposal {
   path: List<Position>,
@@ -89,7 +94,7 @@ internal fn Search.propose(edit self, history: History) -> List<Position> {
     for position in proposal.path { @hunts.note_probe(@targets, history, position) }
   }
 
-  turn = Activity.all.min_by(activity => @lanes[Int(activity)].spent) else panic("no activities")
+  turn = @next_turn(history)
   proposal = @next_proposal(history, turn) else Proposal { path: [] }
 
   // A turn that probes nothing is charged too, so that sampling always gets another, and the search
@@ -97,6 +102,15 @@ internal fn Search.propose(edit self, history: History) -> List<Position> {
   @lanes[Int(turn)].spent += max(1, Set.of(proposal.path).count(at => not history.outcomes.has(at)))
   @pending = (turn, proposal)
   proposal.path
+}
+
+// No threshold is confirmed until it's covered, so that gets up to half of the probes.
+fn Search.next_turn(self, history: History) -> Activity {
+  covering = @lanes[Int(Activity.covering)]
+  has_work = @hunts.has_untried() or not covering.jobs.is_empty()
+  if has_work and covering.spent * 2 <= history.outcomes.size { return :covering }
+
+  equal_sharers.min_by(activity => @lanes[Int(activity)].spent) else panic("no activities")
 }
 
 fn Search.note_pairs(edit self, history: History) {
@@ -142,7 +156,14 @@ fn Search.next_proposal(edit self, history: History, activity: Activity) -> Prop
       none
     }
     :backlog => none
-    :hunting => @hunt()
+    :hunting => {
+      (index, position) = try @hunts.next(edit @rng, @targets, history)
+      @try_threshold(index, position)
+    }
+    :covering => {
+      (index, position) = try @hunts.next_untried()
+      @try_threshold(index, position)
+    }
   }
 }
 
@@ -230,11 +251,13 @@ fn Search.check_next_target(edit self) -> Proposal? {
   Proposal { path: across(@space, position, target.axis, cut, @max_shift) }
 }
 
-fn Search.hunt(edit self) -> Proposal? {
-  (index, position) = try @hunts.next(edit @rng, @targets)
+// If the threshold makes no difference at the position, the next step looks for it shifted.
+fn Search.try_threshold(self, index: Int, position: Position) -> Proposal {
   target = @targets[index]
   cut = target.cut() else panic("only a threshold with a value is hunted")
-  Proposal { path: across(@space, position, target.axis, cut, 0) }
+  path = across(@space, position, target.axis, cut, 0)
+  seek = Seek { position: path[0], axis: target.axis, distance: @max_shift, keeps_widening: false }
+  Proposal { path, fallback: seek }
 }
 
 // A path along an axis that stops on both sides of a cut, and at a distance beyond each. It stops
@@ -280,16 +303,17 @@ fn carried(pair: Pair, carry: Carry) -> Proposal {
   upper = moved(pair.upper.point.position, carry.axis, carry.value)
   Proposal {
     path: [pair.lower.point.position, lower, upper, pair.upper.point.position],
-    fallback: Seek { position: lower, axis: pair.axis, distance: 1 },
+    fallback: Seek { position: lower, axis: pair.axis, distance: 1, keeps_widening: true },
   }
 }
 
-// Probes both ways from the expected cut, and four times as far each time, until the range runs
-// out.
+// Probes both ways from the expected cut. A seek that keeps widening goes four times as far each
+// time, until the range runs out.
 fn widened(space: Space, seek: Seek) -> Proposal {
   range = space.range(seek.axis)
   cut = seek.position[seek.axis]
-  is_last = cut - seek.distance <= range.low and cut + 1 + seek.distance >= range.high
+  is_last = not seek.keeps_widening
+    or (cut - seek.distance <= range.low and cut + 1 + seek.distance >= range.high)
   Proposal {
     path: across(space, seek.position, seek.axis, cut, seek.distance),
     fallback: if is_last { none } else { Seek { ..seek, distance: seek.distance * 4 } },

@@ -84,21 +84,15 @@ test "a right tariff agrees, whatever hides its bands in each country" {
   expect report.checks.all(check => check.verdict is :confirmed) and report.agrees()
 }
 
-test "a band that one country really lacks is flagged for just that one, if it's tried there" {
+test "a band that one country really lacks is flagged for just that one" {
   tariff = Tariff(each(0..40))
-  band = tariff.bands[0]
-  var tried = Set<(Int, Int, Text)>()
   report = edges.explore(tariff.plan, point => {
     grams = point.integer("grams")
-    if point.category("country") != "c1" { return tariff.price(point, grams) }
-    tried.add((grams, point.integer("mm"), point.category("service")))
-    tariff.price(point, max(grams, band + 1))
+    is_lacking = point.category("country") == "c1"
+    tariff.price(point, if is_lacking { max(grams, tariff.bands[0] + 1) } else { grams })
   })
 
-  was_tried =
-    tried.any(((grams, mm, service)) => grams == band and tried.has((band + 1, mm, service)))
-  missing = Verdict.missing_for([Category { input: "country", name: "c1" }])
-  expect report.checks[0].verdict == if was_tried { missing } else { :confirmed }
+  expect report.checks[0].verdict == :missing_for([Category { input: "country", name: "c1" }])
 }
 
 test "a band that's a few grams off in any one country is shifted, whatever hides it there" {

@@ -37,3 +37,11 @@ test "a band that ends a gram early in one zone of forty is shifted" {
 
   expect "{report}".lines().has("shifted by -1 in places: grams <= 5000")
 }
+
+test "a right tariff agrees, with each threshold seen in all forty zones" {
+  report = edges.explore(postage_plan(each(0..50)), point => postage(point, 5000))
+  expect report.agrees()
+  for check in report.checks[..6] {
+    expect Set.of(check.pairs.map(pair => pair.lower.point.category("zone"))) == Set.of(zones())
+  }
+}
