@@ -71,20 +71,23 @@ For a limit on a sum, such as length plus girth, make the sum an input and work 
 
 Before any probe, `explore` fails with `BadInput` or `BadThreshold` if the plan makes no sense, and with `BudgetTooSmall` if the budget can't try every threshold. Three probes for each are always enough for that.
 
+To confirm a threshold with a value, the search has to see it in every category that it covers. That takes two probes each, and gets up to half of the budget. So allow about **4 × thresholds × categories**, adding up the categories of all the inputs. Six thresholds in 40 zones need about 1,000 probes, and the default budget is enough for 80 zones. Allow more if other inputs hide a threshold in many categories.
+
 ## Reading a report
 `report.pairs` has every pair that was found, and `report.examples()` a few for each finding. A pair has a `lower` and an `upper` probe, each with a `point` and an `outcome`. `report.undocumented` groups the pairs that no threshold accounts for. More than five undocumented changes between the same two outcomes are one finding, and `examples()` and `as_tests` only keep its first and last, so document them or use `report.pairs` to pin them all down. `report.checks` has a verdict for each threshold:
 
 | Verdict | Meaning |
 |-|-|
-| `:confirmed` | The answer changes just there, and none of the below was seen. |
+| `:confirmed` | The answer changes just there, and none of the below applies. A threshold with a value was seen in every category that it covers. |
 | `:shifted(shifts)` | For at least some values of the other inputs, it changes nearby instead. Each shift has its `steps` and its `pairs`. |
 | `:missing_for(categories)` | It was seen, but never for these categories. In a sample, another input may still be hiding it there, so try a larger budget. If it's intended, add a `when`. |
+| `:unchecked_for(categories)` | It was seen, but the budget ran out before it was checked in these categories, so raise the budget. The printed report names the first five. |
 | `:never_observed` | No change was seen there. |
 | `:out_of_range` | One of its sides is outside the input's range, so widen the range. |
 
 If the budget ran out before a change was narrowed down, `report.unlocated` may have two probes that differ with no threshold between them. The report then doesn't agree. Raise the budget to find the place.
 
-Unless `report.is_exhaustive`, the report comes from a sample. An undocumented special case in a tiny part of a large space, such as one value in a million, will probably be missed. With dozens of categories, the default budget may confirm a threshold without having tried it in each.
+Unless `report.is_exhaustive`, the report comes from a sample. An undocumented special case in a tiny part of a large space, such as one value in a million, will probably be missed.
 
 A million probes of a cheap function take a few seconds, unless they find a great many pairs. Each pair takes 1 to 2 KB, or more with dozens of inputs, and there can be several pairs for each probe. Six inputs whose answer changed at every step gave 5.4 million pairs from a million probes, in 20 s and 6.6 GB.
 

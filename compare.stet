@@ -53,6 +53,8 @@ pub type Verdict =
   | shifted(List<Shift>)
   // It was seen, but never for these categories, though it claims to cover them.
   | missing_for(List<Category>)
+  // It was seen, but not in these categories that it covers, and no pair of it was tried there.
+  | unchecked_for(List<Category>)
   | never_observed
   // One of its sides is outside the input's range, so it couldn't have been seen.
   | out_of_range
@@ -150,7 +152,26 @@ fn verdict(history: History, seen: [Pair], target: Target, its_shifts: [Shift]) 
   if seen.is_empty() { return :never_observed }
 
   missing = missing_categories(history, seen, target, cut)
-  if missing.is_empty() { :confirmed } else { :missing_for(missing) }
+  if not missing.is_empty() { return :missing_for(missing) }
+
+  unseen = unseen_categories(history.space, seen, target)
+  if unseen.is_empty() { :confirmed } else { :unchecked_for(unseen) }
+}
+
+// The categories that a threshold covers and has no pair in, by input and then in declared order.
+fn unseen_categories(space: Space, seen: [Pair], target: Target) -> List<Category> {
+  var unseen = List<Category>()
+  for axis, input in space.inputs {
+    :categories(names) = input.domain else continue
+    present = Set.of(seen.map(pair => pair.lower.point.position[axis]))
+    for index, name in names {
+      if target.scope[axis].has(index) and not present.has(index) {
+        unseen.push(Category { input: input.name, name })
+      }
+    }
+  }
+
+  unseen
 }
 
 // A category only counts if a pair was carried to it and vanished. Where it was merely sampled, the

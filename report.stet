@@ -1,7 +1,7 @@
 // What an exploration found.
 
 import ./boundaries { Boundary }
-import ./compare { Check }
+import ./compare { Category, Check }
 import ./keeping
 import ./probes { History, Pair, are_among }
 import ./regions { Unlocated }
@@ -125,18 +125,31 @@ Report is Shown {
   }
 }
 
+const most_unchecked_named = 5
+
 fn check_lines(check: Check) -> List<Text> {
   threshold = check.threshold
   match check.verdict {
     :confirmed => ["confirmed: {threshold}"]
     :shifted(shifts) => shifts.flat_map(shift => shift_lines(check, shift))
-    :missing_for(categories) => {
-      names = categories.map(category => "{category.input} = {category.name}")
-      ["never observed for {names.join(", ")}: {threshold}"]
+    :missing_for(categories) => ["never observed for {listed(categories)}: {threshold}"]
+    :unchecked_for(categories) => {
+      named = categories.first_items(most_unchecked_named)
+      rest = if named.size < categories.size {
+        " and {categories.size - named.size} more"
+      } else {
+        ""
+      }
+
+      ["not checked for {listed(named)}{rest}: {threshold}"]
     }
     :never_observed => ["never observed: {threshold}"]
     :out_of_range => ["never observed, as a side of it is out of range: {threshold}"]
   }
+}
+
+fn listed(categories: [Category]) -> Text {
+  categories.map(category => "{category.input} = {category.name}").join(", ")
 }
 
 fn shift_lines(check: Check, shift: Shift) -> List<Text> {

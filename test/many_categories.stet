@@ -22,7 +22,14 @@ fn time_taken(use: Use, category_count: Size) -> Duration {
     panic("the plan was refused: {e}")
   }
 
-  if report.agrees() == (use is :lacking_in_half) { panic("the wrong verdict") }
+  is_flagged = not report.undocumented.is_empty()
+    or report.unlocated is not none
+    or report.checks.any(check => check.verdict is not :confirmed | :unchecked_for(_))
+  if is_flagged != (use is :lacking_in_half) { panic("the wrong verdict") }
+
+  // It takes two probes to check a band in a category, so the budget can't cover 40,000 of them.
+  if report.agrees() != (not is_flagged and category_count == 400) { panic("the wrong coverage") }
+
   Clock.monotonic() - start
 }
 

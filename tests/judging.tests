@@ -132,6 +132,29 @@ fn Run.missing_categories(self, threshold: Threshold, seen: [Change]) -> List<Ca
   missing
 }
 
+// The categories that meet a threshold's conditions, and that none of its changes is in.
+fn Run.unchecked_categories(self, threshold: Threshold, seen: [Change]) -> List<Category> {
+  var unchecked = List<Category>()
+  for axis, input in @plan.inputs {
+    :categories(names) = input.domain else continue
+    for value, name in names {
+      is_covered = threshold.conditions.all(condition => {
+        if condition is :among(limited, among) and limited == input.name {
+          among.has(name)
+        } else {
+          true
+        }
+      })
+
+      if is_covered and seen.all(change => change.lower.values[axis] != value) {
+        unchecked.push(Category { input: input.name, name })
+      }
+    }
+  }
+
+  unchecked
+}
+
 // The verdict on a threshold that has no shifts.
 fn Run.verdict(self, threshold: Threshold, seen: [Change]) -> Verdict {
   if @is_out_of_range(threshold) { return :out_of_range }
@@ -139,7 +162,10 @@ fn Run.verdict(self, threshold: Threshold, seen: [Change]) -> Verdict {
   if threshold.value() is none { return :confirmed }
 
   missing = @missing_categories(threshold, seen)
-  if missing.is_empty() { :confirmed } else { :missing_for(missing) }
+  if not missing.is_empty() { return :missing_for(missing) }
+
+  unchecked = @unchecked_categories(threshold, seen)
+  if unchecked.is_empty() { :confirmed } else { :unchecked_for(unchecked) }
 }
 
 // The changes in each undocumented boundary.
