@@ -1,6 +1,7 @@
 // Each undocumented edge that isn't part of a slope is a finding, and is kept as a test.
 
-import edges { Input, Plan }
+import edges { Input, Plan, Threshold }
+import random
 
 fn is_token_byte(byte: Int) -> Bool {
   byte is 33 | 35..=39 | 42..=43 | 45..=46 | 48..=57 | 65..=90 | 94..=122 | 124 | 126
@@ -21,4 +22,43 @@ test "a check for a byte in nine ranges has all of its 18 edges kept" {
   expect lower_bytes.all(
     byte => "{report}".contains("undocumented: byte between {byte} and {byte + 1}\n")
   )
+}
+
+// Each kind has its own stripes in x, and a limit on y cuts them all off. Some are documented.
+test "every straight edge that's found is kept, however many there are" (seed: Int) {
+  var rng = random.new(seed)
+  kinds = List.filled_by(1 + rng.below(3), index => "k{index}")
+  starts = Map.of(kinds, kind => (kind, List.filled_by(rng.below(40), _ => 1 + rng.below(99))))
+  (outcome_count, highest_y) = (2 + rng.below(2), rng.below(6))
+  stated = starts["k0"].filter(_ => rng.chance(0.2))
+  plan = Plan {
+    inputs: [Input.integer("x", 0, 99), Input.integer("y", 0, 5), Input.category("kind", kinds)],
+    documented: stated.map(start => Threshold.at_least("x", start)),
+    budget: 120 + rng.below(2000),
+    max_shift: 0,
+    seed,
+  }
+
+  report = edges.explore(plan, point => {
+    stripe = starts[point.category("kind")].count(start => point.integer("x") >= start)
+    "{if point.integer("y") > highest_y { 0 } else { stripe % outcome_count }}"
+  })
+
+  expect report.undocumented.all(boundary => boundary.place_count() == 1)
+
+  (examples, tests) = (report.examples(), report.as_tests("f"))
+  for pair in report.pairs.filter(pair => pair.input() == "x") {
+    x = pair.lower.point.integer("x")
+    kept = examples.first_where(example => {
+      example.input() == "x"
+        and example.lower.point.integer("x") == x
+        and (example.lower.outcome, example.upper.outcome)
+          == (pair.lower.outcome, pair.upper.outcome)
+    }) else panic("{pair} has no example")
+
+    rest = "{kept.lower.point.integer("y")}, \"{kept.lower.point.category("kind")}\") =="
+    expect tests.contains(
+      "expect f({x}, {rest} \"{pair.lower.outcome}\"\nexpect f({x + 1}, {rest} \"{pair.upper.outcome}\"\n"
+    )
+  }
 }
