@@ -6,7 +6,6 @@
 - **Has a change been seen (rule 5) if the budget ran out before it was narrowed down to a pair?** Here it has, which is the safer reading. If two probes differ and no threshold could account for that, the report doesn't agree, and gives them as `unlocated`. One gap is left, in the benefit of the doubt below: a threshold may lie between two probes only where its conditions don't hold. On generated plans, that let 2% of agreeing runs through, all with budgets under 30. Closing it would mean comparing every two probes, which is too slow for a large budget.
 - **Should a condition document the changes at its own ends?** Here it doesn't. A function that does just what `at_least("income", 1000).when_between("age", 18, 64)` says is flagged for undocumented changes at 18 and 65. The alternative is to accept those, and miss an unrelated change at the same ages.
 - **Should a threshold that's missing for a combination of categories be flagged?** Here each category is judged by itself. If an age limit is missing just for first class abroad, and both inputs have a `depends_on`, the report agrees, even with every point probed. The alternative is to flag combinations, which a sample would often do wrongly.
-- **Should many separate undocumented changes be listed one by one?** Here more than five between the same two outcomes are one finding. A test for a byte in nine ranges has 18 edges, and the printed report and `as_tests` show four. The alternative is to group only true slopes, and print a line for each stripe of a function such as `n % 2`.
 - **Can a threshold that's out of range be shifted?** Here it can, so that `< 200` is caught where the limit and the range both end at 200. But with ages from 0, `at_least("age", 0)` makes an unrelated change at 3 a shift of +3. The alternative is to call both undocumented.
 
 ## Rules that must always hold
@@ -17,6 +16,7 @@
 5. I'm never told that the documentation is right when a change was seen that it doesn't mention, or when one of its thresholds wasn't seen.
 6. The same description and seed give me the same report.
 7. I'm never told that a threshold with a value is confirmed unless it was seen in every category that it covers.
+8. Every undocumented edge that was found, and isn't part of a slope, is in the tests that I'm given.
 
 ## Other rules
 - The whole budget is spent, unless the space has fewer points. No point is probed twice.
@@ -29,8 +29,9 @@
 - A threshold that's both shifted and missing for a category is reported as shifted.
 - A threshold is only missing for a category if one of its pairs was tried again with just that category changed. Another input may only be hiding it, as length does a weight band for a parcel that's too long. So the search keeps trying it in that category with other values, and looks for it shifted too. If it's still hidden there when the budget runs out, the verdict is `:missing_for`.
 - A threshold is only `:unchecked_for` some categories if it would otherwise be confirmed. So a `:missing_for` leaves out the categories that weren't tried.
-- Undocumented pairs are grouped by their input and its value. But if the same two outcomes meet at more than five values of an input, with the same categories, they are one sloping boundary.
-- A sloping boundary that passes a threshold is only a shift if most of its pairs within `max_shift` of it lie at one value. For this, a boundary only slopes if changes between its two outcomes also divide the other integer inputs into more than five parts, not counting changes at a threshold's value. So a row of straight bands isn't a slope.
+- The changes in an input from one outcome to another are a slope if they lie at more than five values with the same categories, and other inputs move them. That is, changes between those two outcomes also divide the other integer inputs into more than five parts, not counting changes at a threshold's value. So a row of straight bands isn't a slope.
+- Undocumented pairs are grouped by their input and its value. But a slope is one finding, if it has undocumented pairs at more than five values with the same categories.
+- A slope that passes a threshold is only a shift if most of its pairs within `max_shift` of it lie at one value.
 - Two probes that aren't neighbors get the benefit of the doubt if a threshold lies between them and both meet its conditions. They also get it if one lies between them, whatever its conditions on other inputs, and only one of the two meets some threshold's condition.
 - Only the first unlocated change is given, and only if there's no undocumented pair and no shift. It isn't a pair, so it isn't among the examples.
 - Asking a point for an input that wasn't declared, or as the wrong kind, panics.

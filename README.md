@@ -74,7 +74,9 @@ Before any probe, `explore` fails with `BadInput` or `BadThreshold` if the plan 
 To confirm a threshold with a value, the search has to see it in every category that it covers. That takes two probes each, and gets up to half of the budget. So allow about **4 × thresholds × categories**, adding up the categories of all the inputs. Six thresholds in 40 zones need about 1,000 probes, and the default budget is enough for 80 zones. Allow more if other inputs hide a threshold in many categories.
 
 ## Reading a report
-`report.pairs` has every pair that was found, and `report.examples()` a few for each finding. A pair has a `lower` and an `upper` probe, each with a `point` and an `outcome`. `report.undocumented` groups the pairs that no threshold accounts for. More than five undocumented changes between the same two outcomes are one finding, and `examples()` and `as_tests` only keep its first and last, so document them or use `report.pairs` to pin them all down. `report.checks` has a verdict for each threshold:
+`report.pairs` has every pair that was found, and `report.examples()` a few for each finding. A pair has a `lower` and an `upper` probe, each with a `point` and an `outcome`. `report.undocumented` groups the pairs that no threshold accounts for. Each value of an input is a finding of its own, with its pairs in `examples()` and `as_tests`, so stripes such as `n % 2` make a long report. But a boundary that other inputs move, such as a limit on a sum, is a slope. That's one finding for each input, and only its two ends are kept.
+
+`report.checks` has a verdict for each threshold:
 
 | Verdict | Meaning |
 |-|-|

@@ -2,6 +2,7 @@
 
 import ./probes { Pair, are_among }
 import ./space { Position }
+import ./targets { Target }
 
 // Pairs that vary the same input, in order of its value. Either they all lie at the same value, or
 // they separate the same two outcomes at many values, as a limit on a sum of inputs does.
@@ -29,35 +30,66 @@ internal fn categories_of(pair: Pair) -> Position {
 }
 
 // Up to this many changes of one kind are taken for separate thresholds.
-internal const most_separate_cuts = 5
+const most_separate_cuts = 5
 
 // The kinds of change that were seen at many values. Each category is counted by itself, since it's
 // common for each to have a threshold of its own.
-internal fn sloping_kinds(pairs: [Pair]) -> Set<Kind> {
+fn scattered_kinds(pairs: [Pair]) -> Set<Kind> {
   var cuts = Map<(Kind, Position), Set<Int>>()
   for pair in pairs {
     cuts.get_or_insert((kind_of(pair), categories_of(pair)), Set()).add(pair.cut())
   }
 
-  var sloping = Set<Kind>()
+  var scattered = Set<Kind>()
   for (kind, _), seen in cuts {
-    if seen.size > most_separate_cuts { sloping.add(kind) }
+    if seen.size > most_separate_cuts { scattered.add(kind) }
   }
+
+  scattered
+}
+
+// A row of straight bands also has one kind of change at many values. But a slope is moved by other
+// inputs, so its two outcomes meet at many values of those too.
+internal fn slopes_among(pairs: [Pair], targets: [Target]) -> Set<Kind> {
+  var cuts_by_axis = Map<(Text, Text), Map<Int, Set<Int>>>()
+  for pair in pairs {
+    if pair.lower.point.space.inputs[pair.axis].is_category() { continue }
+    if targets.any(target => target.cut() is not none and target.documents(pair)) { continue }
+
+    edit cuts = cuts_by_axis.get_or_insert(unordered(pair.lower.outcome, pair.upper.outcome), Map())
+    cuts.get_or_insert(pair.axis, Set()).add(pair.cut())
+  }
+
+  var sloping = scattered_kinds(pairs)
+  sloping.retain(((axis, below, above)) => {
+    var parts = 1
+    for other_axis, cuts in cuts_by_axis.get(unordered(below, above)) else Map() {
+      if other_axis != axis { parts *= cuts.size + 1 }
+      if parts > most_separate_cuts { return true }
+    }
+
+    false
+  })
 
   sloping
 }
 
+fn unordered(a: Str, b: Str) -> (Text, Text) {
+  if a < b { (a, b) } else { (b, a) }
+}
+
 type Grouping = straight(Int, Int) | sloping(Kind)
 
-// The pairs must be in order of input and value.
-internal fn group(pairs: [Pair]) -> List<Boundary> {
+// The pairs must be in order of input and value. If they only have a few values of a slope, as when
+// the rest of it is documented, those are kept apart.
+internal fn group(pairs: [Pair], sloping: Set<Kind>) -> List<Boundary> {
   claim result.is_empty() == pairs.is_empty()
   claim every boundary in result { are_among(boundary.pairs, pairs) }
 
-  sloping = sloping_kinds(pairs)
+  scattered = scattered_kinds(pairs)
   groups = pairs.group_by(pair => {
     kind = kind_of(pair)
-    if sloping.has(kind) {
+    if sloping.has(kind) and scattered.has(kind) {
       Grouping.sloping(kind)
     } else {
       Grouping.straight(pair.axis, pair.cut())

@@ -104,7 +104,8 @@ internal fn compare(
   claim every boundary in result.undocumented { are_among(boundary.pairs, pairs) }
   claim if result.unlocated is some(change) { change.is_in(history) }
 
-  found = shifts.find(history, pairs, targets, max_shift)
+  sloping = boundaries.slopes_among(pairs, targets)
+  found = shifts.find(history, pairs, sloping, targets, max_shift)
   strays = found.others.filter(pair => not targets.any(target => target.documents(pair)))
 
   // A stray pair or a shift splits a region, and probes on either side of it are bound to differ.
@@ -113,7 +114,7 @@ internal fn compare(
     checks: List.filled_by(targets.size, index => {
       check(history, pairs, targets[index], found.by_target[index])
     }),
-    undocumented: boundaries.group(strays),
+    undocumented: boundaries.group(strays, sloping),
     unlocated: if is_any_split { none } else { regions.find_unlocated(history, targets) },
   }
 }

@@ -1,6 +1,6 @@
 // Decides which changes are a documented threshold in the wrong place.
 
-import ./boundaries { Kind, categories_of, kind_of, most_separate_cuts }
+import ./boundaries { Kind, categories_of, kind_of }
 import ./probes { History, Pair, are_among }
 import ./space { Position, moved }
 import ./targets { Target }
@@ -22,7 +22,13 @@ internal data Shifts {
 data Blame { target_index: Int, steps: Int }
 
 // The pairs must be in order of input and value.
-internal fn find(history: History, pairs: [Pair], targets: [Target], max_shift: Size) -> Shifts {
+internal fn find(
+  history: History,
+  pairs: [Pair],
+  sloping: Set<Kind>,
+  targets: [Target],
+  max_shift: Size,
+) -> Shifts {
   claim result.by_target.size == targets.size
   claim are_among(result.others, pairs)
   claim result.others.size <= pairs.size
@@ -34,7 +40,7 @@ internal fn find(history: History, pairs: [Pair], targets: [Target], max_shift: 
 
   claim every shifts in result.by_target { are_drawn_from(shifts, pairs) }
 
-  slopes = Slopes(pairs, targets, max_shift)
+  slopes = Slopes(pairs, sloping, targets, max_shift)
   blames = pairs.map(pair => {
     blame = try nearest_miss(history, pair, targets, max_shift)
     if slopes.passes_by(pair, blame.target_index) { none } else { some(blame) }
@@ -106,8 +112,7 @@ type Slopes { at_cut: Map<(Slope, Int), Int> = Map(), near_target: Map<(Slope, I
 
 type Slope = (Kind, Position)
 
-fn Slopes.new(pairs: [Pair], targets: [Target], max_shift: Size) -> Slopes {
-  sloping = slopes_among(pairs, targets)
+fn Slopes.new(pairs: [Pair], sloping: Set<Kind>, targets: [Target], max_shift: Size) -> Slopes {
   var slopes = Slopes {}
   for pair in pairs {
     if not sloping.has(kind_of(pair)) { continue }
@@ -124,36 +129,6 @@ fn Slopes.new(pairs: [Pair], targets: [Target], max_shift: Size) -> Slopes {
   }
 
   slopes
-}
-
-// A row of straight bands also has one kind of change at many values. But a slope is moved by other
-// inputs, so its two outcomes meet at many values of those too.
-fn slopes_among(pairs: [Pair], targets: [Target]) -> Set<Kind> {
-  var cuts_by_axis = Map<(Text, Text), Map<Int, Set<Int>>>()
-  for pair in pairs {
-    if pair.lower.point.space.inputs[pair.axis].is_category() { continue }
-    if targets.any(target => target.cut() is not none and target.documents(pair)) { continue }
-
-    edit cuts = cuts_by_axis.get_or_insert(unordered(pair.lower.outcome, pair.upper.outcome), Map())
-    cuts.get_or_insert(pair.axis, Set()).add(pair.cut())
-  }
-
-  var sloping = boundaries.sloping_kinds(pairs)
-  sloping.retain(((axis, below, above)) => {
-    var parts = 1
-    for other_axis, cuts in cuts_by_axis.get(unordered(below, above)) else Map() {
-      if other_axis != axis { parts *= cuts.size + 1 }
-      if parts > most_separate_cuts { return true }
-    }
-
-    false
-  })
-
-  sloping
-}
-
-fn unordered(a: Str, b: Str) -> (Text, Text) {
-  if a < b { (a, b) } else { (b, a) }
 }
 
 // A sloping boundary comes close to any threshold that it crosses, and that isn't a shift. But it

@@ -46,6 +46,10 @@ fn Run.relatives(self, change: Change, among: [Change]) -> List<Change> {
 }
 
 fn Run.slopes(self, change: Change, among: [Change]) -> Bool {
+  @is_at_many_values(change, among) and @is_moved_by_others(change)
+}
+
+fn Run.is_at_many_values(self, change: Change, among: [Change]) -> Bool {
   among
     .filter(other => is_same_kind(change, other))
     .any(other => Set.of(@relatives(other, among).map(relative => relative.cut())).size > 5)
@@ -94,7 +98,7 @@ fn Run.suspect(self, change: Change) -> Int? {
   }
 
   (index, _) = try nearest
-  if not (@slopes(change, @changes) and @is_moved_by_others(change)) { return index }
+  if not @slopes(change, @changes) { return index }
 
   cut = try stated_cut(@plan.documented[index])
   near = @relatives(change, @changes).filter(other => (other.cut() - cut).abs() <= @plan.max_shift)

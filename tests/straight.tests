@@ -1,6 +1,6 @@
 // Each undocumented edge that isn't part of a slope is a finding, and is kept as a test.
 
-import edges { Input, Plan, Threshold }
+import edges { Input, Plan, Report, Threshold }
 import random
 
 fn is_token_byte(byte: Int) -> Bool {
@@ -61,4 +61,28 @@ test "every straight edge that's found is kept, however many there are" (seed: I
       "expect f({x}, {rest} \"{pair.lower.outcome}\"\nexpect f({x + 1}, {rest} \"{pair.upper.outcome}\"\n"
     )
   }
+}
+
+fn triangle(take documented: List<Threshold>) -> Report {
+  inputs: List<Input> = [Input.integer("x", 0, 100), Input.integer("y", 0, 100)]
+  edges.explore(Plan { inputs, documented, budget: 20_000 }, point => {
+    if point.integer("x") + point.integer("y") <= 100 { "in" } else { "out" }
+  })
+}
+
+test "a limit on a sum is still one finding for each input" {
+  report = triangle([])
+  expect report.undocumented.size == 2 and report.examples().size == 4
+  expect "{report}".contains("undocumented: x at 100 places between 0 and 100\n")
+  expect "{report}".contains("undocumented: y at 100 places between 0 and 100\n")
+}
+
+test "a documented input can move a slope, and a few values of one are kept apart" {
+  (last_documented, places) = each((0, [100]), (94, [6]), (95, [1, 1, 1, 1, 1]))
+  report = triangle([
+    Threshold.depends_on("y"),
+    Threshold.depends_on("x").when_between("x", 0, last_documented),
+  ])
+
+  expect report.undocumented.map(boundary => boundary.place_count()) == places
 }
