@@ -28,23 +28,29 @@ internal spec fn Check.has_its_pairs(self, inputs: [Input], pairs: [Pair]) -> Bo
     and if @verdict is :confirmed { not @pairs.is_empty() }
 }
 
-// Whether a threshold with a value is only confirmed if it vanished for none of its categories.
+// Whether a threshold with a value is only confirmed if it was seen in all of its categories, and
+// only confirmed or unchecked if it vanished for none of them.
 internal spec fn Check.overlooks_no_category(self, history: History) -> Bool {
-  if @verdict is :confirmed and @threshold.rule is not :any_change {
+  if @verdict is :confirmed | :unchecked_for(_) and @threshold.rule is not :any_change {
     every axis, input in history.space.inputs {
       every category: Int {
-        not (input.domain is :categories(_)
-          and is_in_scope(@threshold.conditions, input, category)
-          and vanished(history, @pairs, axis, category))
+        if input.domain is :categories(_) and is_in_scope(@threshold.conditions, input, category) {
+          not vanished(history, @pairs, axis, category)
+            and if @verdict is :confirmed { was_seen(@pairs, axis, category) }
+        }
       }
     }
   }
 }
 
+// Whether one of some pairs has this value on this axis.
+spec fn was_seen(seen: [Pair], axis: Int, value: Int) -> Bool {
+  any pair in seen { pair.lower.point.position.get(axis) == value }
+}
+
 // Whether one of some pairs was tried again with this value on this axis, and none of them has it.
 spec fn vanished(history: History, seen: [Pair], axis: Int, value: Int) -> Bool {
-  (every pair in seen { pair.lower.point.position.get(axis) != value })
-    and any pair in seen { was_carried(history, pair, axis, value) }
+  not was_seen(seen, axis, value) and any pair in seen { was_carried(history, pair, axis, value) }
 }
 
 pub type Verdict =
@@ -138,8 +144,14 @@ fn verdict(history: History, seen: [Pair], target: Target, its_shifts: [Shift]) 
   proved require target.is_in(history.space)
   proved require every pair in seen { history.has(pair.lower) and target.documents(pair) }
   claim if result is :confirmed { its_shifts.is_empty() and not seen.is_empty() }
+  claim if result is :confirmed | :unchecked_for(_) and target.threshold.rule is not :any_change {
+    every axis in 0..history.space.inputs.size { is_missing_for_none(history, seen, target, axis) }
+  }
+
   claim if result is :confirmed and target.threshold.rule is not :any_change {
-    every axis in 0..history.space.inputs.size { has_every_category(history, seen, target, axis) }
+    every axis in 0..history.space.inputs.size {
+      is_seen_throughout(history.space, seen, target, axis)
+    }
   }
 
   claim if result is :shifted(shifts) { identical(shifts[..], its_shifts) }
@@ -161,11 +173,21 @@ fn verdict(history: History, seen: [Pair], target: Target, its_shifts: [Shift]) 
 
 // The categories that a threshold covers and has no pair in, by input and then in declared order.
 fn unseen_categories(space: Space, seen: [Pair], target: Target) -> List<Category> {
+  claim result.is_empty()
+    == every axis in 0..space.inputs.size { is_seen_throughout(space, seen, target, axis) }
+
   var unseen = List<Category>()
   for axis, input in space.inputs {
+    invariant unseen.is_empty()
+      == every earlier in 0..axis { is_seen_throughout(space, seen, target, earlier) }
+
     :categories(names) = input.domain else continue
     present = Set.of(seen.map(pair => pair.lower.point.position[axis]))
+    spec had_none = unseen.is_empty()
     for index, name in names {
+      invariant unseen.is_empty()
+        == (had_none and every earlier in 0..index { not is_unseen(seen, target, axis, earlier) })
+
       if target.scope[axis].has(index) and not present.has(index) {
         unseen.push(Category { input: input.name, name })
       }
@@ -175,19 +197,31 @@ fn unseen_categories(space: Space, seen: [Pair], target: Target) -> List<Categor
   unseen
 }
 
+spec fn is_seen_throughout(space: Space, seen: [Pair], target: Target, axis: Int) -> Bool {
+  if space.inputs.get(axis)?.domain is some(:categories(names)) {
+    every category in 0..names.size { not is_unseen(seen, target, axis, category) }
+  }
+}
+
+spec fn is_unseen(seen: [Pair], target: Target, axis: Int, category: Int) -> Bool {
+  target.scope.get(axis) is some(values)
+    and values.has(category)
+    and not was_seen(seen, axis, category)
+}
+
 // A category only counts if a pair was carried to it and vanished. Where it was merely sampled, the
 // value of some other input may be what hid the threshold.
 fn missing_categories(history: History, seen: [Pair], target: Target, cut: Int) -> List<Category> {
   proved require target.is_in(history.space) and not history.space.inputs[target.axis].is_category()
   proved require are_all_at(history, seen, target.axis, cut)
   claim result.is_empty() == every axis in 0..history.space.inputs.size {
-    has_every_category(history, seen, target, axis)
+    is_missing_for_none(history, seen, target, axis)
   }
 
   var missing = List<Category>()
   for axis, input in history.space.inputs {
     invariant missing.is_empty()
-      == every earlier in 0..axis { has_every_category(history, seen, target, earlier) }
+      == every earlier in 0..axis { is_missing_for_none(history, seen, target, earlier) }
 
     :categories(names) = input.domain else continue
     present = Set.of(seen.map(pair => pair.lower.point.position[axis]))
@@ -207,7 +241,7 @@ fn missing_categories(history: History, seen: [Pair], target: Target, cut: Int) 
   missing
 }
 
-spec fn has_every_category(history: History, seen: [Pair], target: Target, axis: Int) -> Bool {
+spec fn is_missing_for_none(history: History, seen: [Pair], target: Target, axis: Int) -> Bool {
   if history.space.inputs.get(axis)?.domain is some(:categories(names)) {
     every category in 0..names.size { not is_missing(history, seen, target, axis, category) }
   }

@@ -121,11 +121,12 @@ pub fn explore<E>(plan: Plan, outcome_at: fn(Point) -> Text fails E) -> Report
     }
   }
 
-  // A threshold with a value isn't confirmed if it vanished for a category that it covers. That is,
+  // Nor does it pass for merely unchecked if it vanished for a category that it covers. That is,
   // one of its pairs was tried again with that category, and it has no pair there.
   claim if succeeds {
     every check in result.checks {
-      if check.verdict is :confirmed and check.threshold.rule is not :any_change {
+      if check.verdict is :confirmed | :unchecked_for(_)
+          and check.threshold.rule is not :any_change {
         every axis, input in plan.inputs {
           every category: Int {
             if input.domain is :categories(_)
