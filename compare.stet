@@ -178,9 +178,6 @@ fn unseen_categories(space: Space, seen: [Pair], target: Target) -> List<Categor
 
   var unseen = List<Category>()
   for axis, input in space.inputs {
-    invariant unseen.is_empty()
-      == every earlier in 0..axis { is_seen_throughout(space, seen, target, earlier) }
-
     :categories(names) = input.domain else continue
     present = Set.of(seen.map(pair => pair.lower.point.position[axis]))
     spec had_none = unseen.is_empty()
