@@ -89,9 +89,15 @@ To confirm a threshold with a value, the search has to see it in every category 
 
 If the budget ran out before a change was narrowed down, `report.unlocated` may have two probes that differ with no threshold between them. The report then doesn't agree. Raise the budget to find the place.
 
-Unless `report.is_exhaustive`, the report comes from a sample. An undocumented special case in a tiny part of a large space, such as one value in a million, will probably be missed.
+## Limits
+- Unless `report.is_exhaustive`, the report comes from a sample. An undocumented special case in a tiny part of a large space, such as one value in a million, will probably be missed.
+- Each category is judged by itself. A threshold that's missing only for a combination, such as first class abroad, is confirmed, even with every point probed. To check those, make the combination one input.
+- A pair only joins categories that are next to each other in their list, so the order decides which pairs you get.
+- Two distant probes that differ get the benefit of the doubt if a threshold lies between them, even where that isn't the real reason. If only one of them meets some condition, the threshold needn't even hold there. On a budget of a few dozen probes, a report can agree because of that.
+- A threshold that's out of range can still be shifted, so that `< 200` is caught where the limit and the range both end at 200. But with ages from 0, `at_least("age", 0)` takes an unrelated change at 3 for a shift of +3.
+- A slope is told by its two outcomes: they meet at more than five values of an input, and also divide the other integer inputs into more than five parts. So a grid of straight edges, such as a check on two bytes at once, is taken for a slope, and a straight edge is folded into a slope that has the same outcomes. To keep those edges, explore one input at a time, give the outcomes different names, or use `report.pairs`.
 
-A million probes of a cheap function take a few seconds, unless they find a great many pairs. Each pair takes 1 to 2 KB, or more with dozens of inputs, and there can be several pairs for each probe. Six inputs whose answer changed at every step gave 5.4 million pairs from a million probes, in 20 s and 6.6 GB.
+A million probes of a cheap function take a few seconds, unless they find a great many pairs. Each pair takes 1 to 2 KB, or more with dozens of inputs, and there can be several pairs for each probe. Six inputs whose answer changed at every step gave 5.4 million pairs from a million probes, in 20 s and 6.6 GB. Ten thresholds over a million categories took 7 s and 1.4 GB.
 
 ## What's proved
 These hold for any plan and any closure. The claims are on `explore` in edges.stet, on `Pair` and `Point`, and in proved.stet, and promises.stet defines their words.
@@ -111,7 +117,8 @@ These hold for any plan and any closure. The claims are on `explore` in edges.st
 - If `report.agrees()`, then every pair is one that a threshold mentions, with both of its points inside that threshold's conditions, and every threshold has such a pair.
 - If it agrees, any two calls with different outcomes, however far apart, have a threshold between them: they lie on its two sides, or differ in an input that it says the answer depends on. Both calls meet that threshold's conditions on other inputs, unless there's a condition in the plan that only one of them meets. That's a possible reason for the difference, and may not be the true one.
 - Each check has just the pairs that its threshold mentions, and is only `:confirmed` if there are some.
-- A threshold with a value isn't `:confirmed` if one of its pairs was tried again with another category that it covers, and it has no pair in that category.
+- A threshold with a value is only `:confirmed` if it has a pair in every category that it covers, of every categorical input.
+- It isn't called `:unchecked_for` if one of its pairs was tried again with another category that it covers, and it has no pair in that category.
 
 These are about the calls that were made. They say nothing of the points that weren't probed.
 
@@ -120,7 +127,9 @@ These are about the calls that were made. They say nothing of the points that we
 **Only tested,** on examples and on generated plans and functions:
 - that right documentation does agree, given enough budget, that a sound plan isn't refused as `BadInput` or `BadThreshold`, and that one which makes no sense is
 - that `Input.integer`, `Threshold.at_least`, `when_between` and the like store what you give them. The proofs start from the plan's fields
-- which flag a mistake gets, how pairs are grouped into shifts and boundaries, and which become examples. These are compared with a plain model in tests/judging.tests
+- how much budget it takes to check every category, and that an off-by-one in just one of them is found
+- that every undocumented edge which isn't part of a slope is in `examples()` and `as_tests`
+- which flag a mistake gets, which categories it lists, how pairs are grouped into shifts and boundaries, and which become examples. These are compared with a plain model in tests/judging.tests
 - that no threshold could account for an unlocated change, and that a `depends_on` which is limited to part of its own input doesn't excuse distant calls that only differ outside that part
 - that no point is probed twice, that the search ends without a panic, how much it finds, `probe_count`, `is_exhaustive` and `pair.input()`
 - all of the printing, including `as_tests`
