@@ -1,7 +1,7 @@
 # Notes
 
 ## Open questions
-- **Should a straight edge be kept (rule 8) when the rule for slopes takes it for part of one?** Here it isn't, since one rule decides what's a slope, and it goes by the two outcomes that meet. So a check that two bytes are each in nine ranges is taken for slopes, and `as_tests` pins 8 of its 36 edges. A straight limit is also folded into a real slope between the same outcomes, even in another category. The alternative is to keep each value that has several pairs, which would also list every step of a steep slope.
+None.
 
 ## Rules that must always hold
 1. Each pair that I'm given differs by one step in exactly one input, and my function really gave two different outcomes for it.
@@ -12,6 +12,8 @@
 6. The same description and seed give me the same report.
 7. I'm never told that a threshold with a value is confirmed unless it was seen in every category that it covers.
 8. Every undocumented edge that was found, and isn't part of a slope, is in the tests that I'm given.
+9. If any call gave an outcome that a row rules out, that row is reported as contradicted, and the report doesn't agree. No other row is called contradicted.
+10. The tests that I'm given never expect an outcome that my table rules out.
 
 ## Other rules
 - A step in a category is a move to the next in declared order.
@@ -29,10 +31,25 @@
 - Each category is judged by itself. A threshold that's missing only for a combination of categories isn't flagged.
 - A threshold is only missing for a category if one of its pairs was tried again with just that category changed. Another input may only be hiding it, as length does a weight band for a parcel that's too long. So the search keeps trying it in that category with other values, and looks for it shifted too. If it's still hidden there when the budget runs out, the verdict is `:missing_for`.
 - A threshold is only `:unchecked_for` some categories if it would otherwise be confirmed. So a `:missing_for` leaves out the categories that weren't tried.
-- The changes in an input from one outcome to another are a slope if they lie at more than five values with the same categories, and other inputs move them. That is, changes between those two outcomes also divide the other integer inputs into more than five parts, not counting changes at a threshold's value. So a row of straight bands isn't a slope.
+- The changes in an input from one outcome to another are a slope if they lie at more than five values with the same categories, and other inputs move them. That is, changes between those two outcomes also divide the other integer inputs into more than five parts, not counting changes at a threshold's value. So a row of straight bands isn't a slope, but a grid of straight edges is, and so is a straight edge between the same outcomes as a slope.
 - Undocumented pairs are grouped by their input and its value. But a slope is one finding, if it has undocumented pairs at more than five values with the same categories.
 - A slope that passes a threshold is only a shift if most of its pairs within `max_shift` of it lie at one value.
-- A change that wasn't narrowed down to a pair counts as seen, for rule 5. If two probes differ and no threshold could account for that, they are `unlocated`, and the report doesn't agree.
+- A change that wasn't narrowed down to a pair counts as seen, for rule 5. If two probes differ and no threshold or row could account for that, they are `unlocated`, and the report doesn't agree.
 - Two probes that aren't neighbors get the benefit of the doubt if a threshold lies between them and both meet its conditions. They also get it if one lies between them, whatever its conditions on other inputs, and only one of the two meets some threshold's condition.
+- They get it too if a row's condition starts or stops between them, or only one of them meets it. Each condition counts by itself. One on a category starts or stops at each step into or out of the categories that it names.
 - Only the first unlocated change is given, and only if there's no undocumented pair and no shift. It isn't a pair, so it isn't among the examples.
 - Asking a point for an input that wasn't declared, or as the wrong kind, panics.
+
+## Other rules, for a table
+- A row states that every point which meets its conditions has its outcome. Rows may leave gaps, and may overlap if their outcomes are equal.
+- A plan is refused before any call if a row's conditions would be refused on a threshold, or if some point meets two rows with different outcomes. The error names the first such row, or else the first row that conflicts with an earlier one, along with that one.
+- A row's ends are the least and greatest values that it allows, within range, of each integer input that it has a condition on.
+- Each end is a promised probe, and so is the value just outside it, where the range allows. A row without ends is promised one probe. These come after the thresholds' probes, with the other inputs placed in the same way, and a shared point counts once.
+- Each row is then tried at its ends in the other categories that it covers. That shares the half of the probes that thresholds get for the same job, and they go first.
+- Every probe is compared with every row that it meets. A row is contradicted if any gave another outcome, and no threshold excuses that. The verdict has all such probes, sorted by their inputs in declared order.
+- Otherwise a row is confirmed if each end was tried, inside the row, in every category that it covers. A row without ends needs one probe in each. Each category is judged by itself, and the row is `:unchecked_for` those that fall short.
+- A report only agrees if every row is confirmed.
+- A pair isn't undocumented if the table states two different outcomes for its two points, even if the function gave others. A pair with a point in a gap still needs a threshold.
+- The table has no say in a threshold's verdict or in what's a slope. So a pair that it documents can still be a threshold's shift.
+- The examples have one pair for each edge that only the table documents, after those of the thresholds. An edge is an input, its value and the two outcomes that the function gave. If a threshold mentions any of an edge's pairs, that edge gains none.
+- The generated tests expect the table's outcome wherever it states one, while the pairs keep what the function gave. They end with a line for the first probe of each contradicted row, unless they already have that line.
