@@ -8,9 +8,11 @@ import ./probes { History, are_among, are_paired }
 import ./promises { applies_at, is_in_scope, is_one_step, lies_between, must_try, treats_alike }
 import ./regions
 import ./report
+import ./rows
 import ./search { Search }
 import ./shifts
 import ./space { Position, Space }
+import ./tables { Table }
 import ./targets { Target }
 import ./thresholds
 
@@ -22,6 +24,9 @@ pub type Threshold = thresholds.Threshold
 pub type Rule = thresholds.Rule
 pub type Condition = thresholds.Condition
 pub type BadThreshold = targets.BadThreshold
+pub type Row = rows.Row
+pub type BadRow = tables.BadRow
+pub type ConflictingRows = tables.ConflictingRows
 pub type Flaw = targets.Flaw
 pub type Probe = probes.Probe
 pub type Pair = probes.Pair
@@ -37,6 +42,8 @@ pub type Report = report.Report
 pub data Plan {
   inputs: List<Input>,
   documented: List<Threshold> = [],
+  // The published table, which says what the answer should be.
+  rows: List<Row> = [],
   // The most calls of the function that may be made.
   budget: Size = 2000,
   // How many steps from a threshold a change may be, and still count as that threshold shifted.
@@ -58,7 +65,7 @@ BudgetTooSmall is Shown {
 // point, and names the class of its output. It's called at most once for each point, and if it
 // fails, so does the exploration. Nothing else, such as the clock, has any effect on the report.
 pub fn explore<E>(plan: Plan, outcome_at: fn(Point) -> Text fails E) -> Report
-    fails BadInput | BadThreshold | BudgetTooSmall | E uses nothing {
+    fails BadInput | BadThreshold | BadRow | ConflictingRows | BudgetTooSmall | E uses nothing {
   claim before ask(point, _) { point.is_in(plan.inputs) }
   claim ask.calls.size <= plan.budget
 
@@ -177,6 +184,7 @@ pub fn explore<E>(plan: Plan, outcome_at: fn(Point) -> Text fails E) -> Report
 
   var history = History(Space(plan.inputs))
   placed = plan.documented.map(threshold => Target(history.space, threshold))
+  _ = Table(history.space, plan.rows)
 
   promised = targets.promised_probes(history.space, placed)
   if promised.size > plan.budget {

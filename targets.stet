@@ -29,19 +29,19 @@ pub type Flaw =
   | condition_on_itself
   | never_applies
 
-BadThreshold is Shown {
-  fn text(self) -> Text {
-    reason = match @flaw {
-      :unknown_input(name) => "no input is named {name}"
-      :unknown_category(name) => "{name} isn't one of the input's categories"
-      :not_an_integer(name) => "the input {name} isn't an integer"
-      :not_a_category(name) => "the input {name} isn't a category"
-      :condition_on_itself => "a threshold with a value can only have conditions on other inputs"
-      :never_applies => "no point in the ranges meets its conditions"
-    }
-
-    "can't check \"{@threshold}\": {reason}"
+internal fn Flaw.reason(self) -> Text {
+  match self {
+    :unknown_input(name) => "no input is named {name}"
+    :unknown_category(name) => "{name} isn't one of the input's categories"
+    :not_an_integer(name) => "the input {name} isn't an integer"
+    :not_a_category(name) => "the input {name} isn't a category"
+    :condition_on_itself => "a threshold with a value can only have conditions on other inputs"
+    :never_applies => "no point in the ranges meets its conditions"
   }
+}
+
+BadThreshold is Shown {
+  fn text(self) -> Text { "can't check \"{@threshold}\": {@flaw.reason()}" }
 }
 
 internal fn Target.new(space: Space, threshold: Threshold) -> Target fails BadThreshold {
@@ -61,14 +61,19 @@ fn place(space: Space, threshold: Threshold) -> Target fails Flaw {
   for done, condition in threshold.conditions {
     invariant is_scope_of(scope, space.inputs, threshold.conditions[..done])
 
-    name = condition.input()
-    limited = space.axis_named(name) else fail :unknown_input(name)
-    if has_value and limited == axis { fail :condition_on_itself }
-    scope[limited].limit(space.inputs[limited], condition)
-    if scope[limited].is_empty() { fail :never_applies }
+    if has_value and condition.input() == threshold.input { fail :condition_on_itself }
+    narrow(edit scope, space, condition)
   }
 
   Target { threshold, axis, scope, steps_before: count_steps(space.inputs[axis], scope[axis]) }
+}
+
+// Leaves a scope with just the values that meet one more condition.
+internal fn narrow(edit scope: List<Values>, space: Space, condition: Condition) fails Flaw {
+  name = condition.input()
+  limited = space.axis_named(name) else fail :unknown_input(name)
+  scope[limited].limit(space.inputs[limited], condition)
+  if scope[limited].is_empty() { fail :never_applies }
 }
 
 fn count_steps(input: Input, values: Values) -> List<Int> {
@@ -82,7 +87,7 @@ fn count_steps(input: Input, values: Values) -> List<Int> {
   counts
 }
 
-fn Values.of_input(input: Input) -> Values {
+internal fn Values.of_input(input: Input) -> Values {
   claim every value: Int { result.has(value) == is_allowed(input, value) }
 
   match input.domain {
@@ -135,6 +140,15 @@ internal fn Values.has(self, value: Int) -> Bool {
   match self {
     :integers(range) => range.has(value)
     :categories(indexes) => indexes.has(value)
+  }
+}
+
+// Whether two sets of one input's values have any in common.
+internal fn Values.overlaps(self, other: Values) -> Bool {
+  match (self, other) {
+    (:integers(a), :integers(b)) => max(a.low, b.low) <= min(a.high, b.high)
+    (:categories(a), :categories(b)) => a.has_any(b)
+    else => panic("an input has one kind of value")
   }
 }
 

@@ -60,9 +60,13 @@ Threshold is Shown {
       :any_change => "depends on {@input}"
     }
 
-    if @conditions.is_empty() { return rule }
-    "{rule} when {@conditions.map(condition => "{condition}").join(" and ")}"
+    with_conditions(rule, @conditions)
   }
+}
+
+internal fn with_conditions(statement: Str, conditions: [Condition]) -> Text {
+  if conditions.is_empty() { return statement }
+  "{statement} when {conditions.map(condition => "{condition}").join(" and ")}"
 }
 
 Condition is Shown {
