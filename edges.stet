@@ -52,12 +52,13 @@ pub data Plan {
   seed: Int = 0,
 }
 
-// The budget doesn't cover trying each threshold at its value and on both sides.
+// The budget doesn't cover trying each threshold at its value and on both sides, and each row at
+// its ends and just outside them.
 pub data BudgetTooSmall { budget: Int, needed: Int }
 
 BudgetTooSmall is Shown {
   fn text(self) -> Text {
-    "trying the thresholds takes {@needed} probes, but the budget is {@budget}"
+    "trying the thresholds and rows takes {@needed} probes, but the budget is {@budget}"
   }
 }
 
@@ -184,9 +185,9 @@ pub fn explore<E>(plan: Plan, outcome_at: fn(Point) -> Text fails E) -> Report
 
   var history = History(Space(plan.inputs))
   placed = plan.documented.map(threshold => Target(history.space, threshold))
-  _ = Table(history.space, plan.rows)
+  published = Table(history.space, plan.rows)
 
-  promised = targets.promised_probes(history.space, placed)
+  promised = published.with_promised(history.space, targets.promised_probes(history.space, placed))
   if promised.size > plan.budget {
     fail BudgetTooSmall { budget: plan.budget, needed: promised.size }
   }

@@ -23,9 +23,14 @@ pub fn explore_anything(plan: Plan) -> Report {
   claim before AnyFunction.outcome_at(point) { point.is_in(plan.inputs) }
   claim before AnyFunction.outcome_at(_) { AnyFunction.outcome_at.calls.size < plan.budget }
 
-  // A plan is only refused before the first call, and three probes for each threshold are enough.
+  // A plan is only refused before the first call.
   claim if fails and AnyFunction.outcome_at called { fails Refused(_) }
-  claim if fails BudgetTooSmall(_) { plan.budget < 3 * plan.documented.size }
+
+  // Three probes are enough for a threshold, four for each of a row's conditions, and one for a row
+  // that has none.
+  claim if fails BudgetTooSmall(_) {
+    plan.budget < 3 * plan.documented.size + plan.rows.sum(row => max(1, 4 * row.conditions.size))
+  }
 
   edges.explore(plan, point => AnyFunction.outcome_at(point))
 }

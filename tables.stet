@@ -1,7 +1,7 @@
 // Rows that have been checked against the inputs and each other, and placed in their space.
 
 import ./rows { Row }
-import ./space { Space }
+import ./space { Position, Space, moved }
 import ./targets { Flaw, Values, narrow }
 
 internal type Table { internal readonly rows: List<PlacedRow> }
@@ -10,7 +10,11 @@ internal type PlacedRow {
   internal readonly row: Row,
   // For each axis, the values that meet the row's conditions.
   internal readonly scope: List<Values>,
+  internal readonly ends: List<End>,
 }
+
+// The least or greatest value that a row allows, of an integer input that it has a condition on.
+internal data End { axis: Int, value: Int }
 
 pub data BadRow { row: Row, flaw: Flaw }
 
@@ -44,9 +48,47 @@ fn place(space: Space, row: Row) -> PlacedRow fails Flaw {
   var scope = space.inputs.map(Values.of_input)
   for condition in row.conditions { narrow(edit scope, space, condition) }
 
-  PlacedRow { row, scope }
+  var ends = List<End>()
+  for axis, input in space.inputs {
+    if scope[axis] is :integers(range)
+        and row.conditions.any(condition => condition.input() == input.name) {
+      ends.append([End { axis, value: range.low }, End { axis, value: range.high }])
+    }
+  }
+
+  PlacedRow { row, scope, ends }
 }
 
 fn PlacedRow.overlaps(self, other: PlacedRow) -> Bool {
   every axis, values in @scope { values.overlaps(other.scope[axis]) }
+}
+
+// The probes that are promised for a row: each end and the value just outside it, where the range
+// allows, or a single probe if it has no ends.
+internal fn PlacedRow.promised(self, space: Space) -> List<Position> {
+  base = @scope.map(values => values.typical())
+  if @ends.is_empty() { return [base] }
+
+  var positions = List<Position>()
+  for end in @ends {
+    range = space.range(end.axis)
+    if end.value > range.low and not @scope[end.axis].has(end.value - 1) {
+      positions.push(moved(base, end.axis, end.value - 1))
+    }
+
+    positions.push(moved(base, end.axis, end.value))
+    if end.value < range.high and not @scope[end.axis].has(end.value + 1) {
+      positions.push(moved(base, end.axis, end.value + 1))
+    }
+  }
+
+  positions
+}
+
+// Adds the rows' promised probes to some others, and lists a point that they share once.
+internal fn Table.with_promised(self, space: Space, others: [Position]) -> List<Position> {
+  var positions = Set.of(others)
+  for placed in @rows { positions.extend(placed.promised(space)) }
+
+  positions.keys()
 }

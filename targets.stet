@@ -152,7 +152,7 @@ internal fn Values.overlaps(self, other: Values) -> Bool {
   }
 }
 
-fn Values.typical(self) -> Int {
+internal fn Values.typical(self) -> Int {
   claim if not @is_empty() { @has(result) and result == @held_at() }
 
   match self {
