@@ -2,6 +2,7 @@
 
 pub module
 
+import ./answers
 import ./boundaries
 import ./compare
 import ./probes { History, are_among, are_paired }
@@ -34,6 +35,8 @@ pub type Boundary = boundaries.Boundary
 pub type Unlocated = regions.Unlocated
 pub type Check = compare.Check
 pub type Verdict = compare.Verdict
+pub type RowCheck = answers.RowCheck
+pub type RowVerdict = answers.RowVerdict
 pub type Shift = shifts.Shift
 pub type Category = compare.Category
 pub type Report = report.Report
@@ -224,7 +227,7 @@ pub fn explore<E>(plan: Plan, outcome_at: fn(Point) -> Text fails E) -> Report
     was_tried_from(target.base(), plan.inputs, plan.documented[index])
   }
 
-  Report.of(history, placed, plan.max_shift)
+  Report.of(history, placed, published, plan.max_shift)
 }
 
 // Calls the function at a position, unless its answer there is already known.

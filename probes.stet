@@ -72,6 +72,10 @@ internal spec fn History.has(self, probe: Probe) -> Bool {
 
 internal fn History.new(take space: Space) -> History { History { space } }
 
+internal fn History.probe_at(self, position: Position) -> Probe {
+  Probe { point: Point(@space, position), outcome: @outcomes[position] }
+}
+
 internal fn History.record(edit self, probe: Probe) {
   require not @outcomes.has(probe.point.position)
   proved require identical(probe.point.space, @space)

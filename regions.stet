@@ -2,7 +2,7 @@
 // outcome. Two probes can show that it doesn't, even if they aren't neighbors.
 
 import ./probes { History, Probe }
-import ./space { Point, Position, Space }
+import ./space { Position, Space }
 import ./targets { Reach, Side, Target, alike_share_a_side }
 
 // Two probes with different outcomes and no threshold between them. The answer changes somewhere on
@@ -65,7 +65,7 @@ fn find_with(reach: Reach, history: History, targets: [Target]) -> Unlocated? {
     }
 
     if history.outcomes[first] != outcome {
-      return Unlocated { first: probe_at(history, first), second: probe_at(history, position) }
+      return Unlocated { first: history.probe_at(first), second: history.probe_at(position) }
     }
   }
 
@@ -105,8 +105,4 @@ proof fn alike_share_a_region(
       alike_share_a_side(space, target, reach, a, b)
     }
   }
-}
-
-fn probe_at(history: History, position: Position) -> Probe {
-  Probe { point: Point(history.space, position), outcome: history.outcomes[position] }
 }

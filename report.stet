@@ -1,11 +1,13 @@
 // What an exploration found.
 
+import ./answers { RowCheck }
 import ./boundaries { Boundary }
 import ./compare { Category, Check }
 import ./keeping
 import ./probes { History, Pair, are_among }
 import ./regions { Unlocated }
 import ./shifts { Shift }
+import ./tables { Table }
 import ./targets { Target }
 
 pub data Report {
@@ -13,6 +15,8 @@ pub data Report {
   pairs: List<Pair>,
   // One for each documented threshold, in the plan's order.
   checks: List<Check>,
+  // One for each row of the table, in the plan's order.
+  rows: List<RowCheck> = [],
   // The changes that no threshold accounts for.
   undocumented: List<Boundary>,
   // An undocumented change that was seen, but not narrowed down to a pair. It's only looked for if
@@ -29,7 +33,12 @@ internal spec fn Report.cites_only_its_pairs(self) -> Bool {
     and every boundary in @undocumented { are_among(boundary.pairs, @pairs) }
 }
 
-internal fn Report.of(history: History, targets: [Target], max_shift: Size) -> Report {
+internal fn Report.of(
+  history: History,
+  targets: [Target],
+  published: Table,
+  max_shift: Size,
+) -> Report {
   proved require every target in targets { target.is_in(history.space) }
   claim if result.agrees() { compare.match_up(history.space, result.pairs, targets) }
   claim if result.agrees() { regions.are_uniform(history, targets) }
@@ -49,6 +58,7 @@ internal fn Report.of(history: History, targets: [Target], max_shift: Size) -> R
   Report {
     pairs,
     checks: comparison.checks,
+    rows: published.rows.map(placed => answers.check(history, placed)),
     undocumented: comparison.undocumented,
     unlocated: comparison.unlocated,
     probe_count: history.outcomes.size,
@@ -56,11 +66,12 @@ internal fn Report.of(history: History, targets: [Target], max_shift: Size) -> R
   }
 }
 
-// Whether every threshold was confirmed, and no other change was seen.
+// Whether every threshold and row was confirmed, and no other change was seen.
 pub fn Report.agrees(self) -> Bool {
   @undocumented.is_empty()
     and @unlocated is none
     and @checks.all(check => check.verdict is :confirmed)
+    and @rows.all(check => check.verdict is :confirmed)
 }
 
 // A few of the pairs, to keep as tests. For each threshold, shift and undocumented boundary, it has
@@ -113,7 +124,8 @@ pub fn Report.as_tests(self, function: Str) -> Text {
 // A line for each finding, and under it a pair that shows it.
 Report is Shown {
   fn text(self) -> Text {
-    var lines = @checks.flat_map(check_lines) + @undocumented.flat_map(boundary_lines)
+    var lines =
+      @checks.flat_map(check_lines) + table_lines(@rows) + @undocumented.flat_map(boundary_lines)
     if @unlocated is some(change) {
       lines.append(["undocumented: a change that the budget was too small to locate", "  {change}"])
     }
@@ -125,27 +137,43 @@ Report is Shown {
   }
 }
 
-const most_unchecked_named = 5
-
 fn check_lines(check: Check) -> List<Text> {
   threshold = check.threshold
   match check.verdict {
     :confirmed => ["confirmed: {threshold}"]
     :shifted(shifts) => shifts.flat_map(shift => shift_lines(check, shift))
     :missing_for(categories) => ["never observed for {listed(categories)}: {threshold}"]
-    :unchecked_for(categories) => {
-      named = categories.first_items(most_unchecked_named)
-      rest = if named.size < categories.size {
-        " and {categories.size - named.size} more"
-      } else {
-        ""
-      }
-
-      ["not checked for {listed(named)}{rest}: {threshold}"]
-    }
+    :unchecked_for(categories) => ["{not_checked(categories)}: {threshold}"]
     :never_observed => ["never observed: {threshold}"]
     :out_of_range => ["never observed, as a side of it is out of range: {threshold}"]
   }
+}
+
+// A table may have hundreds of rows, so those that are confirmed are only counted.
+fn table_lines(checks: [RowCheck]) -> List<Text> {
+  if checks.is_empty() { return [] }
+
+  confirmed = checks.count(check => check.verdict is :confirmed)
+  checks.flat_map(row_lines) + ["rows confirmed: {confirmed} of {checks.size}"]
+}
+
+fn row_lines(check: RowCheck) -> List<Text> {
+  match check.verdict {
+    :confirmed => []
+    :contradicted(probes) => {
+      share = "{probes.size.with_commas()} of {check.probe_count.with_noun("probe", "probes")}"
+      ["contradicted at {share}: {check.row}", "  {probes[0]}"]
+    }
+    :unchecked_for(categories) => ["{not_checked(categories)}: {check.row}"]
+  }
+}
+
+const most_unchecked_named = 5
+
+fn not_checked(categories: [Category]) -> Text {
+  named = categories.first_items(most_unchecked_named)
+  rest = if named.size < categories.size { " and {categories.size - named.size} more" } else { "" }
+  "not checked for {listed(named)}{rest}"
 }
 
 fn listed(categories: [Category]) -> Text {

@@ -59,6 +59,10 @@ fn place(space: Space, row: Row) -> PlacedRow fails Flaw {
   PlacedRow { row, scope, ends }
 }
 
+internal fn PlacedRow.admits(self, position: Position) -> Bool {
+  every axis in 0..position.size { @scope[axis].has(position[axis]) }
+}
+
 fn PlacedRow.overlaps(self, other: PlacedRow) -> Bool {
   every axis, values in @scope { values.overlaps(other.scope[axis]) }
 }
