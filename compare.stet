@@ -6,6 +6,7 @@ import ./promises { is_in_scope }
 import ./regions { Unlocated }
 import ./shifts { Shift, are_drawn_from }
 import ./space { Input, Space, moved }
+import ./tables { Table }
 import ./targets { Target }
 import ./thresholds { Threshold }
 
@@ -94,6 +95,7 @@ internal fn compare(
   history: History,
   pairs: [Pair],
   targets: [Target],
+  published: Table,
   max_shift: Size,
 ) -> Comparison {
   proved require every target in targets { target.is_in(history.space) }
@@ -112,7 +114,9 @@ internal fn compare(
 
   sloping = boundaries.slopes_among(pairs, targets)
   found = shifts.find(history, pairs, sloping, targets, max_shift)
-  strays = found.others.filter(pair => not targets.any(target => target.documents(pair)))
+  strays = found.others.filter(pair => {
+    not targets.any(target => target.documents(pair)) and not published.documents(pair)
+  })
 
   // A stray pair or a shift splits a region, and probes on either side of it are bound to differ.
   is_any_split = not strays.is_empty() or found.others.size < pairs.size
@@ -121,7 +125,11 @@ internal fn compare(
       check(history, pairs, targets[index], found.by_target[index])
     }),
     undocumented: boundaries.group(strays, sloping),
-    unlocated: if is_any_split { none } else { regions.find_unlocated(history, targets) },
+    unlocated: if is_any_split {
+      none
+    } else {
+      regions.find_unlocated(history, targets, published)
+    },
   }
 }
 

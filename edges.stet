@@ -6,7 +6,9 @@ import ./answers
 import ./boundaries
 import ./compare
 import ./probes { History, are_among, are_paired }
-import ./promises { applies_at, is_in_scope, is_one_step, lies_between, must_try, treats_alike }
+import ./promises {
+  applies_at, divides, is_in_scope, is_one_step, lies_between, must_try, tells_apart, treats_alike,
+}
 import ./regions
 import ./report
 import ./rows
@@ -154,7 +156,8 @@ pub fn explore<E>(plan: Plan, outcome_at: fn(Point) -> Text fails E) -> Report
   // A report only agrees if the documentation mentions every pair, and each threshold has a pair.
   claim if succeeds and result.agrees() {
     every pair in result.pairs {
-      any threshold in plan.documented { pair.is_mentioned_by(plan.inputs, threshold) }
+      tells_apart(plan.inputs, plan.rows, pair.lower.point.position, pair.upper.point.position)
+        or any threshold in plan.documented { pair.is_mentioned_by(plan.inputs, threshold) }
     }
   }
 
@@ -164,24 +167,29 @@ pub fn explore<E>(plan: Plan, outcome_at: fn(Point) -> Text fails E) -> Report
     }
   }
 
-  // Nor does it agree if any two calls differ, however far apart, and no threshold gives a reason.
+  // Nor does it agree if any two calls differ, however far apart, and no threshold or row gives a
+  // reason.
   claim if succeeds and result.agrees() {
     every ask(first, _) returned first_answer {
       every ask(second, _) returned second_answer {
-        first_answer == second_answer or any threshold in plan.documented {
-          not treats_alike(plan.inputs, threshold, first.position, second.position)
-        }
+        first_answer == second_answer
+          or divides(plan.inputs, plan.rows, first.position, second.position)
+          or any threshold in plan.documented {
+            not treats_alike(plan.inputs, threshold, first.position, second.position)
+          }
       }
     }
   }
 
-  // A condition is never the only reason. Some threshold lies between the two.
+  // A threshold's condition is never the only reason. Some threshold or row lies between the two.
   claim if succeeds and result.agrees() {
     every ask(first, _) returned first_answer {
       every ask(second, _) returned second_answer {
-        first_answer == second_answer or any threshold in plan.documented {
-          lies_between(plan.inputs, threshold, first.position, second.position)
-        }
+        first_answer == second_answer
+          or divides(plan.inputs, plan.rows, first.position, second.position)
+          or any threshold in plan.documented {
+            lies_between(plan.inputs, threshold, first.position, second.position)
+          }
       }
     }
   }

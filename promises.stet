@@ -1,6 +1,7 @@
 // The words that the claims use. They are written from SPEC.md and NOTES.md, and call none of the
 // search's code.
 
+import ./rows { Row }
 import ./space { Input }
 import ./thresholds { Condition, Threshold }
 
@@ -128,6 +129,39 @@ internal spec fn covers_from(
         applies_at(inputs, threshold, base.with_item_at(axis, value))
           and positions.has(base.with_item_at(axis, value))
       }
+    }
+  }
+}
+
+// Whether a position is in range, and meets all of a row's conditions.
+internal spec fn meets(inputs: [Input], row: Row, position: [Int]) -> Bool {
+  position.size == inputs.size
+    and every axis in 0..inputs.size { is_in_scope(row.conditions, inputs[axis], position[axis]) }
+}
+
+// Whether a table states two different outcomes for two positions.
+internal spec fn tells_apart(inputs: [Input], rows: [Row], a: [Int], b: [Int]) -> Bool {
+  any first in rows {
+    meets(inputs, first, a)
+      and any second in rows { meets(inputs, second, b) and first.outcome != second.outcome }
+  }
+}
+
+// Whether some row's condition starts or stops on the step up from this value of an input.
+internal spec fn starts_or_stops(rows: [Row], input: Input, value: Int) -> Bool {
+  any row in rows {
+    any condition in row.conditions {
+      permits(condition, input, value) != permits(condition, input, value + 1)
+    }
+  }
+}
+
+// Whether some row's condition starts or stops between two positions. One does if only one of them
+// meets it.
+internal spec fn divides(inputs: [Input], rows: [Row], a: [Int], b: [Int]) -> Bool {
+  a.size == inputs.size and b.size == inputs.size and any axis, input in inputs {
+    any value: Int {
+      (value < a[axis]) != (value < b[axis]) and starts_or_stops(rows, input, value)
     }
   }
 }

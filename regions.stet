@@ -1,12 +1,13 @@
-// The thresholds divide the space into regions, and the documentation says that each has one
-// outcome. Two probes can show that it doesn't, even if they aren't neighbors.
+// The thresholds and the rows' conditions divide the space into regions, and the documentation says
+// that each has one outcome. Two probes can show that it doesn't, even if they aren't neighbors.
 
 import ./probes { History, Probe }
 import ./space { Position, Space }
+import ./tables { Table }
 import ./targets { Reach, Side, Target, alike_share_a_side }
 
-// Two probes with different outcomes and no threshold between them. The answer changes somewhere on
-// the way from one to the other, but the budget ran out before the search found where.
+// Two probes with different outcomes and nothing documented between them. The answer changes
+// somewhere on the way from one to the other, but the budget ran out before the search found where.
 pub data Unlocated { first: Probe, second: Probe }
 
 Unlocated is Shown {
@@ -34,31 +35,33 @@ spec fn are_uniform_with(reach: Reach, history: History, targets: [Target]) -> B
 
 // Each reach finds changes that the other misses. A threshold only divides the points that meet its
 // conditions, but the end of a condition isn't a documented change itself.
-internal fn find_unlocated(history: History, targets: [Target]) -> Unlocated? {
+internal fn find_unlocated(history: History, targets: [Target], published: Table) -> Unlocated? {
   proved require every target in targets { target.is_in(history.space) }
   claim if result is none { are_uniform(history, targets) }
   claim if result is some(change) { change.is_in(history) }
 
-  find_with(:as_stated, history, targets) else find_with(:everywhere, history, targets)
+  find_with(:as_stated, history, targets, published)
+    else find_with(:everywhere, history, targets, published)
 }
 
 // The earliest probe that differs from the first one in its region, along with that one.
-fn find_with(reach: Reach, history: History, targets: [Target]) -> Unlocated? {
+fn find_with(reach: Reach, history: History, targets: [Target], published: Table) -> Unlocated? {
   proved require every target in targets { target.is_in(history.space) }
   claim if result is none { are_uniform_with(reach, history, targets) }
   claim if result is some(change) { change.is_in(history) }
 
-  var first_in_region = Map<List<Side>, Position>()
+  var first_in_region = Map<(List<Side>, List<Int>), Position>()
   for position, outcome in history.outcomes {
     invariant every _, first in first_in_region { history.outcomes.has(first) }
     invariant every done, done_outcome in history.outcomes {
       _rest.has(done)
-        or (first_in_region.get(region_of(targets, reach, done)) is some(first)
+        or (first_in_region.get((region_of(targets, reach, done), published.cell_of(done)))
+            is some(first)
           and history.outcomes.get(first) == done_outcome)
     }
 
-    region = targets.map(target => target.side_of(reach, position))
-    prove region == region_of(targets, reach, position)
+    region = (targets.map(target => target.side_of(reach, position)), published.cell_of(position))
+    prove region.0 == region_of(targets, reach, position)
     first = first_in_region.get(region) else {
       first_in_region[region] = position
       continue

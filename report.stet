@@ -17,7 +17,7 @@ pub data Report {
   checks: List<Check>,
   // One for each row of the table, in the plan's order.
   rows: List<RowCheck> = [],
-  // The changes that no threshold accounts for.
+  // The changes that neither a threshold nor the table accounts for.
   undocumented: List<Boundary>,
   // An undocumented change that was seen, but not narrowed down to a pair. It's only looked for if
   // there are no undocumented pairs and no shifts.
@@ -54,7 +54,7 @@ internal fn Report.of(
   claim if result.unlocated is some(change) { change.is_in(history) }
 
   pairs = history.pairs.sorted_by(pair => (pair.axis, pair.cut(), pair.lower.point.position[..]))
-  comparison = compare.compare(history, pairs, targets, max_shift)
+  comparison = compare.compare(history, pairs, targets, published, max_shift)
   Report {
     pairs,
     checks: comparison.checks,

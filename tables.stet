@@ -1,10 +1,16 @@
 // Rows that have been checked against the inputs and each other, and placed in their space.
 
+import ./probes { Pair }
 import ./rows { Row }
-import ./space { Position, Space, moved }
+import ./space { Input, Position, Space, moved }
 import ./targets { Flaw, Values, narrow }
+import ./thresholds { Condition }
 
-internal type Table { internal readonly rows: List<PlacedRow> }
+internal type Table {
+  internal readonly rows: List<PlacedRow>,
+  // For each axis, the cuts where some row's condition starts or stops.
+  cuts: List<List<Int>>,
+}
 
 internal type PlacedRow {
   internal readonly row: Row,
@@ -41,7 +47,31 @@ internal fn Table.new(space: Space, rows: [Row]) -> Table fails BadRow | Conflic
     }
   }
 
-  Table { rows: placed }
+  Table { rows: placed, cuts: space.inputs.map(input => cuts_in(input, rows)) }
+}
+
+fn cuts_in(input: Input, rows: [Row]) -> List<Int> {
+  var cuts = Set<Int>()
+  for row in rows {
+    for condition in row.conditions {
+      if condition.input() == input.name { cuts.extend(starts_and_stops(input, condition)) }
+    }
+  }
+
+  cuts.keys()
+}
+
+// The cuts where a condition on this input starts or stops. Some value has to meet it.
+fn starts_and_stops(input: Input, condition: Condition) -> List<Int> {
+  match condition {
+    :between(_, low, high) => if low > input.range().low { [low - 1, high] } else { [high] }
+    :among(_, wanted) => {
+      :categories(names) = input.domain else panic("the row was placed")
+      named = Set.of(wanted)
+      cuts = List.filled_by(names.size - 1, cut => cut)
+      cuts.filter(cut => named.has(names[cut]) != named.has(names[cut + 1]))
+    }
+  }
 }
 
 fn place(space: Space, row: Row) -> PlacedRow fails Flaw {
@@ -65,6 +95,23 @@ internal fn PlacedRow.admits(self, position: Position) -> Bool {
 
 fn PlacedRow.overlaps(self, other: PlacedRow) -> Bool {
   every axis, values in @scope { values.overlaps(other.scope[axis]) }
+}
+
+// Whether the table states two different outcomes for a pair's points.
+internal fn Table.documents(self, pair: Pair) -> Bool {
+  below = @row_at(pair.lower.point.position) else return false
+  above = @row_at(pair.upper.point.position) else return false
+  below.row.outcome != above.row.outcome
+}
+
+// Any other row that a position meets has the same outcome as this one.
+fn Table.row_at(self, position: Position) -> read PlacedRow? {
+  @rows.first_where(placed => placed.admits(position))
+}
+
+// Two positions have the same cell unless some row's condition starts or stops between them.
+internal fn Table.cell_of(self, position: Position) -> List<Int> {
+  List.filled_by(@cuts.size, axis => @cuts[axis].count(cut => cut < position[axis]))
 }
 
 // The probes that are promised for a row: each end and the value just outside it, where the range
