@@ -17,6 +17,9 @@ pub data Report {
   checks: List<Check>,
   // One for each row of the table, in the plan's order.
   rows: List<RowCheck> = [],
+  // One pair for each edge that only the table documents. An edge is an input, its value and two
+  // outcomes.
+  table_edges: List<Pair> = [],
   // The changes that neither a threshold nor the table accounts for.
   undocumented: List<Boundary>,
   // An undocumented change that was seen, but not narrowed down to a pair. It's only looked for if
@@ -27,9 +30,10 @@ pub data Report {
   is_exhaustive: Bool,
 }
 
-// Whether each pair in a check, a shift or a boundary is one of `pairs`.
+// Whether each pair in a check, a shift, a table's edge or a boundary is one of `pairs`.
 internal spec fn Report.cites_only_its_pairs(self) -> Bool {
   (every check in @checks { check.is_drawn_from(@pairs) })
+    and are_among(@table_edges, @pairs)
     and every boundary in @undocumented { are_among(boundary.pairs, @pairs) }
 }
 
@@ -55,10 +59,12 @@ internal fn Report.of(
 
   pairs = history.pairs.sorted_by(pair => (pair.axis, pair.cut(), pair.lower.point.position[..]))
   comparison = compare.compare(history, pairs, targets, published, max_shift)
+  table_edges = compare.table_edges(pairs, comparison.checks, published)
   Report {
     pairs,
     checks: comparison.checks,
     rows: published.rows.map(placed => answers.check(history, placed)),
+    table_edges,
     undocumented: comparison.undocumented,
     unlocated: comparison.unlocated,
     probe_count: history.outcomes.size,
@@ -75,7 +81,8 @@ pub fn Report.agrees(self) -> Bool {
 }
 
 // A few of the pairs, to keep as tests. For each threshold, shift and undocumented boundary, it has
-// one for each two outcomes that meet there, and one more at its far end if it slopes.
+// one for each two outcomes that meet there, and one more at its far end if it slopes. It also
+// has one for each edge that only the table documents.
 pub fn Report.examples(self) -> List<Pair> {
   claim if @cites_only_its_pairs() { are_among(result, @pairs) }
 
@@ -87,6 +94,7 @@ pub fn Report.examples(self) -> List<Pair> {
     }
   }
 
+  chosen.extend(@table_edges)
   for boundary in @undocumented {
     invariant if @cites_only_its_pairs() { are_among(chosen, @pairs) }
 
