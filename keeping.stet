@@ -1,16 +1,55 @@
 // Turns probes into source code, so that they can be kept as tests.
 
-import ./probes { Probe }
+import ./answers { RowCheck }
+import ./probes { Pair, Probe }
+import ./space { Point, Position }
+
+// One line of a test. Its outcome is what the function should give, and may not be what it gave.
+internal data Expectation { point: Point, outcome: Text }
+
+// A block for each example, and then one with the first probe of each contradicted row, unless an
+// earlier line has it.
+internal fn blocks(examples: [Pair], checks: [RowCheck]) -> List<List<Expectation>> {
+  stated = corrections(checks)
+  var all: List<List<Expectation>> =
+    examples.map(pair => [expected(stated, pair.lower), expected(stated, pair.upper)])
+
+  var kept = Set.of(all.flat_map(block => block.map(line => line.point.position)))
+  var last = List<Expectation>()
+  for check in checks {
+    if check.verdict is :contradicted(probes) and kept.add(probes[0].point.position) {
+      last.push(expected(stated, probes[0]))
+    }
+  }
+
+  if not last.is_empty() { all.push(last) }
+  all
+}
+
+// The table's outcome at each probe that gave another.
+fn corrections(checks: [RowCheck]) -> Map<Position, Text> {
+  var stated = Map<Position, Text>()
+  for check in checks {
+    :contradicted(probes) = check.verdict else continue
+    for probe in probes { stated[probe.point.position] = check.row.outcome }
+  }
+
+  stated
+}
+
+fn expected(stated: Map<Position, Text>, probe: Probe) -> Expectation {
+  Expectation { point: probe.point, outcome: stated.get(probe.point.position) else probe.outcome }
+}
 
 // A line such as `expect fare(11, "first") == "adult"`, with the inputs in their declared order.
-internal fn expectation(function: Str, probe: Probe) -> Text {
+internal fn Expectation.line(self, function: Str) -> Text {
   var arguments = List<Text>()
-  for axis, input in probe.point.space.inputs {
-    value = input.value_text(probe.point.position[axis])
+  for axis, input in @point.space.inputs {
+    value = input.value_text(@point.position[axis])
     arguments.push(if input.is_category() { string_literal(value) } else { value })
   }
 
-  "expect {function}({arguments.join(", ")}) == {string_literal(probe.outcome)}"
+  "expect {function}({arguments.join(", ")}) == {string_literal(@outcome)}"
 }
 
 // All that isn't printable ASCII is escaped, since a source file can't hold every character.

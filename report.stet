@@ -3,7 +3,7 @@
 import ./answers { RowCheck }
 import ./boundaries { Boundary }
 import ./compare { Category, Check }
-import ./keeping
+import ./keeping { Expectation }
 import ./probes { History, Pair, are_among }
 import ./regions { Unlocated }
 import ./shifts { Shift }
@@ -120,13 +120,14 @@ fn representatives(pairs: [Pair]) -> List<Pair> {
 }
 
 // The examples as `expect` lines, for a function that takes the inputs in their declared order and
-// returns the outcome. They say what the function does now, so mend what's flagged first.
+// returns the outcome. They expect what the table states, and end with a probe of each contradicted
+// row. Elsewhere they say what the function does now, so mend what's flagged first.
 pub fn Report.as_tests(self, function: Str) -> Text {
-  blocks = @examples().map(pair => {
-    "{keeping.expectation(function, pair.lower)}\n{keeping.expectation(function, pair.upper)}\n"
-  })
+  @test_blocks().map(block => block.map(one => "{one.line(function)}\n").join("")).join("\n")
+}
 
-  blocks.join("\n")
+internal fn Report.test_blocks(self) -> List<List<Expectation>> {
+  keeping.blocks(@examples(), @rows)
 }
 
 // A line for each finding, and under it a pair that shows it.

@@ -65,3 +65,47 @@ test "each value and each two outcomes make an edge of their own" {
       "(age = 3, line = bus) gives bus / tram",
     ]
 }
+
+test "the tests of swapped fares expect the table's, and the pair keeps the function's" {
+  plan = Plan {
+    inputs: [Input.integer("age", 0, 120)],
+    documented: [Threshold.at_least("age", 12)],
+    rows: [ages("half", 0, 11), ages("full", 12, 120)],
+  }
+
+  report = edges.explore(plan, point => if point.integer("age") < 12 { "full" } else { "half" })
+  expect examples_in(report) == ["(age = 11) gives full / half"]
+  expect report.as_tests("fare") == """
+    expect fare(11) == "half"
+    expect fare(12) == "full"
+
+    expect fare(0) == "half"
+
+    """
+}
+
+test "in a gap, the tests expect what the function gave" {
+  plan = Plan { inputs: [Input.integer("age", 0, 120)], rows: [ages("half", 0, 12)] }
+  expect edges.explore(plan, point => fare_from(12, point)).as_tests("fare") == """
+    expect fare(11) == "half"
+    expect fare(12) == "half"
+
+    """
+
+  expect edges.explore(plan, point => "{point.integer("age") < 13}").as_tests("fare") == """
+    expect fare(12) == "half"
+    expect fare(13) == "false"
+
+    expect fare(0) == "half"
+
+    """
+}
+
+test "contradicted rows that start at the same probe share a line, even with no examples" {
+  plan = lines_plan([ages("half", 5, 11), ages("half", 5, 6), ages("half", 0, 6)])
+  expect edges.explore(plan, _ => "full").as_tests("fare") == """
+    expect fare(5, "bus") == "half"
+    expect fare(0, "bus") == "half"
+
+    """
+}
