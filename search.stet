@@ -11,7 +11,9 @@ import ./hunts { Hunts }
 import ./leads { Leads }
 import ./probes { History, Pair }
 import ./space { Position, Space, moved }
+import ./tables { Table }
 import ./targets { Target }
+import ./tours { Tour }
 
 // The kinds of work take turns and share the budget, so that a function that changes everywhere in
 // one region can't keep the search from the rest.
@@ -26,7 +28,8 @@ type Activity =
   | backlog
   // Looking for a threshold in the categories where it has made no difference so far.
   | hunting
-  // Trying a threshold that has been seen in each of the other categories that it covers.
+  // Trying a row, or a threshold that has been seen, in each of the other categories that it
+  // covers.
   | covering
 
 const equal_sharers = Activity.all.filter(activity => activity is not :covering)
@@ -48,6 +51,8 @@ data Proposal {
   path: List<Position>,
   // Set if the known cuts are likely to account for any change on the path.
   expects_change: Bool = false,
+  // Set if every change on the path is left for the backlog.
+  defers_gaps: Bool = false,
   // How to go on if the path has no change along this seek's axis.
   fallback: Seek? = none,
 }
@@ -64,6 +69,7 @@ internal type Search {
   known: KnownCuts,
   leads: Leads = Leads(),
   hunts: Hunts = Hunts(),
+  tour: Tour,
   // The outcomes that are on one side of some pair.
   bordered: Set<Text> = Set(),
   last_sample: Position? = none,
@@ -72,14 +78,32 @@ internal type Search {
   sweep: Position,
 }
 
-internal fn Search.new(space: Space, targets: [Target], max_shift: Size, seed: Int) -> Search {
+// The promised probes must have been made.
+internal fn Search.new(
+  history: History,
+  targets: [Target],
+  published: Table,
+  max_shift: Size,
+  seed: Int,
+) -> Search {
+  space = history.space
+
+  // Two probes that differ inside a row have a change between them that it doesn't document.
+  var lanes = Activity.all.map(_ => Lane {})
+  for placed in published.rows {
+    for gap in gaps_in(history, placed.promised(space).filter(at => placed.admits(at))) {
+      lanes[Int(Activity.backlog)].jobs.push_back(:narrow(gap))
+    }
+  }
+
   Search {
     space,
     targets,
     max_shift,
     rng: random.new(seed),
-    lanes: Activity.all.map(_ => Lane {}),
+    lanes,
     known: KnownCuts(space),
+    tour: Tour(published.rows),
     sweep: space.first(),
   }
 }
@@ -104,10 +128,10 @@ internal fn Search.propose(edit self, history: History) -> List<Position> {
   proposal.path
 }
 
-// No threshold is confirmed until it's covered, so that gets up to half of the probes.
+// No threshold or row is confirmed until it's covered, so that gets up to half of the probes.
 fn Search.next_turn(self, history: History) -> Activity {
   covering = @lanes[Int(Activity.covering)]
-  has_work = @hunts.has_untried() or not covering.jobs.is_empty()
+  has_work = @hunts.has_untried() or not @tour.is_over() or not covering.jobs.is_empty()
   if has_work and covering.spent * 2 <= history.outcomes.size { return :covering }
 
   equal_sharers.min_by(activity => @lanes[Int(activity)].spent) else panic("no activities")
@@ -161,7 +185,8 @@ fn Search.next_proposal(edit self, history: History, activity: Activity) -> Prop
       @try_threshold(index, position)
     }
     :covering => {
-      (index, position) = try @hunts.next_untried()
+      (index, position) = @hunts.next_untried()
+        else return Proposal { path: try @tour.next(), defers_gaps: true }
       @try_threshold(index, position)
     }
   }
@@ -185,7 +210,7 @@ fn Search.queue_gaps(edit self, history: History, activity: Activity, proposal: 
 
   chosen: Int? = if novel is none and not proposal.expects_change { 0 } else { novel }
   for index, gap in gaps {
-    if index == chosen {
+    if index == chosen and not proposal.defers_gaps {
       @lanes[Int(activity)].jobs.push_front(:narrow(gap))
     } else {
       @lanes[Int(Activity.backlog)].jobs.push_back(:narrow(gap))
