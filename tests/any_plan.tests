@@ -7,7 +7,7 @@ import ./model { axis_of, change_of, ends_of, meets, replaced }
 test "the calls keep to the ranges and spend the budget, however many inputs there are" (
   seed: Int,
 ) {
-  case = Case(seed)
+  case = each(Case(seed), Case.with_table(seed))
   (report, calls) = case.run()
   var point_count = 1
   for axis, input in case.plan.inputs {
@@ -22,13 +22,13 @@ test "the calls keep to the ranges and spend the budget, however many inputs the
 }
 
 test "the pairs are just the changes among the calls, in order" (seed: Int) {
-  case = Case(seed)
+  case = each(Case(seed), Case.with_table(seed))
   (report, calls) = case.run()
   expect report.pairs.map(pair => change_of(case.plan, pair)) == model.changes_in(calls)
 }
 
 test "the first calls try each threshold within its conditions, varying nothing else" (seed: Int) {
-  case = Case(seed)
+  case = each(Case(seed), Case.with_table(seed))
   plan = case.plan
   first = case.run().1.first_items(3 * plan.documented.size).map(call => call.values)
   for threshold in plan.documented {
@@ -44,7 +44,8 @@ test "the first calls try each threshold within its conditions, varying nothing 
 }
 
 test "any plan gives the same calls and the same report again" (seed: Int) {
-  expect Case(seed).run() == Case(seed).run()
+  case = each(Case(seed), Case.with_table(seed))
+  expect case.run() == case.run()
 }
 
 test "another seed samples other points" {

@@ -2,13 +2,14 @@
 // to 30 inputs and 12 categories, and every kind of threshold and condition. The ranges are narrow,
 // so that probes often land on the ends of a condition.
 
-import edges { Input, Plan, Point, Report, Threshold }
+import edges { Condition, Input, Plan, Point, Report, Row, Threshold }
 import random { Rng }
 import ./model { Call, Values, ends_of, meets, values_at }
 
 // The function's outcome depends on which of the actual thresholds a point is above, and perhaps on
-// whether the sum of its values is over a limit, which makes a sloping boundary.
-pub data Case { plan: Plan, actual: List<Threshold>, sum_limit: Int? }
+// whether the sum of its values is over a limit, which makes a sloping boundary. But the
+// first of the actual rows that a point meets overrides those.
+pub data Case { plan: Plan, actual: List<Threshold>, sum_limit: Int?, actual_rows: List<Row> = [] }
 
 pub fn Case.new(seed: Int) -> Case {
   var rng = random.new(seed)
@@ -29,7 +30,80 @@ pub fn Case.new(seed: Int) -> Case {
   Case { plan, actual, sum_limit: if rng.chance(0.25) { middle + rng.below(5) } else { none } }
 }
 
+// The same case with a table, which may have gaps and overlaps, and often with no thresholds.
+pub fn Case.with_table(seed: Int) -> Case {
+  var rng = random.new(seed +% 1)
+  var case = Case(seed)
+  if rng.chance(0.4) {
+    case = Case { plan: Plan { ..case.plan, documented: [] }, actual: [], sum_limit: none }
+  }
+
+  var parts: List<List<Condition>> = [[]]
+  for _ in 0..rng.below(6) {
+    parts.append(split(edit rng, case.plan, parts.remove(rng.below(parts.size))))
+  }
+
+  for index, conditions in parts {
+    row = row_of(["a", "b", "c"][rng.below(3)], conditions)
+    if index == 0 or rng.chance(0.8) { case.plan.rows.push(row) }
+    if rng.chance(0.2) {
+      case.plan.rows.push(row_of(row.outcome, split(edit rng, case.plan, conditions)[0]))
+    }
+
+    if rng.chance(0.15) {
+      case.actual_rows.push(row_of("d", split(edit rng, case.plan, conditions)[0]))
+    }
+
+    if rng.chance(0.9) { case.actual_rows.push(row) }
+  }
+
+  case.plan.budget += most_promised(case.plan)
+  case
+}
+
+// A budget that's enough for the rows' promised probes.
+pub fn most_promised(plan: Plan) -> Int { plan.rows.sum(row => max(1, 4 * row.conditions.size)) }
+
+pub fn row_of(outcome: Str, conditions: [Condition]) -> Row {
+  var row = Row.gives(outcome)
+  for condition in conditions {
+    row = match condition {
+      :among(name, categories) => row.when(name, categories)
+      :between(name, low, high) => row.when_between(name, low, high)
+    }
+  }
+
+  row
+}
+
+// Divides the points that meet some conditions in two, unless the input that's drawn has one value.
+fn split(edit rng: Rng, plan: Plan, conditions: [Condition]) -> List<List<Condition>> {
+  axis = rng.below(plan.inputs.size)
+  input = plan.inputs[axis]
+  var values = model.allowed(plan, row_of("", conditions), axis)
+  if values.size == 1 { return [copy conditions] }
+
+  count = 1 + rng.below(values.size - 1)
+  halves: List<Condition> = if input.domain is :categories(names) {
+    rng.shuffle(edit values)
+    [values[..count], values[count..]].map(half => {
+      Condition.among(input.name, half.sorted().map(value => names[value]))
+    })
+  } else {
+    [
+      :between(input.name, values[0] - rng.below(3), values[count - 1]),
+      :between(input.name, values[count], values[values.size - 1] + rng.below(3)),
+    ]
+  }
+
+  halves.map(half => conditions + [half])
+}
+
 pub fn Case.outcome(self, values: Values) -> Text {
+  for row in @actual_rows {
+    if model.is_inside(@plan, row, values) { return row.outcome }
+  }
+
   if @sum_limit is some(limit) and values.sum() > limit { return "over" }
 
   marks = @actual.map(threshold => {

@@ -193,7 +193,7 @@ fn Run.boundaries(self, strays: [Change]) -> List<List<Change>> {
 }
 
 test "every verdict and undocumented boundary is the one that the rules give" (seed: Int) {
-  case = Case(seed)
+  case = each(Case(seed), Case.with_table(seed))
   plan = case.plan
   (report, calls) = case.run()
   run = Run(plan, calls)
@@ -201,6 +201,7 @@ test "every verdict and undocumented boundary is the one that the rules give" (s
 
   var strays = run.changes.filter(change => {
     not plan.documented.any(threshold => run.is_mentioned(change, threshold))
+      and not model.is_in_table(plan, change)
   })
 
   for index, check in report.checks {
@@ -239,15 +240,26 @@ fn examples_of(plan: Plan, pairs: [Pair]) -> List<Change> {
   chosen
 }
 
+// The first pair that the table documents of each edge that no threshold mentions.
+fn Run.table_edges(self, pairs: [Pair]) -> List<Pair> {
+  pairs.filter(pair => {
+    change = change_of(@plan, pair)
+    edge = @changes.filter(other => is_same_kind(change, other) and other.cut() == change.cut())
+    edge.filter(other => model.is_in_table(@plan, other)).first() == change
+      and not edge.any(other => @plan.documented.any(threshold => @is_mentioned(other, threshold)))
+  })
+}
+
 test "the examples show every finding, and none of them twice" (seed: Int) {
-  case = Case(seed)
-  (report, _) = case.run()
+  case = each(Case(seed), Case.with_table(seed))
+  (report, calls) = case.run()
   var findings = List<List<Pair>>()
   for check in report.checks {
     findings.push(check.pairs)
     if check.verdict is :shifted(shifts) { findings.append(shifts.map(shift => shift.pairs)) }
   }
 
+  findings.append(Run(case.plan, calls).table_edges(report.pairs).map(pair => List.filled(1, pair)))
   findings.append(report.undocumented.map(boundary => boundary.pairs))
   expected = Set.of(findings.flat_map(pairs => examples_of(case.plan, pairs))).keys()
   expect report.examples().map(pair => change_of(case.plan, pair)) == expected

@@ -1,7 +1,7 @@
 // A slow, plain reading of SPEC.md and NOTES.md. It sees only the plan and the calls that the
 // function got, and uses none of the package's own reasoning.
 
-import edges { Condition, Input, Pair, Plan, Point, Probe, Threshold }
+import edges { Condition, Input, Pair, Plan, Point, Probe, Row, Threshold }
 
 // A value for each input, where a category's is its place in the list.
 pub type Values = List<Int>
@@ -91,4 +91,30 @@ pub fn applies(plan: Plan, threshold: Threshold, lower: Values, axis: Int) -> Bo
 // Whether a threshold says that the answer may change on the step up from some values.
 pub fn mentions(plan: Plan, threshold: Threshold, lower: Values, axis: Int) -> Bool {
   (stated_cut(threshold) else lower[axis]) == lower[axis] and applies(plan, threshold, lower, axis)
+}
+
+pub fn is_inside(plan: Plan, row: Row, values: Values) -> Bool {
+  row.conditions.all(condition => meets(plan, condition, values))
+}
+
+// The outcome that the table states, or none in a gap.
+pub fn stated(plan: Plan, values: Values) -> Text? {
+  plan.rows.first_where(row => is_inside(plan, row, values))?.outcome
+}
+
+pub fn is_in_table(plan: Plan, change: Change) -> Bool {
+  stated(plan, change.lower.values) is some(below)
+    and stated(plan, change.upper.values) is some(above)
+    and below != above
+}
+
+// The values of one input that a row allows, in order.
+pub fn allowed(plan: Plan, row: Row, axis: Int) -> List<Int> {
+  (low, high) = ends_of(plan.inputs[axis])
+  List.filled_by(high - low + 1, step => low + step).filter(value => {
+    row.conditions.all(condition => match condition {
+      :between(name, _, _) | :among(name, _) =>
+        axis_of(plan, name) != axis or meets(plan, condition, List.filled(plan.inputs.size, value))
+    })
+  })
 }

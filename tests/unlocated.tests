@@ -83,19 +83,34 @@ fn crosses_a_threshold(plan: Plan, start: Values, end: Values) -> Bool {
   false
 }
 
+// Whether some row's condition starts or stops on the way, in any one input.
+fn crosses_a_row(plan: Plan, start: Values, end: Values) -> Bool {
+  conditions = plan.rows.flat_map(row => row.conditions)
+  for axis in 0..start.size {
+    for value in min(start[axis], end[axis])..max(start[axis], end[axis]) {
+      (lower, upper) = (replaced(start, axis, value), replaced(start, axis, value + 1))
+      if conditions.any(it => meets(plan, it, lower) != meets(plan, it, upper)) { return true }
+    }
+  }
+
+  false
+}
+
 // The case's plan with each of the smallest budgets, so that some run ends just after a difference.
 fn short_plans(case: Case) -> List<Plan> {
-  List.filled_by(16, spare => Plan { ..case.plan, budget: 3 * case.plan.documented.size + spare })
+  least = 3 * case.plan.documented.size + cases.most_promised(case.plan)
+  List.filled_by(16, spare => Plan { ..case.plan, budget: least + spare })
 }
 
 test "an unlocated change is real, and right documentation would have mentioned it" (seed: Int) {
-  case = Case(seed)
+  case = each(Case(seed), Case.with_table(seed))
   for plan in short_plans(case) {
     (report, calls) = cases.run(plan, values => case.outcome(values))
     change = report.unlocated else continue
     (first, second) = (call_of(plan, change.first), call_of(plan, change.second))
     expect calls.has(first) and calls.has(second) and first.outcome != second.outcome
     expect not crosses_a_threshold(plan, first.values, second.values)
+    expect not crosses_a_row(plan, first.values, second.values)
     expect not report.agrees() and report.undocumented.is_empty() and not report.is_exhaustive
     expect report.checks.all(check => check.verdict is not :shifted(_))
   }
@@ -130,15 +145,16 @@ fn unconditional(plan: Plan) -> Plan {
 }
 
 test "if a report agrees, the documentation accounts for any two calls that differ" (seed: Int) {
-  case = Case(seed)
-  for plan in short_plans(case) + [Plan { ..case.plan, budget: min(case.plan.budget, 40) }] {
+  case = each(Case(seed), Case.with_table(seed))
+  budget = min(case.plan.budget, 40 + cases.most_promised(case.plan))
+  for plan in short_plans(case) + [Plan { ..case.plan, budget }] {
     (report, calls) = cases.run(plan, values => case.outcome(values))
     if not report.agrees() { continue }
 
     widest = unconditional(plan)
     for index, a in calls {
       for b in calls[..index] {
-        if a.outcome == b.outcome { continue }
+        if a.outcome == b.outcome or crosses_a_row(plan, a.values, b.values) { continue }
 
         expect crosses_a_threshold(widest, a.values, b.values)
         expect crosses_a_threshold(plan, a.values, b.values)
