@@ -2,7 +2,7 @@
 
 import ./boundaries { Boundary, Kind, kind_of }
 import ./probes { History, Pair, are_among }
-import ./promises { is_in_scope }
+import ./promises { is_in_scope, tells_apart }
 import ./regions { Unlocated }
 import ./shifts { Shift, are_drawn_from }
 import ./space { Input, Space, moved }
@@ -80,10 +80,20 @@ internal spec fn Comparison.finds_no_fault(self) -> Bool {
     and every check in @checks { check.verdict is :confirmed }
 }
 
-// Whether each pair is mentioned by a threshold, and each threshold mentions a pair.
-internal spec fn match_up(space: Space, pairs: [Pair], targets: [Target]) -> Bool {
+// Whether each pair is mentioned by a threshold or the table, and each threshold mentions a pair.
+internal spec fn match_up(
+  space: Space,
+  pairs: [Pair],
+  targets: [Target],
+  published: Table,
+) -> Bool {
   (every pair in pairs {
-    any target in targets { pair.is_mentioned_by(space.inputs, target.threshold) }
+    tells_apart(
+      space.inputs,
+      published.source(),
+      pair.lower.point.position,
+      pair.upper.point.position,
+    ) or any target in targets { pair.is_mentioned_by(space.inputs, target.threshold) }
   })
     and every target in targets {
       any pair in pairs { pair.is_mentioned_by(space.inputs, target.threshold) }
@@ -119,9 +129,10 @@ internal fn compare(
   max_shift: Size,
 ) -> Comparison {
   proved require every target in targets { target.is_in(history.space) }
+  proved require published.is_in(history.space)
   proved require every pair in pairs { history.has(pair.lower) }
-  claim if result.finds_no_fault() { match_up(history.space, pairs, targets) }
-  claim if result.finds_no_fault() { regions.are_uniform(history, targets) }
+  claim if result.finds_no_fault() { match_up(history.space, pairs, targets, published) }
+  claim if result.finds_no_fault() { regions.are_uniform(history, targets, published) }
   claim result.checks.size == targets.size and every index, check in result.checks {
     check.threshold == targets[index].threshold
       and check.has_its_pairs(history.space.inputs, pairs)

@@ -7,7 +7,8 @@ import ./boundaries
 import ./compare
 import ./probes { History, are_among, are_paired }
 import ./promises {
-  applies_at, divides, is_in_scope, is_one_step, lies_between, must_try, tells_apart, treats_alike,
+  applies_at, divides, is_at_end, is_consistent, is_end, is_in_scope, is_one_step, lies_between,
+  meets, must_try, rules_out, tells_apart, treats_alike,
 }
 import ./regions
 import ./report
@@ -194,11 +195,88 @@ pub fn explore<E>(plan: Plan, outcome_at: fn(Point) -> Text fails E) -> Report
     }
   }
 
+  // A table is never accepted if it states two outcomes for one point.
+  claim if succeeds { is_consistent(plan.inputs, plan.rows) }
+
+  // Each row is tried, at each of its ends and just outside them, where the range allows.
+  claim if succeeds {
+    every row in plan.rows {
+      any base: Position { was_row_tried_from(base, plan.inputs, row) }
+    }
+  }
+
+  // Each row has its check, in the plan's order.
+  claim if succeeds {
+    result.rows.size == plan.rows.size
+      and every index, check in result.rows { check.row == plan.rows[index] }
+  }
+
+  // If a call gave an outcome that a row rules out, that row is contradicted, and cites the call.
+  claim if succeeds {
+    every check in result.rows {
+      every ask(point, _) returned answer {
+        if rules_out(plan.inputs, check.row, point.position, answer) {
+          check.is_contradicted_at(point.position)
+        }
+      }
+    }
+  }
+
+  // No other row is, and no other call is cited.
+  claim if succeeds {
+    every check in result.rows {
+      if check.verdict is :contradicted(cited) {
+        not cited.is_empty() and every probe in cited {
+          is_real(plan, probe)
+            and rules_out(plan.inputs, check.row, probe.point.position, probe.outcome)
+        }
+      }
+    }
+  }
+
+  // A report never agrees once the function has been seen to break the table.
+  claim if succeeds and result.agrees() {
+    every row in plan.rows {
+      every ask(point, _) returned answer {
+        not rules_out(plan.inputs, row, point.position, answer)
+      }
+    }
+  }
+
+  // A row is only confirmed if it was tried in every category that it covers, at each of its ends.
+  claim if succeeds {
+    every check in result.rows {
+      if check.verdict is :confirmed {
+        every axis, input in plan.inputs {
+          every category: Int {
+            if input.domain is :categories(_)
+                and is_in_scope(check.row.conditions, input, category) {
+              was_row_tried_in(plan.inputs, check.row, axis, category)
+            }
+          }
+        }
+      }
+    }
+  }
+
+  // The generated tests never expect an outcome that the table rules out.
+  claim if succeeds {
+    every block in result.test_blocks() {
+      every line in block {
+        every row in plan.rows {
+          not rules_out(plan.inputs, row, line.point.position, line.outcome)
+        }
+      }
+    }
+  }
+
   var history = History(Space(plan.inputs))
   placed = plan.documented.map(threshold => Target(history.space, threshold))
   published = Table(history.space, plan.rows)
 
-  promised = published.with_promised(history.space, targets.promised_probes(history.space, placed))
+  for_thresholds = targets.promised_probes(history.space, placed)
+  promised = published.with_promised(history.space, for_thresholds)
+  prove every target in placed { target.is_covered_by(promised, history.space) }
   if promised.size > plan.budget {
     fail BudgetTooSmall { budget: plan.budget, needed: promised.size }
   }
@@ -233,6 +311,16 @@ pub fn explore<E>(plan: Plan, outcome_at: fn(Point) -> Text fails E) -> Report
 
   prove every index, target in placed {
     was_tried_from(target.base(), plan.inputs, plan.documented[index])
+  }
+
+  prove every index, row in published.rows {
+    was_row_tried_from(row.base(), plan.inputs, plan.rows[index])
+  }
+
+  prove every index, row in plan.rows {
+    any base: Position { was_row_tried_from(base, plan.inputs, row) }
+  } by {
+    prove was_row_tried_from(published.rows[index].base(), plan.inputs, row)
   }
 
   Report.of(history, placed, published, plan.max_shift)
@@ -298,6 +386,38 @@ spec fn was_tried_from(base: [Int], inputs: [Input], threshold: Threshold) -> Bo
       }
     }
   }
+}
+
+// Whether the calls tried a row, at each end and just outside it. The base meets the row, and those
+// calls are the same as it in every other input.
+spec fn was_row_tried_from(base: [Int], inputs: [Input], row: Row) -> Bool {
+  meets(inputs, row, base)
+    and (any ask(point, _) returned _ { meets(inputs, row, point.position) })
+    and every axis: Int {
+      every value: Int {
+        if is_at_end(inputs, row, axis, value) {
+          any ask(point, _) returned _ { point.position == base.with_item_at(axis, value) }
+        }
+      }
+    }
+}
+
+// Whether a row was tried in this category of this axis, and at each of its ends if it has any.
+spec fn was_row_tried_in(inputs: [Input], row: Row, axis: Int, category: Int) -> Bool {
+  (any ask(point, _) returned _ {
+    meets(inputs, row, point.position) and point.position.get(axis) == category
+  })
+    and every end_axis: Int {
+      every end: Int {
+        if is_end(inputs, row, end_axis, end) {
+          any ask(point, _) returned _ {
+            meets(inputs, row, point.position)
+              and point.position.get(axis) == category
+              and point.position.get(end_axis) == end
+          }
+        }
+      }
+    }
 }
 
 // The history has the answer to each call so far, and nothing else.

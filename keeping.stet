@@ -10,6 +10,12 @@ internal data Expectation { point: Point, outcome: Text }
 // A block for each example, and then one with the first probe of each contradicted row, unless an
 // earlier line has it.
 internal fn blocks(examples: [Pair], checks: [RowCheck]) -> List<List<Expectation>> {
+  claim every block in result {
+    every line in block {
+      is_corrected(line, checks) or is_uncontradicted(line, examples, checks)
+    }
+  }
+
   stated = corrections(checks)
   var all: List<List<Expectation>> =
     examples.map(pair => [expected(stated, pair.lower), expected(stated, pair.upper)])
@@ -26,8 +32,41 @@ internal fn blocks(examples: [Pair], checks: [RowCheck]) -> List<List<Expectatio
   all
 }
 
+// Whether a line expects the outcome of a row that was contradicted at its point.
+internal spec fn is_corrected(line: Expectation, checks: [RowCheck]) -> Bool {
+  any check in checks {
+    check.is_contradicted_at(line.point.position) and check.row.outcome == line.outcome
+  }
+}
+
+// Whether a line expects what the function gave in an example, and that contradicts no row.
+internal spec fn is_uncontradicted(
+  line: Expectation,
+  examples: [Pair],
+  checks: [RowCheck],
+) -> Bool {
+  (any pair in examples { line.repeats(pair.lower) or line.repeats(pair.upper) })
+    and every check in checks { not check.is_contradicted_at(line.point.position) }
+}
+
+spec fn Expectation.repeats(self, probe: Probe) -> Bool {
+  @point.position == probe.point.position and @outcome == probe.outcome
+}
+
 // The table's outcome at each probe that gave another.
 fn corrections(checks: [RowCheck]) -> Map<Position, Text> {
+  claim every position, outcome in result {
+    any check in checks {
+      check.is_contradicted_at(position) and check.row.outcome == outcome
+    }
+  }
+
+  claim every check in checks {
+    if check.verdict is :contradicted(probes) {
+      every probe in probes { result.has(probe.point.position) }
+    }
+  }
+
   var stated = Map<Position, Text>()
   for check in checks {
     :contradicted(probes) = check.verdict else continue

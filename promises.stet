@@ -165,3 +165,58 @@ internal spec fn divides(inputs: [Input], rows: [Row], a: [Int], b: [Int]) -> Bo
     }
   }
 }
+
+// Whether a row states another outcome for a position.
+internal spec fn rules_out(inputs: [Input], row: Row, position: [Int], outcome: Str) -> Bool {
+  meets(inputs, row, position) and outcome != row.outcome
+}
+
+// Whether no position meets two rows with different outcomes.
+internal spec fn is_consistent(inputs: [Input], rows: [Row]) -> Bool {
+  every first in rows {
+    every second in rows {
+      every position: List<Int> {
+        if meets(inputs, first, position) and meets(inputs, second, position) {
+          first.outcome == second.outcome
+        }
+      }
+    }
+  }
+}
+
+// Whether this is the least or greatest value that a row allows, of an integer input that it has a
+// condition on.
+internal spec fn is_end(inputs: [Input], row: Row, axis: Int, value: Int) -> Bool {
+  inputs.get(axis) is some(input)
+    and input.domain is :integers(_, _)
+    and (any condition in row.conditions { condition.input() == input.name })
+    and is_in_scope(row.conditions, input, value)
+    and not (is_in_scope(row.conditions, input, value - 1)
+      and is_in_scope(row.conditions, input, value + 1))
+}
+
+// Whether this value on this axis is a row's end or just outside one, and the range allows it.
+internal spec fn is_at_end(inputs: [Input], row: Row, axis: Int, value: Int) -> Bool {
+  is_end(inputs, row, axis, value)
+    or (inputs.get(axis) is some(input)
+      and is_allowed(input, value)
+      and not is_in_scope(row.conditions, input, value)
+      and (is_end(inputs, row, axis, value - 1) or is_end(inputs, row, axis, value + 1)))
+}
+
+// Whether some positions try a row, at each end and just outside it. The base meets the row, and
+// those are the same as it in every other input.
+internal spec fn covers_row_from(
+  base: [Int],
+  positions: [List<Int>],
+  inputs: [Input],
+  row: Row,
+) -> Bool {
+  meets(inputs, row, base)
+    and (any position in positions { meets(inputs, row, position) })
+    and every axis: Int {
+      every value: Int {
+        if is_at_end(inputs, row, axis, value) { positions.has(base.with_item_at(axis, value)) }
+      }
+    }
+}

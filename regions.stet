@@ -2,8 +2,9 @@
 // that each has one outcome. Two probes can show that it doesn't, even if they aren't neighbors.
 
 import ./probes { History, Probe }
+import ./promises { divides }
 import ./space { Position, Space }
-import ./tables { Table }
+import ./tables { Table, undivided_share_a_cell }
 import ./targets { Reach, Side, Target, alike_share_a_side }
 
 // Two probes with different outcomes and nothing documented between them. The answer changes
@@ -18,17 +19,25 @@ internal spec fn Unlocated.is_in(self, history: History) -> Bool {
   history.has(@first) and history.has(@second) and @first.outcome != @second.outcome
 }
 
-// Whether any two probes that differ are set apart by a threshold, with each reach.
-internal spec fn are_uniform(history: History, targets: [Target]) -> Bool {
-  are_uniform_with(:as_stated, history, targets) and are_uniform_with(:everywhere, history, targets)
+// Whether any two probes that differ are set apart by a row, or by a threshold with each reach.
+internal spec fn are_uniform(history: History, targets: [Target], published: Table) -> Bool {
+  are_uniform_with(:as_stated, history, targets, published)
+    and are_uniform_with(:everywhere, history, targets, published)
 }
 
-spec fn are_uniform_with(reach: Reach, history: History, targets: [Target]) -> Bool {
+spec fn are_uniform_with(
+  reach: Reach,
+  history: History,
+  targets: [Target],
+  published: Table,
+) -> Bool {
   every first, first_outcome in history.outcomes {
     every second, second_outcome in history.outcomes {
-      first_outcome == second_outcome or any target in targets {
-        not target.is_silent_on(reach, history.space.inputs, first, second)
-      }
+      first_outcome == second_outcome
+        or divides(history.space.inputs, published.source(), first, second)
+        or any target in targets {
+          not target.is_silent_on(reach, history.space.inputs, first, second)
+        }
     }
   }
 }
@@ -37,7 +46,8 @@ spec fn are_uniform_with(reach: Reach, history: History, targets: [Target]) -> B
 // conditions, but the end of a condition isn't a documented change itself.
 internal fn find_unlocated(history: History, targets: [Target], published: Table) -> Unlocated? {
   proved require every target in targets { target.is_in(history.space) }
-  claim if result is none { are_uniform(history, targets) }
+  proved require published.is_in(history.space)
+  claim if result is none { are_uniform(history, targets, published) }
   claim if result is some(change) { change.is_in(history) }
 
   find_with(:as_stated, history, targets, published)
@@ -47,17 +57,19 @@ internal fn find_unlocated(history: History, targets: [Target], published: Table
 // The earliest probe that differs from the first one in its region, along with that one.
 fn find_with(reach: Reach, history: History, targets: [Target], published: Table) -> Unlocated? {
   proved require every target in targets { target.is_in(history.space) }
-  claim if result is none { are_uniform_with(reach, history, targets) }
+  proved require published.is_in(history.space)
+  claim if result is none { are_uniform_with(reach, history, targets, published) }
   claim if result is some(change) { change.is_in(history) }
 
   var first_in_region = Map<(List<Side>, List<Int>), Position>()
   for position, outcome in history.outcomes {
     invariant every _, first in first_in_region { history.outcomes.has(first) }
     invariant every done, done_outcome in history.outcomes {
-      _rest.has(done)
-        or (first_in_region.get((region_of(targets, reach, done), published.cell_of(done)))
-            is some(first)
-          and history.outcomes.get(first) == done_outcome)
+      _rest.has(done) or any (sides, cell), first in first_in_region {
+        sides == region_of(targets, reach, done)
+          and cell == published.cell_at(done)
+          and history.outcomes.get(first) == done_outcome
+      }
     }
 
     region = (targets.map(target => target.side_of(reach, position)), published.cell_of(position))
@@ -82,6 +94,16 @@ fn find_with(reach: Reach, history: History, targets: [Target], published: Table
     }
   } by {
     alike_share_a_region(history.space, targets, reach, first, second)
+  }
+
+  prove every first, _ in history.outcomes {
+    every second, _ in history.outcomes {
+      if not divides(history.space.inputs, published.source(), first, second) {
+        published.cell_at(first) == published.cell_at(second)
+      }
+    }
+  } by {
+    undivided_share_a_cell(history.space, published, first, second)
   }
 
   none

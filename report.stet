@@ -44,13 +44,23 @@ internal fn Report.of(
   max_shift: Size,
 ) -> Report {
   proved require every target in targets { target.is_in(history.space) }
-  claim if result.agrees() { compare.match_up(history.space, result.pairs, targets) }
-  claim if result.agrees() { regions.are_uniform(history, targets) }
+  proved require published.is_in(history.space)
+  claim if result.agrees() {
+    compare.match_up(history.space, result.pairs, targets, published)
+  }
+
+  claim if result.agrees() { regions.are_uniform(history, targets, published) }
   claim every pair in result.pairs { history.has(pair.lower) and history.has(pair.upper) }
   claim history.has_every_change_in(result.pairs)
   claim result.checks.size == targets.size and every index, check in result.checks {
     check.threshold == targets[index].threshold
       and check.has_its_pairs(history.space.inputs, result.pairs)
+      and check.overlooks_no_category(history)
+  }
+
+  claim result.rows.size == published.rows.size and every index, check in result.rows {
+    check.row == published.rows[index].row
+      and check.has_its_contradictions(history)
       and check.overlooks_no_category(history)
   }
 
@@ -127,6 +137,14 @@ pub fn Report.as_tests(self, function: Str) -> Text {
 }
 
 internal fn Report.test_blocks(self) -> List<List<Expectation>> {
+  claim if @cites_only_its_pairs() {
+    every block in result {
+      every line in block {
+        keeping.is_corrected(line, @rows) or keeping.is_uncontradicted(line, @pairs, @rows)
+      }
+    }
+  }
+
   keeping.blocks(@examples(), @rows)
 }
 

@@ -86,6 +86,8 @@ internal fn Search.new(
   max_shift: Size,
   seed: Int,
 ) -> Search {
+  proved require published.is_in(history.space)
+
   space = history.space
 
   // Two probes that differ inside a row have a change between them that it doesn't document.

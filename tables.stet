@@ -1,9 +1,15 @@
 // Rows that have been checked against the inputs and each other, and placed in their space.
 
+part proofs/tables
+
 import ./probes { Pair }
+import ./promises {
+  covers_row_from, divides, is_at_end, is_consistent, is_end, meets, permits, starts_or_stops,
+  tells_apart,
+}
 import ./rows { Row }
 import ./space { Input, Position, Space, moved }
-import ./targets { Flaw, Values, narrow }
+import ./targets { Flaw, Values, is_scope_of, narrow }
 import ./thresholds { Condition }
 
 internal type Table {
@@ -16,11 +22,12 @@ internal type PlacedRow {
   internal readonly row: Row,
   // For each axis, the values that meet the row's conditions.
   internal readonly scope: List<Values>,
-  internal readonly ends: List<End>,
+  // One for each of its conditions on an integer input.
+  internal readonly ends: List<Ends>,
 }
 
-// The least or greatest value that a row allows, of an integer input that it has a condition on.
-internal data End { axis: Int, value: Int }
+// The least and greatest values of an input that a row allows.
+internal data Ends { axis: Int, least: Int, greatest: Int }
 
 pub data BadRow { row: Row, flaw: Flaw }
 
@@ -38,9 +45,17 @@ ConflictingRows is Shown {
 }
 
 internal fn Table.new(space: Space, rows: [Row]) -> Table fails BadRow | ConflictingRows {
+  claim if succeeds { identical(result.source(), rows) and result.is_in(space) }
+
   placed = rows.map(row => place(space, row) catch flaw { fail BadRow { row, flaw } })
   for index, later in placed {
-    for earlier in placed[..index] {
+    invariant every second in 0..index {
+      every first in 0..second { placed[first].is_compatible(placed[second]) }
+    }
+
+    for done, earlier in placed[..index] {
+      invariant every first in 0..done { placed[first].is_compatible(later) }
+
       if earlier.overlaps(later) and earlier.row.outcome != later.row.outcome {
         fail ConflictingRows { first: earlier.row, second: later.row }
       }
@@ -50,7 +65,53 @@ internal fn Table.new(space: Space, rows: [Row]) -> Table fails BadRow | Conflic
   Table { rows: placed, cuts: space.inputs.map(input => cuts_in(input, rows)) }
 }
 
+// The rows as the plan gave them.
+internal spec fn Table.source(self) -> [Row] { @rows.map(placed => placed.row) }
+
+// Whether a table says just what its rows do, and they don't conflict.
+internal spec fn Table.is_in(self, space: Space) -> Bool {
+  (every placed in @rows { placed.is_in(space) })
+    and is_consistent(space.inputs, @source())
+    and @cuts.size == space.inputs.size
+    and every axis, input in space.inputs {
+      every cut in @cuts[axis] { starts_or_stops(@source(), input, cut) }
+    }
+}
+
+internal spec fn PlacedRow.is_in(self, space: Space) -> Bool {
+  is_scope_of(@scope, space.inputs, @row.conditions)
+    and (every values in @scope { not values.is_empty() })
+    and @ends.size <= @row.conditions.size
+    and (every ends in @ends { ends.are_of(@scope) })
+    and every axis, input in space.inputs {
+      every condition in @row.conditions {
+        if condition.input() == input.name and input.domain is :integers(_, _) {
+          any ends in @ends { ends.axis == axis }
+        }
+      }
+    }
+}
+
+spec fn Ends.are_of(self, scope: [Values]) -> Bool {
+  scope.get(@axis) is some(:integers(range)) and range.low == @least and range.high == @greatest
+}
+
+spec fn PlacedRow.is_compatible(self, other: PlacedRow) -> Bool {
+  @row.outcome == other.row.outcome
+    or every position: Position { not (@holds(position) and other.holds(position)) }
+}
+
+spec fn PlacedRow.holds(self, position: [Int]) -> Bool {
+  position.size == @scope.size and every axis, values in @scope { values.has(position[axis]) }
+}
+
 fn cuts_in(input: Input, rows: [Row]) -> List<Int> {
+  proved require every row in rows {
+    every condition in row.conditions { is_ordered(condition) }
+  }
+
+  claim every cut in result { starts_or_stops(rows, input, cut) }
+
   var cuts = Set<Int>()
   for row in rows {
     for condition in row.conditions {
@@ -61,8 +122,17 @@ fn cuts_in(input: Input, rows: [Row]) -> List<Int> {
   cuts.keys()
 }
 
+spec fn is_ordered(condition: Condition) -> Bool {
+  if condition is :between(_, low, high) { low <= high }
+}
+
 // The cuts where a condition on this input starts or stops. Some value has to meet it.
 fn starts_and_stops(input: Input, condition: Condition) -> List<Int> {
+  proved require condition.input() == input.name and is_ordered(condition)
+  claim every cut in result {
+    permits(condition, input, cut) != permits(condition, input, cut + 1)
+  }
+
   match condition {
     :between(_, low, high) => if low > input.range().low { [low - 1, high] } else { [high] }
     :among(_, wanted) => {
@@ -75,16 +145,25 @@ fn starts_and_stops(input: Input, condition: Condition) -> List<Int> {
 }
 
 fn place(space: Space, row: Row) -> PlacedRow fails Flaw {
-  var scope = space.inputs.map(Values.of_input)
-  for condition in row.conditions { narrow(edit scope, space, condition) }
-
-  var ends = List<End>()
-  for axis, input in space.inputs {
-    if scope[axis] is :integers(range)
-        and row.conditions.any(condition => condition.input() == input.name) {
-      ends.append([End { axis, value: range.low }, End { axis, value: range.high }])
-    }
+  claim if succeeds { result.row == row and result.is_in(space) }
+  claim if succeeds {
+    every condition in row.conditions { is_ordered(condition) }
   }
+
+  var scope = space.inputs.map(Values.of_input)
+  for done, condition in row.conditions {
+    invariant is_scope_of(scope, space.inputs, row.conditions[..done])
+    invariant every axis, input in space.inputs { scope[axis].suits(input) }
+    invariant every earlier in row.conditions[..done] { is_ordered(earlier) }
+
+    narrow(edit scope, space, condition)
+  }
+
+  ends = row.conditions.filter_map(condition => {
+    axis = space.axis_named(condition.input()) else panic("the condition was checked")
+    :integers(range) = scope[axis] else return none
+    some(Ends { axis, least: range.low, greatest: range.high })
+  })
 
   PlacedRow { row, scope, ends }
 }
@@ -94,11 +173,21 @@ internal fn PlacedRow.admits(self, position: Position) -> Bool {
 }
 
 fn PlacedRow.overlaps(self, other: PlacedRow) -> Bool {
+  claim every position: Position {
+    if @holds(position) and other.holds(position) { result }
+  }
+
   every axis, values in @scope { values.overlaps(other.scope[axis]) }
 }
 
 // Whether the table states two different outcomes for a pair's points.
 internal fn Table.documents(self, pair: Pair) -> Bool {
+  spec space = pair.lower.point.space
+
+  claim if @is_in(space) and result {
+    tells_apart(space.inputs, @source(), pair.lower.point.position, pair.upper.point.position)
+  }
+
   below = @row_at(pair.lower.point.position) else return false
   above = @row_at(pair.upper.point.position) else return false
   below.row.outcome != above.row.outcome
@@ -111,26 +200,40 @@ fn Table.row_at(self, position: Position) -> read PlacedRow? {
 
 // Two positions have the same cell unless some row's condition starts or stops between them.
 internal fn Table.cell_of(self, position: Position) -> List<Int> {
+  proved require position.size == @cuts.size
+  claim result == @cell_at(position)
+
   List.filled_by(@cuts.size, axis => @cuts[axis].count(cut => cut < position[axis]))
+}
+
+// What `cell_of` returns. Proofs use this, since it has a value for every position.
+internal spec fn Table.cell_at(self, position: [Int]) -> [Int] {
+  range_list(0, @cuts.size).map(axis => @cuts_below(axis, position.get(axis) else 0))
+}
+
+spec fn Table.cuts_below(self, axis: Int, value: Int) -> Int {
+  if @cuts.get(axis) is some(cuts) { cuts.count(cut => cut < value) } else { 0 }
 }
 
 // The probes that are promised for a row: each end and the value just outside it, where the range
 // allows, or a single probe if it has no ends.
 internal fn PlacedRow.promised(self, space: Space) -> List<Position> {
+  proved require @is_in(space)
+  claim @is_covered_by(result, space)
+  claim result.size <= max(1, 4 * @ends.size)
+
   base = @scope.map(values => values.typical())
   if @ends.is_empty() { return [base] }
 
   var positions = List<Position>()
-  for end in @ends {
-    range = space.range(end.axis)
-    if end.value > range.low and not @scope[end.axis].has(end.value - 1) {
-      positions.push(moved(base, end.axis, end.value - 1))
-    }
+  for done, ends in @ends {
+    invariant positions.size <= 4 * done
+    invariant every earlier in @ends[..done] { earlier.are_covered_by(positions, base, space) }
 
-    positions.push(moved(base, end.axis, end.value))
-    if end.value < range.high and not @scope[end.axis].has(end.value + 1) {
-      positions.push(moved(base, end.axis, end.value + 1))
-    }
+    range = space.range(ends.axis)
+    if ends.least > range.low { positions.push(moved(base, ends.axis, ends.least - 1)) }
+    positions.append([moved(base, ends.axis, ends.least), moved(base, ends.axis, ends.greatest)])
+    if ends.greatest < range.high { positions.push(moved(base, ends.axis, ends.greatest + 1)) }
   }
 
   positions
@@ -138,8 +241,48 @@ internal fn PlacedRow.promised(self, space: Space) -> List<Position> {
 
 // Adds the rows' promised probes to some others, and lists a point that they share once.
 internal fn Table.with_promised(self, space: Space, others: [Position]) -> List<Position> {
+  proved require @is_in(space)
+  claim every other in others { result.has(other) }
+  claim every placed in @rows {
+    covers_row_from(placed.base(), result, space.inputs, placed.row)
+  } by {
+    covers_its_row(placed, space, result)
+  }
+
+  claim result.size <= others.size + @source().sum(row => max(1, 4 * row.conditions.size))
+
   var positions = Set.of(others)
-  for placed in @rows { positions.extend(placed.promised(space)) }
+  for done, placed in @rows {
+    invariant every other in others { positions.has(other) }
+    invariant every earlier in @rows[..done] { earlier.is_covered_by(positions.keys(), space) }
+    invariant positions.size
+      <= others.size + @source()[..done].sum(row => max(1, 4 * row.conditions.size))
+
+    spec before = positions.keys()
+    its_own = placed.promised(space)
+    positions.extend(its_own)
+    proof stays_covered(placed, space, its_own, positions.keys())
+    prove every earlier in @rows[..done] { earlier.is_covered_by(positions.keys(), space) } by {
+      stays_covered(earlier, space, before, positions.keys())
+    }
+  }
 
   positions.keys()
 }
+
+spec fn PlacedRow.is_covered_by(self, positions: [Position], space: Space) -> Bool {
+  (if @ends.is_empty() { positions.has(@base()) })
+    and every ends in @ends { ends.are_covered_by(positions, @base(), space) }
+}
+
+spec fn Ends.are_covered_by(self, positions: [Position], base: [Int], space: Space) -> Bool {
+  0 <= @axis < base.size
+    and space.inputs.get(@axis) is some(input)
+    and positions.has(base.with_item_at(@axis, @least))
+    and positions.has(base.with_item_at(@axis, @greatest))
+    and (if @least > input.range().low { positions.has(base.with_item_at(@axis, @least - 1)) })
+    and if @greatest < input.range().high { positions.has(base.with_item_at(@axis, @greatest + 1)) }
+}
+
+// Where the other inputs are held for a row's promised probes.
+internal spec fn PlacedRow.base(self) -> [Int] { @scope.map(values => values.held_at()) }

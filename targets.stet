@@ -70,6 +70,18 @@ fn place(space: Space, threshold: Threshold) -> Target fails Flaw {
 
 // Leaves a scope with just the values that meet one more condition.
 internal fn narrow(edit scope: List<Values>, space: Space, condition: Condition) fails Flaw {
+  proved require scope.size == space.inputs.size
+  claim if succeeds {
+    scope.size == space.inputs.size and every axis, input in space.inputs {
+      (if not (old scope)[axis].is_empty() { not scope[axis].is_empty() })
+        and (if (old scope)[axis].suits(input) { scope[axis].suits(input) })
+        and every value: Int {
+          scope[axis].has(value)
+            == ((old scope)[axis].has(value) and permits(condition, input, value))
+        }
+    }
+  }
+
   name = condition.input()
   limited = space.axis_named(name) else fail :unknown_input(name)
   scope[limited].limit(space.inputs[limited], condition)
@@ -89,6 +101,7 @@ fn count_steps(input: Input, values: Values) -> List<Int> {
 
 internal fn Values.of_input(input: Input) -> Values {
   claim every value: Int { result.has(value) == is_allowed(input, value) }
+  claim result.suits(input)
 
   match input.domain {
     :integers(_, _) => :integers(input.range())
@@ -96,9 +109,14 @@ internal fn Values.of_input(input: Input) -> Values {
   }
 }
 
+internal spec fn Values.suits(self, input: Input) -> Bool {
+  (self is :categories(_)) == input.is_category()
+}
+
 fn Values.limit(edit self, input: Input, condition: Condition) fails Flaw {
   proved require condition.input() == input.name
   proved require if input.domain is :categories(names) { has_no_repeat(names) }
+  claim if (old self).suits(input) { @suits(input) }
   claim if succeeds {
     every value: Int {
       @has(value) == ((old self).has(value) and permits(condition, input, value))
@@ -129,7 +147,7 @@ fn indexes_of(names: [Text]) -> Map<Text, Int> {
   indexes
 }
 
-fn Values.is_empty(self) -> Bool {
+internal fn Values.is_empty(self) -> Bool {
   match self {
     :integers(range) => range.low > range.high
     :categories(indexes) => indexes.is_empty()
@@ -145,6 +163,10 @@ internal fn Values.has(self, value: Int) -> Bool {
 
 // Whether two sets of one input's values have any in common.
 internal fn Values.overlaps(self, other: Values) -> Bool {
+  claim every value: Int {
+    if @has(value) and other.has(value) { result }
+  }
+
   match (self, other) {
     (:integers(a), :integers(b)) => max(a.low, b.low) <= min(a.high, b.high)
     (:categories(a), :categories(b)) => a.has_any(b)
@@ -171,7 +193,7 @@ internal spec fn Target.is_in(self, space: Space) -> Bool {
       or every condition in @threshold.conditions { condition.input() != @threshold.input })
 }
 
-spec fn is_scope_of(scope: [Values], inputs: [Input], conditions: [Condition]) -> Bool {
+internal spec fn is_scope_of(scope: [Values], inputs: [Input], conditions: [Condition]) -> Bool {
   scope.size == inputs.size and every axis in 0..inputs.size {
     every value: Int {
       scope[axis].has(value) == is_in_scope(conditions, inputs[axis], value)
@@ -204,7 +226,7 @@ internal spec fn Target.is_covered_by(self, positions: [Position], space: Space)
 // Where the other inputs are held for a threshold's promised probes.
 internal spec fn Target.base(self) -> [Int] { @scope.map(values => values.held_at()) }
 
-spec fn Values.held_at(self) -> Int {
+internal spec fn Values.held_at(self) -> Int {
   match self {
     :integers(range) => (range.low + range.high).floor_div(2)
     :categories(indexes) => indexes.keys().first() else 0

@@ -38,9 +38,9 @@ fn corners_of(placed: PlacedRow, stop: Int) -> List<Position> {
   })
 
   var greatest = copy least
-  for end in placed.ends {
-    least[end.axis] = min(least[end.axis], end.value)
-    greatest[end.axis] = max(greatest[end.axis], end.value)
+  for ends in placed.ends {
+    least[ends.axis] = ends.least
+    greatest[ends.axis] = ends.greatest
   }
 
   [least, greatest]

@@ -112,7 +112,7 @@ test "a point that rows and thresholds share counts once" {
 test "while one input is at an end, another is in the middle of the row" {
   plan = Plan {
     inputs: [Input.integer("x", 0, 99), Input.integer("y", 0, 99)],
-    rows: [Row.gives("in").when_between("y", 7, 7).when_between("x", 10, 20)],
+    rows: [Row.gives("in").when_between("x", 10, 20).when_between("y", 7, 7)],
     budget: 7,
   }
 

@@ -1,0 +1,51 @@
+// The lemmas that tie a placed table to the words in promises.stet.
+
+part of tables
+
+internal proof fn admits_what_meets_it(placed: PlacedRow, space: Space, position: Position) {
+  claim if placed.is_in(space) and position.size == space.inputs.size {
+    placed.admits(position) == meets(space.inputs, placed.row, position)
+  }
+}
+
+internal proof fn undivided_share_a_cell(space: Space, published: Table, a: Position, b: Position) {
+  require published.is_in(space), a.size == space.inputs.size, b.size == space.inputs.size
+  require not divides(space.inputs, published.source(), a, b)
+  claim published.cell_at(a) == published.cell_at(b)
+
+  prove every axis in 0..a.size {
+    published.cuts_below(axis, a[axis]) == published.cuts_below(axis, b[axis])
+  } by {
+    prove every cut in published.cuts[axis] { (cut < a[axis]) == (cut < b[axis]) }
+  }
+}
+
+internal proof fn has_every_end(placed: PlacedRow, space: Space) {
+  require placed.is_in(space)
+  claim every axis: Int {
+    every value: Int {
+      if is_end(space.inputs, placed.row, axis, value) {
+        any ends in placed.ends {
+          ends.axis == axis and (value == ends.least or value == ends.greatest)
+        }
+      }
+    }
+  }
+}
+
+proof fn covers_its_row(placed: PlacedRow, space: Space, positions: [Position]) {
+  require placed.is_in(space), placed.is_covered_by(positions, space)
+  claim covers_row_from(placed.base(), positions, space.inputs, placed.row)
+
+  has_every_end(placed, space)
+  prove every values in placed.scope { values.has(values.held_at()) }
+  prove meets(space.inputs, placed.row, placed.base())
+  if placed.ends.first() is some(ends) {
+    prove meets(space.inputs, placed.row, placed.base().with_item_at(ends.axis, ends.least))
+  }
+}
+
+proof fn stays_covered(placed: PlacedRow, space: Space, few: [Position], many: [Position]) {
+  require placed.is_covered_by(few, space), every position in few { many.has(position) }
+  claim placed.is_covered_by(many, space)
+}
