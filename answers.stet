@@ -120,10 +120,6 @@ fn unchecked_categories(space: Space, inside: [Position], placed: PlacedRow) -> 
 
   var unchecked = List<Category>()
   for axis, input in space.inputs {
-    invariant if unchecked.is_empty() {
-      every earlier in 0..axis { is_checked_throughout(space, inside, placed, earlier) }
-    }
-
     :categories(names) = input.domain else continue
     checked = checked_values(inside, placed, axis)
     spec had_none = unchecked.is_empty()

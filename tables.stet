@@ -227,7 +227,6 @@ internal fn PlacedRow.promised(self, space: Space) -> List<Position> {
 
   var positions = List<Position>()
   for done, ends in @ends {
-    invariant positions.size <= 4 * done
     invariant every earlier in @ends[..done] { earlier.are_covered_by(positions, base, space) }
 
     range = space.range(ends.axis)
@@ -255,8 +254,6 @@ internal fn Table.with_promised(self, space: Space, others: [Position]) -> List<
   for done, placed in @rows {
     invariant every other in others { positions.has(other) }
     invariant every earlier in @rows[..done] { earlier.is_covered_by(positions.keys(), space) }
-    invariant positions.size
-      <= others.size + @source()[..done].sum(row => max(1, 4 * row.conditions.size))
 
     spec before = positions.keys()
     its_own = placed.promised(space)

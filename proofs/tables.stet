@@ -12,12 +12,6 @@ internal proof fn undivided_share_a_cell(space: Space, published: Table, a: Posi
   require published.is_in(space), a.size == space.inputs.size, b.size == space.inputs.size
   require not divides(space.inputs, published.source(), a, b)
   claim published.cell_at(a) == published.cell_at(b)
-
-  prove every axis in 0..a.size {
-    published.cuts_below(axis, a[axis]) == published.cuts_below(axis, b[axis])
-  } by {
-    prove every cut in published.cuts[axis] { (cut < a[axis]) == (cut < b[axis]) }
-  }
 }
 
 internal proof fn has_every_end(placed: PlacedRow, space: Space) {
@@ -37,12 +31,7 @@ proof fn covers_its_row(placed: PlacedRow, space: Space, positions: [Position]) 
   require placed.is_in(space), placed.is_covered_by(positions, space)
   claim covers_row_from(placed.base(), positions, space.inputs, placed.row)
 
-  has_every_end(placed, space)
-  prove every values in placed.scope { values.has(values.held_at()) }
   prove meets(space.inputs, placed.row, placed.base())
-  if placed.ends.first() is some(ends) {
-    prove meets(space.inputs, placed.row, placed.base().with_item_at(ends.axis, ends.least))
-  }
 }
 
 proof fn stays_covered(placed: PlacedRow, space: Space, few: [Position], many: [Position]) {
