@@ -1,6 +1,6 @@
 // Tables over spaces that are far too large to probe in full.
 
-import edges { Input, Plan, Point, Report, Row, RowCheck }
+import edges { Input, Plan, Point, Report, Row, RowCheck, Threshold }
 import random
 
 test "a right table agrees, and has an example of each of its two edges" {
@@ -153,4 +153,27 @@ test "four probes for each of a row's ranges and categories give every row a ver
       check.verdict is :confirmed
     }
   }
+}
+
+test "rows and thresholds are all confirmed on the sum of their budgets" (seed: Int) {
+  var rng = random.new(seed)
+  zones = List.filled_by(1 + rng.below(60), index => "z{index}")
+  starts = List.filled_by(1 + rng.below(6), band => 1000 * band + 1000)
+
+  // A condition may name its categories in any order.
+  var named = copy zones
+  rng.shuffle(edit named)
+  rows = starts.map(start => {
+    Row.gives("{start / 1000}").when("zone", named).when_between("grams", start + 10, start + 990)
+  })
+
+  plan = Plan {
+    inputs: [Input.integer("grams", 0, 1000 * starts.size + 999), Input.category("zone", zones)],
+    documented: starts.map(start => Threshold.at_least("grams", start)),
+    rows,
+    budget: 4 * starts.size * zones.size + 4 * rows.size * zones.size,
+    seed,
+  }
+
+  expect edges.explore(plan, point => "{point.integer("grams") / 1000}").agrees()
 }
