@@ -1,7 +1,7 @@
 # edges
 Finds where a function's answer changes, and compares that with what its documentation says.
 
-Shipping bands, age limits and size checks usually go wrong by exactly one. You give the ranges of a function's inputs, a way to classify its outputs, and the thresholds that the documentation claims. The package samples the space, narrows in between samples that differ, and follows each boundary as the other inputs vary. You get neighboring pairs of inputs to keep as tests, and a flag for each threshold that's shifted, undocumented or never observed.
+Shipping bands, age limits and size checks usually go wrong by exactly one. You give the ranges of a function's inputs, a way to classify its outputs, and the thresholds that the documentation claims. The package samples the space, narrows in between samples that differ, and follows each boundary as the other inputs vary. You get neighboring pairs of inputs to keep as tests, and a flag for each threshold that's shifted, undocumented or never observed. Give it your published table, and it checks the answers themselves too.
 
 ## A first run
 Add the package with `stet add DIR local/edges`, where DIR is this folder.
@@ -53,6 +53,7 @@ The closure calls your function and returns a name for the class of its output, 
 |-|-|-|
 | `inputs` | Each is `Input.integer(name, low, high)`, which includes both ends, or `Input.category(name, names)`. A step in a category is a move to the next name in its list. | |
 | `documented` | The thresholds, as below | none |
+| `rows` | The table, as in the next section | none |
 | `budget` | The most calls to make. If the whole space fits, every point is probed. | 2000 |
 | `max_shift` | How many steps from a threshold a change may be, and still count as that threshold shifted | 3 |
 | `seed` | The same plan always gives the same report. Another seed samples other points. | 0 |
@@ -73,8 +74,47 @@ Before any probe, `explore` fails with `BadInput` or `BadThreshold` if the plan 
 
 To confirm a threshold with a value, the search has to see it in every category that it covers. That takes two probes each, and gets up to half of the budget. So allow about **4 × thresholds × categories**, adding up the categories of all the inputs. Six thresholds in 40 zones need about 1,000 probes, and the default budget is enough for 80 zones. Allow more if other inputs hide a threshold in many categories.
 
+## Checking a table
+A threshold says where the answer changes, so it's confirmed even if two fares are swapped. A row says what the answer is, at every point that meets its conditions. It takes the same conditions as a threshold, and thresholds are optional. For the `fare` above:
+
+```stet
+plan = Plan {
+  inputs: [Input.integer("age", 0, 120), Input.category("line", ["bus", "ferry"])],
+  rows: [
+    Row.gives("free").when_between("age", 0, 2),
+    Row.gives("half").when_between("age", 3, 11),
+    Row.gives("full").when_between("age", 12, 64),
+    Row.gives("free").when_between("age", 65, 120),
+  ],
+}
+```
+```text
+contradicted at 1 of 106 probes: full when age is 12 to 64
+  (age = 12, line = ferry) gives half
+rows confirmed: 3 of 4
+undocumented: age between 12 and 13
+  (age = 12, line = ferry) gives half, but (age = 13, line = ferry) gives full
+undocumented: line between bus and ferry
+  (age = 12, line = bus) gives full, but (age = 12, line = ferry) gives half
+7 pairs from 242 probes, the whole space
+```
+
+Rows may leave gaps, and may overlap if their outcomes are equal. Before any probe, `explore` fails with `BadRow` if a row's conditions make no sense, and with `ConflictingRows` if some point meets two rows with different outcomes.
+
+A row's *ends* are the least and greatest values that it allows, of each integer input that it has a condition on. `report.rows` has a verdict for each row, and the report only agrees if all are confirmed:
+
+| Verdict | Meaning |
+|-|-|
+| `:contradicted(probes)` | These probes met the row and gave another outcome. No threshold excuses that. |
+| `:confirmed` | None did, and each end was tried in every category that the row covers. A row without ends needs one probe in each. |
+| `:unchecked_for(categories)` | None did, but the budget ran out before it was checked in these categories, so raise the budget. |
+
+A change between two rows with different outcomes needs no threshold, but one with a point in a gap does. `examples()` gains a pair for each edge that only the table documents, which `report.table_edges` lists. `as_tests` expects the table's outcome wherever it states one, and has a line for each contradicted row. So here it has `expect fare(12, "ferry") == "full"`, which fails until the bug is mended.
+
+**The budget.** Each end is always tried, and so is the value just outside it. That takes up to four probes for each `when_between`, or one for a row that has none, and `explore` fails with `BudgetTooSmall` if they don't fit. Checking another category takes two more, out of half of the budget. So for each row, allow **4 for each `when_between`, and 4 for each category that it covers after the first**, counting only the input in which it covers the most. Add what any thresholds need. The default budget is enough for five weight bands with a length limit in each of 40 zones, and two rows for all of the zones, which come to 1,920.
+
 ## Reading a report
-`report.pairs` has every pair that was found, and `report.examples()` a few for each finding. A pair has a `lower` and an `upper` probe, each with a `point` and an `outcome`. `report.undocumented` groups the pairs that no threshold accounts for. Each value of an input is a finding of its own, with its pairs in `examples()` and `as_tests`, so stripes such as `n % 2` make a long report. But a boundary that other inputs move, such as a limit on a sum, is a slope. That's one finding for each input, and only its two ends are kept.
+`report.pairs` has every pair that was found, and `report.examples()` a few for each finding. A pair has a `lower` and an `upper` probe, each with a `point` and an `outcome`. `report.undocumented` groups the pairs that neither a threshold nor the table accounts for. Each value of an input is a finding of its own, with its pairs in `examples()` and `as_tests`, so stripes such as `n % 2` make a long report. But a boundary that other inputs move, such as a limit on a sum, is a slope. That's one finding for each input, and only its two ends are kept.
 
 `report.checks` has a verdict for each threshold:
 
@@ -87,17 +127,20 @@ To confirm a threshold with a value, the search has to see it in every category 
 | `:never_observed` | No change was seen there. |
 | `:out_of_range` | One of its sides is outside the input's range, so widen the range. |
 
-If the budget ran out before a change was narrowed down, `report.unlocated` may have two probes that differ with no threshold between them. The report then doesn't agree. Raise the budget to find the place.
+If the budget ran out before a change was narrowed down, `report.unlocated` may have two probes that differ with nothing documented between them. The report then doesn't agree. Raise the budget to find the place.
 
 ## Limits
 - Unless `report.is_exhaustive`, the report comes from a sample. An undocumented special case in a tiny part of a large space, such as one value in a million, will probably be missed.
 - Each category is judged by itself. A threshold that's missing only for a combination, such as first class abroad, is confirmed, even with every point probed. To check those, make the combination one input.
+- The same goes for a row, which may be confirmed without a probe in every combination of its categories. But any probe that breaks it is reported.
 - A pair only joins categories that are next to each other in their list, so the order decides which pairs you get.
-- Two distant probes that differ get the benefit of the doubt if a threshold lies between them, even where that isn't the real reason. If only one of them meets some condition, the threshold needn't even hold there. On a budget of a few dozen probes, a report can agree because of that.
+- Two distant probes that differ get the benefit of the doubt if a threshold lies between them, even where that isn't the real reason. If only one of them meets some condition, the threshold needn't even hold there. They also get it if any row's condition starts or stops between them, even in a gap of the table. On a budget of a few dozen probes, a report can agree because of that.
 - A threshold that's out of range can still be shifted, so that `< 200` is caught where the limit and the range both end at 200. But with ages from 0, `at_least("age", 0)` takes an unrelated change at 3 for a shift of +3.
 - A slope is told by its two outcomes: they meet at more than five values of an input, and also divide the other integer inputs into more than five parts. So a grid of straight edges, such as a check on two bytes at once, is taken for a slope, and a straight edge is folded into a slope that has the same outcomes. To keep those edges, explore one input at a time, give the outcomes different names, or use `report.pairs`.
 
 A million probes of a cheap function take a few seconds, unless they find a great many pairs. Each pair takes 1 to 2 KB, or more with dozens of inputs, and there can be several pairs for each probe. Six inputs whose answer changed at every step gave 5.4 million pairs from a million probes, in 20 s and 6.6 GB. Ten thresholds over a million categories took 7 s and 1.4 GB.
+
+Each probe is compared with each row, so a table's time grows with rows × probes. 200 rows with a million probes took 5 s. On the budget above, 5,000 rows took 3 s, and 20,000 took 34 s.
 
 ## What's proved
 These hold for any plan and any closure. The claims are on `explore` in edges.stet, on `Pair` and `Point`, and in proved.stet, and promises.stet defines their words.
@@ -106,30 +149,38 @@ These hold for any plan and any closure. The claims are on `explore` in edges.st
 - Your closure is never called more often than the budget allows.
 - `point.integer` and `point.category` give the value of the input that you name, and it's one that you declared.
 - Whenever a report is returned, each threshold with a value has been tried at that value and on both sides, where the range allows. Those probes meet its conditions, and differ in no other input.
-- A plan is only refused before the first call, and never for its budget if that has three probes for each threshold.
+- Each row has been tried too, at each end and just outside it, where the range allows. Those probes meet its conditions on the other inputs.
+- A plan is only refused before the first call, and never for its budget if that has three probes for each threshold, four for each of a row's conditions, and one for a row that has none.
 
 **Pairs**
-- Each pair differs by one step in exactly one input, and has two different outcomes, which your closure returned at those points. That covers `report.pairs`, and the pairs in checks, shifts, boundaries and `examples()`.
+- Each pair differs by one step in exactly one input, and has two different outcomes, which your closure returned at those points. That covers `report.pairs`, and the pairs in checks, shifts, boundaries, `table_edges` and `examples()`.
 - Any two calls that are a step apart and have different outcomes are in `report.pairs`.
 - The two probes in `report.unlocated` are real calls with different outcomes.
 
 **Being told that the documentation is right**
-- If `report.agrees()`, then every pair is one that a threshold mentions, with both of its points inside that threshold's conditions, and every threshold has such a pair.
-- If it agrees, any two calls with different outcomes, however far apart, have a threshold between them: they lie on its two sides, or differ in an input that it says the answer depends on. Both calls meet that threshold's conditions on other inputs, unless there's a condition in the plan that only one of them meets. That's a possible reason for the difference, and may not be the true one.
+- If `report.agrees()`, then every pair is one that a threshold mentions, with both of its points inside that threshold's conditions, or one whose points the table gives different outcomes. Every threshold has a pair that it mentions.
+- If it agrees, any two calls with different outcomes, however far apart, have a row's condition that starts or stops between them, or else a threshold between them: they lie on its two sides, or differ in an input that it says the answer depends on. Both calls meet that threshold's conditions on other inputs, unless some threshold has a condition that only one of them meets. That's a possible reason for the difference, and may not be the true one.
 - Each check has just the pairs that its threshold mentions, and is only `:confirmed` if there are some.
 - A threshold with a value is only `:confirmed` if it has a pair in every category that it covers, of every categorical input.
 - It isn't called `:unchecked_for` if one of its pairs was tried again with another category that it covers, and it has no pair in that category.
+
+**The table**
+- A table that states two outcomes for one point never gets a report.
+- Each row has a verdict, in order. It's `:contradicted` just if some call met the row and gave another outcome, and it then holds all of those calls and no others. The report doesn't agree after such a call.
+- A row is only `:confirmed` if it was tried in every category that it covers, at each of its ends.
+- No line that `as_tests` chooses expects an outcome that a row rules out. Turning those lines into text is only tested.
 
 These are about the calls that were made. They say nothing of the points that weren't probed.
 
 **Checked, but not by a proof.** That no probe leaves the declared ranges is checked on every call. It's proved that no call gets past that check, and tested that the search never trips it. The compiler checks that `explore` reads no clock, random source or anything else outside its arguments, and it's tested that the same plan gives the same report.
 
 **Only tested,** on examples and on generated plans and functions:
-- that right documentation does agree, given enough budget, that a sound plan isn't refused as `BadInput` or `BadThreshold`, and that one which makes no sense is
-- that `Input.integer`, `Threshold.at_least`, `when_between` and the like store what you give them. The proofs start from the plan's fields
+- that right documentation does agree, given enough budget, that a sound plan isn't refused as `BadInput`, `BadThreshold`, `BadRow` or `ConflictingRows`, and that one which makes no sense is
+- that `Input.integer`, `Threshold.at_least`, `Row.gives`, `when_between` and the like store what you give them. The proofs start from the plan's fields
 - how much budget it takes to check every category, and that an off-by-one in just one of them is found
 - that every undocumented edge which isn't part of a slope is in `examples()` and `as_tests`
 - which flag a mistake gets, which categories it lists, how pairs are grouped into shifts and boundaries, and which become examples. These are compared with a plain model in tests/judging.tests
-- that no threshold could account for an unlocated change, and that a `depends_on` which is limited to part of its own input doesn't excuse distant calls that only differ outside that part
-- that no point is probed twice, that the search ends without a panic, how much it finds, `probe_count`, `is_exhaustive` and `pair.input()`
+- that a row which was checked in full is confirmed, which categories are listed if it wasn't, the order of its contradicting probes, and that `as_tests` has a line for each contradicted row. These are compared with a plain model in tests/any_table.tests
+- that no threshold or row could account for an unlocated change, and that a `depends_on` which is limited to part of its own input doesn't excuse distant calls that only differ outside that part
+- that no point is probed twice, that the search ends without a panic, how much it finds, each `probe_count`, `is_exhaustive` and `pair.input()`
 - all of the printing, including `as_tests`
