@@ -1,7 +1,7 @@
 # Notes
 
 ## Open questions
-None.
+- **Should a row's condition alone excuse two distant probes, when one of them is in a gap?** Here it does, as the rules below say, and that limits what counts as seen for rule 5. With one row, "free" at home, and a function that gives "paid" in europe, a budget of 2 to 5 can agree after seeing "paid". With 10 probes the pair was found and flagged for each of 50 seeds. The alternative is to excuse them only if the way between them could cross from one row into another.
 
 ## Rules that must always hold
 1. Each pair that I'm given differs by one step in exactly one input, and my function really gave two different outcomes for it.
