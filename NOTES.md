@@ -1,7 +1,7 @@
 # Notes
 
 ## Open questions
-- **Should a row's condition alone excuse two distant probes, when one of them is in a gap?** Here it does, as the rules below say, and that limits what counts as seen for rule 5. With one row, "free" at home, and a function that gives "paid" in europe, a budget of 2 to 5 can agree after seeing "paid". With 10 probes the pair was found and flagged for each of 50 seeds. The alternative is to excuse them only if the way between them could cross from one row into another.
+None.
 
 ## Rules that must always hold
 1. Each pair that I'm given differs by one step in exactly one input, and my function really gave two different outcomes for it.
@@ -14,12 +14,13 @@
 8. Every undocumented edge that was found, and isn't part of a slope, is in the tests that I'm given.
 9. If any call gave an outcome that a row rules out, that row is reported as contradicted, and the report doesn't agree. No other row is called contradicted.
 10. The tests that I'm given never expect an outcome that my table rules out.
+11. Whenever I get a report, every point that I listed has been tried.
 
 ## Other rules
 - A step in a category is a move to the next in declared order.
 - A budget that's too small for the promised probes is refused before any call. One that's only too small to check every category isn't.
 - The whole budget is spent, unless the space has fewer points. No point is probed twice.
-- The promised probes come first, with each other integer in the middle of what the threshold's conditions allow, and each other category at the first that they allow.
+- The thresholds' promised probes come first after those for my points, with each other integer in the middle of what the threshold's conditions allow, and each other category at the first that they allow.
 - Once a threshold with a value has a pair, it's tried in each other category that it covers. That gets up to half of the probes until it's done, a threshold at a time.
 - A threshold whose conditions no point meets is refused, and so is one with a value and a condition on its own input.
 - A condition doesn't document the changes at its own ends.
@@ -36,7 +37,7 @@
 - A slope that passes a threshold is only a shift if most of its pairs within `max_shift` of it lie at one value.
 - A change that wasn't narrowed down to a pair counts as seen, for rule 5. If two probes differ and no threshold or row could account for that, they are `unlocated`, and the report doesn't agree.
 - Two probes that aren't neighbors get the benefit of the doubt if a threshold lies between them and both meet its conditions. They also get it if one lies between them, whatever its conditions on other inputs, and only one of the two meets some threshold's condition.
-- They get it too if a row's condition starts or stops between them, or only one of them meets it. Each condition counts by itself. One on a category starts or stops at each step into or out of the categories that it names.
+- They get it too if a row's condition starts or stops between them, or only one of them meets it, even if one is in a gap of the table. Each condition counts by itself. One on a category starts or stops at each step into or out of the categories that it names.
 - Only the first unlocated change is given, and only if there's no undocumented pair and no shift. It isn't a pair, so it isn't among the examples.
 - Asking a point for an input that wasn't declared, or as the wrong kind, panics.
 
@@ -53,3 +54,13 @@
 - The table has no say in a threshold's verdict or in what's a slope. So a pair that it documents can still be a threshold's shift.
 - The examples have one pair for each edge that only the table documents, after those of the thresholds. An edge is an input, its value and the two outcomes that the function gave. If a threshold mentions any of an edge's pairs, that edge gains none.
 - The generated tests expect the table's outcome wherever it states one, while the pairs keep what the function gave. They end with a line for the first probe of each contradicted row, unless they already have that line.
+
+## Other rules, for listed points
+- A point gives one value for every input, by name and in any order: a number for an integer input, and a name for a categorical one.
+- A plan is refused before any call if a point leaves an input out, gives one twice, names one that the plan doesn't have, or gives the wrong kind of value.
+- It's also refused if a point gives a number that's out of range, or a category that wasn't declared. Trying that point would break rule 3, and skipping it would break rule 11.
+- The error has the first such point's place in the list, counting from 1. It names the input of that point's first faulty value, or else the first input that it leaves out. A fault in the inputs, thresholds or rows is reported ahead of it.
+- The points are tried before any other probe, in the order listed. Each is followed by its neighbors: for each integer input in declared order, one below and then one above, where the range allows.
+- A point that has already been tried isn't tried again, but its neighbors still follow.
+- The points and their neighbors are promised probes. So a budget is refused unless it covers them and those of the thresholds and rows, where a shared point counts once.
+- Their answers count like any others. Narrowing down the changes around them shares the rest of the budget with the other work, and isn't promised.
