@@ -5,6 +5,7 @@ pub module
 import ./answers
 import ./boundaries
 import ./compare
+import ./listed
 import ./probes { History, are_among, are_paired }
 import ./promises {
   applies_at, divides, is_at_end, is_consistent, is_end, is_in_scope, is_one_step, lies_between,
@@ -32,6 +33,9 @@ pub type Row = rows.Row
 pub type BadRow = tables.BadRow
 pub type ConflictingRows = tables.ConflictingRows
 pub type Flaw = targets.Flaw
+pub type InputValue = listed.InputValue
+pub type BadPoint = listed.BadPoint
+pub type PointFlaw = listed.PointFlaw
 pub type Probe = probes.Probe
 pub type Pair = probes.Pair
 pub type Boundary = boundaries.Boundary
@@ -50,6 +54,8 @@ pub data Plan {
   documented: List<Threshold> = [],
   // The published table, which says what the answer should be.
   rows: List<Row> = [],
+  // Points to try before any others. Each has a value for every input, in any order.
+  points: List<List<InputValue>> = [],
   // The most calls of the function that may be made.
   budget: Size = 2000,
   // How many steps from a threshold a change may be, and still count as that threshold shifted.
@@ -58,13 +64,13 @@ pub data Plan {
   seed: Int = 0,
 }
 
-// The budget doesn't cover trying each threshold at its value and on both sides, and each row at
-// its ends and just outside them.
+// The budget doesn't cover trying each listed point, each threshold at its value and on both sides,
+// and each row at its ends and just outside them.
 pub data BudgetTooSmall { budget: Int, needed: Int }
 
 BudgetTooSmall is Shown {
   fn text(self) -> Text {
-    "trying the thresholds and rows takes {@needed} probes, but the budget is {@budget}"
+    "trying the points, thresholds and rows takes {@needed} probes, but the budget is {@budget}"
   }
 }
 
@@ -72,7 +78,8 @@ BudgetTooSmall is Shown {
 // point, and names the class of its output. It's called at most once for each point, and if it
 // fails, so does the exploration. Nothing else, such as the clock, has any effect on the report.
 pub fn explore<E>(plan: Plan, outcome_at: fn(Point) -> Text fails E) -> Report
-    fails BadInput | BadThreshold | BadRow | ConflictingRows | BudgetTooSmall | E uses nothing {
+    fails BadInput | BadThreshold | BadRow | ConflictingRows | BadPoint | BudgetTooSmall | E
+    uses nothing {
   claim before ask(point, _) { point.is_in(plan.inputs) }
   claim ask.calls.size <= plan.budget
 
@@ -273,9 +280,11 @@ pub fn explore<E>(plan: Plan, outcome_at: fn(Point) -> Text fails E) -> Report
   var history = History(Space(plan.inputs))
   placed = plan.documented.map(threshold => Target(history.space, threshold))
   published = Table(history.space, plan.rows)
+  points = listed.positions_of(history.space, plan.points)
 
   for_thresholds = targets.promised_probes(history.space, placed)
-  promised = published.with_promised(history.space, for_thresholds)
+  for_documentation = published.with_promised(history.space, for_thresholds)
+  promised = listed.ahead_of(points, for_documentation)
   prove every target in placed { target.is_covered_by(promised, history.space) }
   if promised.size > plan.budget {
     fail BudgetTooSmall { budget: plan.budget, needed: promised.size }
