@@ -64,8 +64,8 @@ pub data Plan {
   seed: Int = 0,
 }
 
-// The budget doesn't cover trying each listed point, each threshold at its value and on both sides,
-// and each row at its ends and just outside them.
+// The budget doesn't cover trying each listed point and its neighbors, each threshold at its value
+// and on both sides, and each row at its ends and just outside them.
 pub data BudgetTooSmall { budget: Int, needed: Int }
 
 BudgetTooSmall is Shown {
@@ -284,7 +284,7 @@ pub fn explore<E>(plan: Plan, outcome_at: fn(Point) -> Text fails E) -> Report
 
   for_thresholds = targets.promised_probes(history.space, placed)
   for_documentation = published.with_promised(history.space, for_thresholds)
-  promised = listed.ahead_of(points, for_documentation)
+  promised = listed.ahead_of(history.space, points, for_documentation)
   prove every target in placed { target.is_covered_by(promised, history.space) }
   if promised.size > plan.budget {
     fail BudgetTooSmall { budget: plan.budget, needed: promised.size }

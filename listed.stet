@@ -1,6 +1,6 @@
 // The points that a plan lists, checked against the inputs and placed in their space.
 
-import ./space { Input, Position, Space }
+import ./space { Input, Position, Space, moved }
 
 // What a listed point gives for one input. Each case starts with the input's name.
 pub type InputValue = integer(Text, Int) | category(Text, Text)
@@ -86,9 +86,24 @@ fn value_of(input: Input, given: InputValue) -> Int fails PointFlaw {
   }
 }
 
-// Puts the points ahead of some other probes, and lists a position that they share once.
-internal fn ahead_of(points: [Position], others: [Position]) -> List<Position> {
-  var positions = Set.of(points)
+// Puts the points ahead of some other probes, each followed by its neighbors. A position is only
+// kept where it first appears.
+internal fn ahead_of(space: Space, points: [Position], others: [Position]) -> List<Position> {
+  var positions = Set<Position>()
+  for point in points { positions.extend(with_neighbors(space, point)) }
+
   positions.extend(others)
   positions.keys()
+}
+
+fn with_neighbors(space: Space, point: Position) -> List<Position> {
+  var positions: List<Position> = [point]
+  for axis, input in space.inputs {
+    :integers(low, high) = input.domain else continue
+    value = point[axis]
+    if value > low { positions.push(moved(point, axis, value - 1)) }
+    if value < high { positions.push(moved(point, axis, value + 1)) }
+  }
+
+  positions
 }

@@ -7,7 +7,7 @@ import ./model { axis_of, change_of, ends_of, meets, replaced }
 test "the calls keep to the ranges and spend the budget, however many inputs there are" (
   seed: Int,
 ) {
-  case = each(Case(seed), Case.with_table(seed))
+  case = each(Case(seed), Case.with_table(seed), Case.with_points(seed))
   (report, calls) = case.run()
   var point_count = 1
   for axis, input in case.plan.inputs {
@@ -22,15 +22,22 @@ test "the calls keep to the ranges and spend the budget, however many inputs the
 }
 
 test "the pairs are just the changes among the calls, in order" (seed: Int) {
-  case = each(Case(seed), Case.with_table(seed))
+  case = each(Case(seed), Case.with_table(seed), Case.with_points(seed))
   (report, calls) = case.run()
   expect report.pairs.map(pair => change_of(case.plan, pair)) == model.changes_in(calls)
 }
 
+test "the listed points and their neighbors come before any other call, in order" (seed: Int) {
+  case = Case.with_points(seed)
+  wanted = model.listed_calls(case.plan)
+  expect case.run().1.first_items(wanted.size).map(call => call.values) == wanted
+}
+
 test "the first calls try each threshold within its conditions, varying nothing else" (seed: Int) {
-  case = each(Case(seed), Case.with_table(seed))
+  case = each(Case(seed), Case.with_table(seed), Case.with_points(seed))
   plan = case.plan
-  first = case.run().1.first_items(3 * plan.documented.size).map(call => call.values)
+  count = model.listed_calls(plan).size + 3 * plan.documented.size
+  first = case.run().1.first_items(count).map(call => call.values)
   for threshold in plan.documented {
     stated = threshold.value() else continue
     axis = axis_of(plan, threshold.input)
@@ -44,7 +51,7 @@ test "the first calls try each threshold within its conditions, varying nothing 
 }
 
 test "any plan gives the same calls and the same report again" (seed: Int) {
-  case = each(Case(seed), Case.with_table(seed))
+  case = each(Case(seed), Case.with_table(seed), Case.with_points(seed))
   expect case.run() == case.run()
 }
 

@@ -41,7 +41,7 @@ fn contradicting(plan: Plan, row: Row, calls: [Call]) -> List<Call> {
 }
 
 test "every row's verdict is the one that the rules give" (seed: Int) {
-  case = Case.with_table(seed)
+  case = each(Case.with_table(seed), Case.with_points(seed))
   plan = case.plan
   (report, calls) = case.run()
   expect report.rows.map(check => check.row) == plan.rows
@@ -124,7 +124,7 @@ fn line_for(plan: Plan, call: Call) -> Text {
 }
 
 test "the tests expect what the table states, and end with each contradicted row" (seed: Int) {
-  case = Case.with_table(seed)
+  case = each(Case.with_table(seed), Case.with_points(seed))
   plan = case.plan
   (report, calls) = case.run()
   var lines = report.examples().flat_map(pair => {

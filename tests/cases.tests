@@ -2,7 +2,7 @@
 // to 30 inputs and 12 categories, and every kind of threshold and condition. The ranges are narrow,
 // so that probes often land on the ends of a condition.
 
-import edges { Condition, Input, Plan, Point, Report, Row, Threshold }
+import edges { Condition, Input, InputValue, Plan, Point, Report, Row, Threshold }
 import random { Rng }
 import ./model { Call, Values, ends_of, meets, values_at }
 
@@ -61,8 +61,32 @@ pub fn Case.with_table(seed: Int) -> Case {
   case
 }
 
-// A budget that's enough for the rows' promised probes.
-pub fn most_promised(plan: Plan) -> Int { plan.rows.sum(row => max(1, 4 * row.conditions.size)) }
+// One of those cases with some listed points, whose values are in any order.
+pub fn Case.with_points(seed: Int) -> Case {
+  var rng = random.new(seed +% 2)
+  var case = if rng.chance(0.5) { Case(seed) } else { Case.with_table(seed) }
+  inputs = case.plan.inputs
+  for _ in 0..=rng.below(5) {
+    var point = inputs.map(input => draw_value(edit rng, input))
+    rng.shuffle(edit point)
+    case.plan.points.push(point)
+  }
+
+  case.plan.budget += model.listed_calls(case.plan).size
+  case
+}
+
+fn draw_value(edit rng: Rng, input: Input) -> InputValue {
+  match input.domain {
+    :integers(low, high) => :integer(input.name, low + rng.below(high - low + 1))
+    :categories(names) => :category(input.name, names[rng.below(names.size)])
+  }
+}
+
+// A budget that's enough for the promised probes of the points and the rows.
+pub fn most_promised(plan: Plan) -> Int {
+  model.listed_calls(plan).size + plan.rows.sum(row => max(1, 4 * row.conditions.size))
+}
 
 pub fn row_of(outcome: Str, conditions: [Condition]) -> Row {
   var row = Row.gives(outcome)

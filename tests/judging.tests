@@ -193,7 +193,7 @@ fn Run.boundaries(self, strays: [Change]) -> List<List<Change>> {
 }
 
 test "every verdict and undocumented boundary is the one that the rules give" (seed: Int) {
-  case = each(Case(seed), Case.with_table(seed))
+  case = each(Case(seed), Case.with_table(seed), Case.with_points(seed))
   plan = case.plan
   (report, calls) = case.run()
   run = Run(plan, calls)
@@ -251,7 +251,7 @@ fn Run.table_edges(self, pairs: [Pair]) -> List<Pair> {
 }
 
 test "the examples show every finding, and none of them twice" (seed: Int) {
-  case = each(Case(seed), Case.with_table(seed))
+  case = each(Case(seed), Case.with_table(seed), Case.with_points(seed))
   (report, calls) = case.run()
   var findings = List<List<Pair>>()
   for check in report.checks {

@@ -72,13 +72,60 @@ test "a point outside the declared ranges is refused" {
     == "can't try point 2: tram isn't one of the categories of line"
 }
 
-test "a budget has to cover the points and the thresholds, and a shared probe counts once" {
-  plan = Plan { ..fare_plan(rider(12, 4, "bus")), budget: 4 }
-  expect calls_of(plan) == [[30, 2, 1], [12, 4, 0], [11, 4, 0], [13, 4, 0]]
-  expect edges.explore(Plan { ..plan, budget: 3 }, _ => fail WasCalled {}) fails BudgetTooSmall {
-    budget: 3,
-    needed: 4,
+test "the points come first, each followed by its neighbors, and none is tried twice" {
+  (report, calls) = cases.run(fare_plan(rider(31, 2, "ferry")), fare)
+  expect report.agrees()
+  expect calls[..11].map(call => call.values) == [
+    [30, 2, 1],
+    [29, 2, 1],
+    [31, 2, 1],
+    [30, 1, 1],
+    [30, 3, 1],
+    [32, 2, 1],
+    [31, 1, 1],
+    [31, 3, 1],
+    [11, 4, 0],
+    [12, 4, 0],
+    [13, 4, 0],
+  ]
+}
+
+test "a point may share all of its probes with a threshold" {
+  plan = Plan {
+    inputs: [Input.integer("age", 0, 120)],
+    documented: [Threshold.at_least("age", 12)],
+    points: [[:integer("age", 12)]],
   }
+
+  (report, calls) = cases.run(plan, fare)
+  expect calls.size == 121 and calls[..3].map(call => call.values) == [[12], [11], [13]]
+  expect "{report}" == "confirmed: age >= 12\n1 pair from 121 probes, the whole space"
+}
+
+test "a point at the end of a range has no neighbor beyond it" {
+  (low, high) = each((0, 9), (Int.min_value(), Int.max_value()))
+  plan = Plan {
+    inputs: [Input.integer("n", low, high)],
+    points: [[:integer("n", high)], [:integer("n", low)]],
+    budget: 4,
+  }
+
+  expect calls_of(plan) == [[high], [high - 1], [low], [low + 1]]
+}
+
+test "a budget has to cover the points, their neighbors and the thresholds, with each probe once" {
+  (second, needed) = each((rider(12, 4, "bus"), 10), (rider(31, 2, "ferry"), 11))
+  plan = fare_plan(second)
+  expect calls_of(Plan { ..plan, budget: needed }) == calls_of(plan)[..needed]
+
+  budget = each(0, 3, needed - 1)
+  _ = edges.explore(Plan { ..plan, budget }, _ => fail WasCalled {}) catch BudgetTooSmall(error) {
+    expect "{error}"
+      == "trying the points, thresholds and rows takes {needed} probes, but the budget is {budget}"
+    return
+  }
+
+  panic("the plan was accepted")
 }
 
 test "a function of no inputs has one point to list" {

@@ -1,7 +1,7 @@
 // A slow, plain reading of SPEC.md and NOTES.md. It sees only the plan and the calls that the
 // function got, and uses none of the package's own reasoning.
 
-import edges { Condition, Input, Pair, Plan, Point, Probe, Row, Threshold }
+import edges { Condition, Input, InputValue, Pair, Plan, Point, Probe, Row, Threshold }
 
 // A value for each input, where a category's is its place in the list.
 pub type Values = List<Int>
@@ -117,4 +117,36 @@ pub fn allowed(plan: Plan, row: Row, axis: Int) -> List<Int> {
         axis_of(plan, name) != axis or meets(plan, condition, List.filled(plan.inputs.size, value))
     })
   })
+}
+
+// The calls that a plan's points come to, in order.
+pub fn listed_calls(plan: Plan) -> List<Values> {
+  var calls = List<Values>()
+  for point in plan.points {
+    values = plan.inputs.map(input => listed_value(input, point))
+    calls.push_unique(values)
+    for axis, input in plan.inputs {
+      for value in [values[axis] - 1, values[axis] + 1] {
+        if input.domain is :integers(low, high) and low <= value <= high {
+          calls.push_unique(replaced(values, axis, value))
+        }
+      }
+    }
+  }
+
+  calls
+}
+
+fn listed_value(input: Input, point: [InputValue]) -> Int {
+  (low, high) = ends_of(input)
+  for value in low..=high {
+    written: InputValue = match input.domain {
+      :integers(_, _) => :integer(input.name, value)
+      :categories(names) => :category(input.name, names[value])
+    }
+
+    if point.has(written) { return value }
+  }
+
+  panic("an input was left out")
 }

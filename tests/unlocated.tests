@@ -103,7 +103,7 @@ fn short_plans(case: Case) -> List<Plan> {
 }
 
 test "an unlocated change is real, and right documentation would have mentioned it" (seed: Int) {
-  case = each(Case(seed), Case.with_table(seed))
+  case = each(Case(seed), Case.with_table(seed), Case.with_points(seed))
   for plan in short_plans(case) {
     (report, calls) = cases.run(plan, values => case.outcome(values))
     change = report.unlocated else continue
@@ -145,7 +145,7 @@ fn unconditional(plan: Plan) -> Plan {
 }
 
 test "if a report agrees, the documentation accounts for any two calls that differ" (seed: Int) {
-  case = each(Case(seed), Case.with_table(seed))
+  case = each(Case(seed), Case.with_table(seed), Case.with_points(seed))
   budget = min(case.plan.budget, 40 + cases.most_promised(case.plan))
   for plan in short_plans(case) + [Plan { ..case.plan, budget }] {
     (report, calls) = cases.run(plan, values => case.outcome(values))
