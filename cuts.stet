@@ -20,6 +20,13 @@ internal fn KnownCuts.cell_of(self, space: Space, position: Position) -> Positio
   })
 }
 
+// Returns the highest corner of a position's cell.
+internal fn KnownCuts.top_of_cell(self, space: Space, position: Position) -> Position {
+  List.filled_by(position.size, axis => {
+    @by_axis[axis].iter().at_least(position[axis]).first() else space.range(axis).high
+  })
+}
+
 // Returns a path from start to end that splits the way between them. They must be more than a step
 // apart. The inputs that differ are halved first, and then the distance in the last of them.
 internal fn KnownCuts.split(self, start: Position, end: Position) -> List<Position> {

@@ -17,6 +17,13 @@ test "a cell starts just above the last cut below a position" {
   expect known.cell_of(cube(), [21, 5, 5]) == [21, 0, 0]
 }
 
+test "a cell ends just below the first cut above a position" {
+  known = cuts_on_x([10, 20])
+  expect known.top_of_cell(cube(), [10, 5, 5]) == [10, 100, 100]
+  expect known.top_of_cell(cube(), [each(11, 20), 5, 5]) == [20, 100, 100]
+  expect known.top_of_cell(cube(), [21, 5, 5]) == [100, 100, 100]
+}
+
 test "several differing inputs are split before any distance is" {
   expect cuts_on_x([]).split([0, 0, 0], [9, 0, 9]) == [[0, 0, 0], [9, 0, 0], [9, 0, 9]]
 }

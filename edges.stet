@@ -303,7 +303,7 @@ pub fn explore<E>(plan: Plan, outcome_at: fn(Point) -> Text fails E) -> Report
     plan.budget
   }
 
-  var search = Search(history, placed, published, plan.max_shift, plan.seed)
+  var search = Search(history, placed, published, points, plan.max_shift, plan.seed)
   while history.outcomes.size < limit {
     invariant is_true_record(history) and every tried in promised { history.outcomes.has(tried) }
 

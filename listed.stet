@@ -96,7 +96,7 @@ internal fn ahead_of(space: Space, points: [Position], others: [Position]) -> Li
   positions.keys()
 }
 
-fn with_neighbors(space: Space, point: Position) -> List<Position> {
+internal fn with_neighbors(space: Space, point: Position) -> List<Position> {
   var positions: List<Position> = [point]
   for axis, input in space.inputs {
     :integers(low, high) = input.domain else continue

@@ -11,6 +11,7 @@ import ./hunts { Hunts }
 import ./leads { Leads }
 import ./probes { History, Pair }
 import ./space { Position, Space, moved }
+import ./surveys { Survey }
 import ./tables { Table }
 import ./targets { Target }
 import ./tours { Tour }
@@ -28,6 +29,8 @@ type Activity =
   | backlog
   // Looking for a threshold in the categories where it has made no difference so far.
   | hunting
+  // Finding how far the outcome at each listed point extends.
+  | surveying
   // Trying a row, or a threshold that has been seen, in each of the other categories that it
   // covers.
   | covering
@@ -70,6 +73,7 @@ internal type Search {
   leads: Leads = Leads(),
   hunts: Hunts = Hunts(),
   tour: Tour,
+  survey: Survey,
   // The outcomes that are on one side of some pair.
   bordered: Set<Text> = Set(),
   last_sample: Position? = none,
@@ -83,6 +87,7 @@ internal fn Search.new(
   history: History,
   targets: [Target],
   published: Table,
+  points: [Position],
   max_shift: Size,
   seed: Int,
 ) -> Search {
@@ -106,6 +111,7 @@ internal fn Search.new(
     lanes,
     known: KnownCuts(space),
     tour: Tour(published.rows),
+    survey: Survey(history, points),
     sweep: space.first(),
   }
 }
@@ -186,6 +192,7 @@ fn Search.next_proposal(edit self, history: History, activity: Activity) -> Prop
       (index, position) = try @hunts.next(edit @rng, @targets, history)
       @try_threshold(index, position)
     }
+    :surveying => Proposal { path: try @survey.next(history, @known) }
     :covering => {
       (index, position) = @hunts.next_untried()
         else return Proposal { path: try @tour.next(), defers_gaps: true }

@@ -1,6 +1,7 @@
 // Leftover offers that are too small for a sample to hit, and that a listed point reveals.
 
-import edges { Input, Plan, Row }
+import edges { Input, InputValue, Pair, Plan, Point, Report, Row, Threshold }
+import random
 import ./cases
 
 fn grams_plan(seed: Int) -> Plan {
@@ -54,4 +55,122 @@ test "an offer at a listed point contradicts its row, and no generated test expe
   }
 
   expect not report.as_tests("price").contains("offer")
+}
+
+// The value just below each change in grams, in order.
+fn cuts_in(pairs: [Pair]) -> List<Int> {
+  pairs.filter(pair => pair.input() == "grams").map(pair => pair.lower.point.integer("grams"))
+}
+
+test "both ends are found of an offer that holds the point and its neighbors" {
+  (report, _) =
+    cases.run(grams_plan(each(0..50)), values => offer_between(777_770, 777_790, values[0]))
+  expect cuts_in(report.pairs) == [777_769, 777_790]
+  expect report.undocumented.flat_map(boundary => boundary.pairs) == report.pairs
+}
+
+test "the far end is found if the point is at the near end, or just outside it" {
+  (low, high) = each((777_777, 777_790), (777_778, 777_790), (777_770, 777_777), (777_770, 777_776))
+  (report, _) = cases.run(grams_plan(each(0..10)), values => offer_between(low, high, values[0]))
+  expect cuts_in(report.pairs) == [low - 1, high]
+}
+
+test "both ends are found if the ends of the range have the offer too" {
+  (report, _) = cases.run(grams_plan(each(0..10)), values => {
+    if 1 < values[0] <= 900_000 { offer_between(777_770, 777_790, values[0]) } else { "offer" }
+  })
+
+  expect cuts_in(report.pairs) == [1, 777_769, 777_790, 900_000]
+}
+
+test "each of several offers is narrowed down, in the widest range" {
+  centers = [-5_000_000_000, 777_777, 123_456_789_000]
+  plan = Plan {
+    inputs: [Input.integer("grams", Int.min_value(), Int.max_value())],
+    points: centers.map(center => [InputValue.integer("grams", center)]),
+    seed: each(0..10),
+  }
+
+  (report, _) =
+    cases.run(plan, values => "{centers.any(center => center - 9 <= values[0] <= center + 9)}")
+  expect cuts_in(report.pairs) == centers.flat_map(center => [center - 10, center + 9])
+}
+
+fn names(prefix: Str, count: Size) -> List<Text> {
+  List.filled_by(count, index => "{prefix}{index}")
+}
+
+test "a point that has only categories, and so no neighbors, gets a pair on every side" {
+  inputs = ["from", "to", "via"]
+  plan = Plan {
+    inputs: inputs.map(name => Input.category(name, names("z", 100))),
+    points: [inputs.map(name => InputValue.category(name, "z17"))],
+    seed: each(0..10),
+  }
+
+  (report, _) = cases.run(plan, values => if values == [17, 17, 17] { "offer" } else { "normal" })
+  expect report.pairs.size == 6
+}
+
+fn order(grams: Int, length: Int, zone: Int, class: Int) -> List<InputValue> {
+  [
+    :integer("grams", grams),
+    :integer("length", length),
+    :category("zone", "z{zone}"),
+    :category("class", "c{class}"),
+  ]
+}
+
+// Lists some orders at random, and then one that gets the leftover offer.
+fn postage_plan(other_orders: Size, seed: Int) -> Plan {
+  var rng = random.new(seed)
+  others = List.filled_by(other_orders, _ => {
+    order(1 + rng.below(30_000), 1 + rng.below(200), rng.below(40), rng.below(6))
+  })
+
+  Plan {
+    inputs: [
+      Input.integer("grams", 1, 30_000),
+      Input.integer("length", 1, 200),
+      Input.category("zone", names("z", 40)),
+      Input.category("class", names("c", 6)),
+    ],
+    documented: [
+      Threshold.at_most("grams", 500),
+      Threshold.at_most("grams", 2000),
+      Threshold.at_most("length", 120),
+      Threshold.depends_on("zone"),
+      Threshold.depends_on("class"),
+    ],
+    points: others + [order(995, 55, 17, 3)],
+    seed,
+  }
+}
+
+// The offer for 990 to 1000 g was left on in one class of z17, and may still be meant for z0.
+fn postage(point: Point, is_offered_in_z0: Bool) -> Text {
+  (grams, zone, class) = (point.integer("grams"), point.category("zone"), point.category("class"))
+  if point.integer("length") > 120 { return "refused" }
+
+  has_offer = (zone == "z17" and class == "c3") or (zone == "z0" and is_offered_in_z0)
+  if has_offer and 990 <= grams <= 1000 { return "offer" }
+  "{zone} {class} {grams <= 500} {grams <= 2000}"
+}
+
+fn flags_the_offer(report: Report) -> Bool {
+  flagged = report.undocumented.flat_map(boundary => boundary.pairs)
+  Set.of(cuts_in(flagged)) == Set.of([989, 1000])
+}
+
+test "the default budget narrows down an offer in one zone of 40, even behind 50 other orders" {
+  plan = postage_plan(each(0, 50), each(0..50))
+  expect flags_the_offer(edges.explore(plan, point => postage(point, false)))
+}
+
+test "the README's budget narrows down an offer whose ends are documented for another zone" {
+  var plan = postage_plan(each(0, 10, 100), each(0..10))
+  plan.documented.push(Threshold.at_least("grams", 990).when("zone", ["z0"]))
+  plan.documented.push(Threshold.at_most("grams", 1000).when("zone", ["z0"]))
+  plan.budget = 4 * plan.documented.size * (40 + 6) + 50 * plan.points.size * plan.inputs.size
+  expect flags_the_offer(edges.explore(plan, point => postage(point, true)))
 }
