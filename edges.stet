@@ -8,8 +8,8 @@ import ./compare
 import ./listed
 import ./probes { History, are_among, are_paired }
 import ./promises {
-  applies_at, divides, is_at_end, is_consistent, is_end, is_in_scope, is_one_step, lies_between,
-  meets, must_try, rules_out, tells_apart, treats_alike,
+  applies_at, covers_row_from, divides, is_at_end, is_beside, is_consistent, is_end, is_in_scope,
+  is_one_step, lies_between, meets, must_try, rules_out, spells_out, tells_apart, treats_alike,
 }
 import ./regions
 import ./report
@@ -277,6 +277,20 @@ pub fn explore<E>(plan: Plan, outcome_at: fn(Point) -> Text fails E) -> Report
     }
   }
 
+  // Every listed point is tried, with just the values that it gives.
+  claim if succeeds {
+    every values in plan.points {
+      any ask(point, _) returned _ { spells_out(plan.inputs, values, point.position) }
+    }
+  }
+
+  // So are its neighbors, where the range allows.
+  claim if succeeds {
+    every values in plan.points {
+      any base: Position { was_tried_around(base, plan.inputs, values) }
+    }
+  }
+
   var history = History(Space(plan.inputs))
   placed = plan.documented.map(threshold => Target(history.space, threshold))
   published = Table(history.space, plan.rows)
@@ -286,6 +300,10 @@ pub fn explore<E>(plan: Plan, outcome_at: fn(Point) -> Text fails E) -> Report
   for_documentation = published.with_promised(history.space, for_thresholds)
   promised = listed.ahead_of(history.space, points, for_documentation)
   prove every target in placed { target.is_covered_by(promised, history.space) }
+  prove every row in published.rows {
+    covers_row_from(row.base(), promised, history.space.inputs, row.row)
+  }
+
   if promised.size > plan.budget {
     fail BudgetTooSmall { budget: plan.budget, needed: promised.size }
   }
@@ -331,6 +349,8 @@ pub fn explore<E>(plan: Plan, outcome_at: fn(Point) -> Text fails E) -> Report
   } by {
     prove was_row_tried_from(published.rows[index].base(), plan.inputs, row)
   }
+
+  prove every index, base in points { was_tried_around(base, plan.inputs, plan.points[index]) }
 
   Report.of(history, placed, published, plan.max_shift)
 }
@@ -427,6 +447,17 @@ spec fn was_row_tried_in(inputs: [Input], row: Row, axis: Int, category: Int) ->
         }
       }
     }
+}
+
+// Whether the base is a listed point, and the calls tried each of its neighbors.
+spec fn was_tried_around(base: [Int], inputs: [Input], values: [InputValue]) -> Bool {
+  spells_out(inputs, values, base) and every axis: Int {
+    every value: Int {
+      if is_beside(inputs, base, axis, value) {
+        any ask(point, _) returned _ { point.position == base.with_item_at(axis, value) }
+      }
+    }
+  }
 }
 
 // The history has the answer to each call so far, and nothing else.

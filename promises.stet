@@ -1,6 +1,7 @@
 // The words that the claims use. They are written from SPEC.md and NOTES.md, and call none of the
 // search's code.
 
+import ./listed { InputValue }
 import ./rows { Row }
 import ./space { Input }
 import ./thresholds { Condition, Threshold }
@@ -219,4 +220,44 @@ internal spec fn covers_row_from(
         if is_at_end(inputs, row, axis, value) { positions.has(base.with_item_at(axis, value)) }
       }
     }
+}
+
+// Whether a listed point's value names this input, is of its kind, and is this value of it.
+internal spec fn stands_for(given: InputValue, input: Input, value: Int) -> Bool {
+  match given {
+    :integer(name, number) =>
+      name == input.name and input.domain is :integers(_, _) and number == value
+    :category(name, category) =>
+      name == input.name and input.domain is :categories(names) and names.get(value) == category
+  }
+}
+
+// Whether a listed point gives each of a position's values once, and nothing else.
+internal spec fn spells_out(inputs: [Input], point: [InputValue], position: [Int]) -> Bool {
+  position.size == inputs.size
+    and has_no_repeat(point.map(given => given.input()))
+    and (every axis, input in inputs {
+      any given in point { stands_for(given, input, position[axis]) }
+    })
+    and every given in point {
+      any axis, input in inputs { stands_for(given, input, position[axis]) }
+    }
+}
+
+// Whether this value of an integer input is one below or above a position's, and is in range.
+internal spec fn is_beside(inputs: [Input], position: [Int], axis: Int, value: Int) -> Bool {
+  inputs.get(axis) is some(input)
+    and input.domain is :integers(_, _)
+    and is_allowed(input, value)
+    and position.get(axis) is some(own)
+    and (value == own - 1 or value == own + 1)
+}
+
+// Whether some positions include a point and each of its neighbors.
+internal spec fn surrounds(positions: [List<Int>], inputs: [Input], point: List<Int>) -> Bool {
+  positions.has(point) and every axis: Int {
+    every value: Int {
+      if is_beside(inputs, point, axis, value) { positions.has(point.with_item_at(axis, value)) }
+    }
+  }
 }

@@ -27,9 +27,12 @@ pub fn explore_anything(plan: Plan) -> Report {
   claim if fails and AnyFunction.outcome_at called { fails Refused(_) }
 
   // Three probes are enough for a threshold, four for each of a row's conditions, and one for a row
-  // that has none.
+  // that has none. A listed point takes one, and two more for each integer input.
   claim if fails BudgetTooSmall(_) {
-    plan.budget < 3 * plan.documented.size + plan.rows.sum(row => max(1, 4 * row.conditions.size))
+    plan.budget
+      < 3 * plan.documented.size
+        + plan.rows.sum(row => max(1, 4 * row.conditions.size))
+        + plan.points.size * (1 + 2 * plan.inputs.count(input => not input.is_category()))
   }
 
   edges.explore(plan, point => AnyFunction.outcome_at(point))
