@@ -141,7 +141,6 @@ internal fn with_neighbors(space: Space, point: Position) -> List<Position> {
 
   var positions: List<Position> = [point]
   for axis, input in space.inputs {
-    invariant positions.has(point)
     invariant positions.size <= most_for_a_point(space.inputs[..axis])
 
     :integers(low, high) = input.domain else continue

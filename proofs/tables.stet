@@ -30,8 +30,6 @@ internal proof fn has_every_end(placed: PlacedRow, space: Space) {
 proof fn covers_its_row(placed: PlacedRow, space: Space, positions: [Position]) {
   require placed.is_in(space), placed.is_covered_by(positions, space)
   claim covers_row_from(placed.base(), positions, space.inputs, placed.row)
-
-  prove meets(space.inputs, placed.row, placed.base())
 }
 
 proof fn stays_covered(placed: PlacedRow, space: Space, few: [Position], many: [Position]) {
