@@ -1,7 +1,7 @@
 # edges
 Finds where a function's answer changes, and compares that with what its documentation says.
 
-Shipping bands, age limits and size checks usually go wrong by exactly one. You give the ranges of a function's inputs, a way to classify its outputs, and the thresholds that the documentation claims. The package samples the space, narrows in between samples that differ, and follows each boundary as the other inputs vary. You get neighboring pairs of inputs to keep as tests, and a flag for each threshold that's shifted, undocumented or never observed. Give it your published table, and it checks the answers themselves too.
+Shipping bands, age limits and size checks usually go wrong by exactly one. You give the ranges of a function's inputs, a way to classify its outputs, and the thresholds that the documentation claims. The package samples the space, narrows in between samples that differ, and follows each boundary as the other inputs vary. You get neighboring pairs of inputs to keep as tests, and a flag for each threshold that's shifted, undocumented or never observed. Give it your published table, and it checks the answers themselves too. If you suspect particular inputs, list them, and it tries those first.
 
 ## A first run
 Add the package with `stet add DIR local/edges`, where DIR is this folder.
@@ -54,6 +54,7 @@ The closure calls your function and returns a name for the class of its output, 
 | `inputs` | Each is `Input.integer(name, low, high)`, which includes both ends, or `Input.category(name, names)`. A step in a category is a move to the next name in its list. | |
 | `documented` | The thresholds, as below | none |
 | `rows` | The table, as in the next section | none |
+| `points` | Points of your own to try first, as in [Listing your own points](#listing-your-own-points) | none |
 | `budget` | The most calls to make. If the whole space fits, every point is probed. | 2000 |
 | `max_shift` | How many steps from a threshold a change may be, and still count as that threshold shifted | 3 |
 | `seed` | The same plan always gives the same report. Another seed samples other points. | 0 |
@@ -113,6 +114,34 @@ A change between two rows with different outcomes needs no threshold, but one wi
 
 **The budget.** Each end is always tried, and so is the value just outside it. That takes up to four probes for each `when_between`, or one for a row that has none, and `explore` fails with `BudgetTooSmall` if they don't fit. Checking another category takes two more, out of half of the budget. So for each row, allow **4 for each `when_between`, and 4 for each category that it covers after the first**, counting only the input in which it covers the most. Add what any thresholds need. The default budget is enough for five weight bands with a length limit in each of 40 zones, and two rows for all of the zones, which come to 1,920.
 
+## Listing your own points
+A sample will probably miss a leftover offer for 990 to 1000 g in one zone. If a customer queries a price, put that order in the plan. A point gives a value for every input, by name and in any order:
+
+```stet
+plan = Plan {
+  inputs: [Input.integer("grams", 1, 30_000), Input.category("zone", ["home", "europe"])],
+  points: [
+    [:integer("grams", 995), :category("zone", "europe")],
+    [:category("zone", "home"), :integer("grams", 12_500)],
+  ],
+}
+```
+```text
+undocumented: grams between 989 and 990
+  (grams = 989, zone = europe) gives normal, but (grams = 990, zone = europe) gives offer
+undocumented: grams between 1000 and 1001
+  (grams = 1000, zone = europe) gives offer, but (grams = 1001, zone = europe) gives normal
+undocumented: zone between home and europe
+  (grams = 990, zone = home) gives normal, but (grams = 990, zone = europe) gives offer
+10 pairs from 2,000 probes, a sample of the space
+```
+
+Your points are tried before any other probe, in the order listed. Each is followed by its neighbors: for each integer input, one below and then one above, where the range allows. None is tried twice. Their answers count like any others, and the search narrows down the changes that they reveal.
+
+Before any probe, `explore` fails with `BadPoint` if a point leaves an input out, gives one twice, names an unknown one, or gives the wrong kind of value. It does the same for a number that's out of range, or a category that you didn't declare. The error has the `input`, and the point's `place` in your list, counting from 1. Each point is a `List<InputValue>`, if you'd rather build them in code.
+
+**The budget.** A point takes up to one probe, and two for each integer input. `explore` fails with `BudgetTooSmall` if those don't fit beside the probes for the thresholds and rows. Narrowing takes more, so allow about **50 × points × inputs**, and add what any thresholds and rows need. Less often does: with four inputs and 40 zones, the default budget found both ends of an offer at the last of 51 orders, for each of 50 seeds.
+
 ## Reading a report
 `report.pairs` has every pair that was found, and `report.examples()` a few for each finding. A pair has a `lower` and an `upper` probe, each with a `point` and an `outcome`. `report.undocumented` groups the pairs that neither a threshold nor the table accounts for. Each value of an input is a finding of its own, with its pairs in `examples()` and `as_tests`, so stripes such as `n % 2` make a long report. But a boundary that other inputs move, such as a limit on a sum, is a slope. That's one finding for each input, and only its two ends are kept.
 
@@ -130,17 +159,18 @@ A change between two rows with different outcomes needs no threshold, but one wi
 If the budget ran out before a change was narrowed down, `report.unlocated` may have two probes that differ with nothing documented between them. The report then doesn't agree. Raise the budget to find the place.
 
 ## Limits
-- Unless `report.is_exhaustive`, the report comes from a sample. An undocumented special case in a tiny part of a large space, such as one value in a million, will probably be missed.
+- Unless `report.is_exhaustive`, the report comes from a sample. An undocumented special case in a tiny part of a large space, such as one value in a million, will probably be missed unless you list a point in it.
 - Each category is judged by itself. A threshold that's missing only for a combination, such as first class abroad, is confirmed, even with every point probed. To check those, make the combination one input.
 - The same goes for a row, which may be confirmed without a probe in every combination of its categories. But any probe that breaks it is reported.
 - A pair only joins categories that are next to each other in their list, so the order decides which pairs you get.
-- Two distant probes that differ get the benefit of the doubt if a threshold lies between them, even where that isn't the real reason. If only one of them meets some condition, the threshold needn't even hold there. They also get it if any row's condition starts or stops between them, even in a gap of the table. On a budget of a few dozen probes, a report can agree because of that.
+- Two distant probes that differ get the benefit of the doubt if a threshold lies between them, even where that isn't the real reason. If only one of them meets some condition, the threshold needn't even hold there. They also get it if any row's condition starts or stops between them, even in a gap of the table. On a budget of a few dozen probes, a report can agree because of that. With one row, "free" at home, a budget of 2 to 5 can agree after seeing "paid" in europe.
+- A listed point gets that benefit of the doubt too. So if a long list leaves too little budget for narrowing, a report can agree though one of your points hit a special case. Allow the budget above, or give the table, since a row is contradicted without any narrowing.
 - A threshold that's out of range can still be shifted, so that `< 200` is caught where the limit and the range both end at 200. But with ages from 0, `at_least("age", 0)` takes an unrelated change at 3 for a shift of +3.
 - A slope is told by its two outcomes: they meet at more than five values of an input, and also divide the other integer inputs into more than five parts. So a grid of straight edges, such as a check on two bytes at once, is taken for a slope, and a straight edge is folded into a slope that has the same outcomes. To keep those edges, explore one input at a time, give the outcomes different names, or use `report.pairs`.
 
 A million probes of a cheap function take a few seconds, unless they find a great many pairs. Each pair takes 1 to 2 KB, or more with dozens of inputs, and there can be several pairs for each probe. Six inputs whose answer changed at every step gave 5.4 million pairs from a million probes, in 20 s and 6.6 GB. Ten thresholds over a million categories took 7 s and 1.4 GB.
 
-Each probe is compared with each row, so a table's time grows with rows × probes. 200 rows with a million probes took 5 s. On the budget above, 5,000 rows took 3 s, and 20,000 took 34 s.
+Each probe is compared with each row, so a table's time grows with rows × probes. 200 rows with a million probes took 5 s. On the budget above, 5,000 rows took 3 s, and 20,000 took 34 s. A list of 10,000 points, on its budget of a million probes, took under 2 s.
 
 ## What's proved
 These hold for any plan and any closure. The claims are on `explore` in edges.stet, on `Pair` and `Point`, and in proved.stet, and promises.stet defines their words.
@@ -150,7 +180,8 @@ These hold for any plan and any closure. The claims are on `explore` in edges.st
 - `point.integer` and `point.category` give the value of the input that you name, and it's one that you declared.
 - Whenever a report is returned, each threshold with a value has been tried at that value and on both sides, where the range allows. Those probes meet its conditions, and differ in no other input.
 - Each row has been tried too, at each end and just outside it, where the range allows. Those probes meet its conditions on the other inputs.
-- A plan is only refused before the first call, and never for its budget if that has three probes for each threshold, four for each of a row's conditions, and one for a row that has none.
+- Each point that you listed has been tried too, with just the values that you gave, and so have its neighbors, where the range allows. So a point that doesn't give each input exactly one of its values never gets a report.
+- A plan is only refused before the first call, and never for its budget if that has three probes for each threshold, four for each of a row's conditions, one for a row that has none, and for each listed point, one and two more for each integer input.
 
 **Pairs**
 - Each pair differs by one step in exactly one input, and has two different outcomes, which your closure returned at those points. That covers `report.pairs`, and the pairs in checks, shifts, boundaries, `table_edges` and `examples()`.
@@ -175,7 +206,8 @@ These are about the calls that were made. They say nothing of the points that we
 **Checked, but not by a proof.** That no probe leaves the declared ranges is checked on every call. It's proved that no call gets past that check, and tested that the search never trips it. The compiler checks that `explore` reads no clock, random source or anything else outside its arguments, and it's tested that the same plan gives the same report.
 
 **Only tested,** on examples and on generated plans and functions:
-- that right documentation does agree, given enough budget, that a sound plan isn't refused as `BadInput`, `BadThreshold`, `BadRow` or `ConflictingRows`, and that one which makes no sense is
+- that right documentation does agree, given enough budget, that a sound plan isn't refused as `BadInput`, `BadThreshold`, `BadRow`, `ConflictingRows` or `BadPoint`, and that one which makes no sense is
+- that your points and their neighbors come first and in order, which point and input a `BadPoint` names, and that the changes around a point are narrowed down
 - that `Input.integer`, `Threshold.at_least`, `Row.gives`, `when_between` and the like store what you give them. The proofs start from the plan's fields
 - how much budget it takes to check every category, and that an off-by-one in just one of them is found
 - that every undocumented edge which isn't part of a slope is in `examples()` and `as_tests`
