@@ -173,27 +173,30 @@ A million probes of a cheap function take a few seconds, unless they find a grea
 Each probe is compared with each row, so a table's time grows with rows × probes. 200 rows with a million probes took 5 s. On the budget above, 5,000 rows took 3 s, and 20,000 took 34 s. A list of 10,000 points, on its budget of a million probes, took under 2 s.
 
 ## What's proved
-These hold for any plan and any closure. The claims are on `explore` in edges.stet, on `Pair` and `Point`, and in proved.stet, and promises.stet defines their words.
+These hold for any plan and any closure. They're about the calls that were made, and say nothing of the points that weren't probed. The claims are on `explore` in edges.stet, on `Pair` and `Point`, and in proved.stet, and promises.stet defines their words.
 
 **Calls**
 - Your closure is never called more often than the budget allows.
-- `point.integer` and `point.category` give the value of the input that you name, and it's one that you declared.
+- `point.integer` and `point.category` give the value of the input that you name, and that value is one that you declared for it.
 - Whenever a report is returned, each threshold with a value has been tried at that value and on both sides, where the range allows. Those probes meet its conditions, and differ in no other input.
 - Each row has been tried too, at each end and just outside it, where the range allows. Those probes meet its conditions on the other inputs.
-- Each point that you listed has been tried too, with just the values that you gave, and so have its neighbors, where the range allows. So a point that doesn't give each input exactly one of its values never gets a report.
-- A plan is only refused before the first call, and never for its budget if that has three probes for each threshold, four for each of a row's conditions, one for a row that has none, and for each listed point, one and two more for each integer input.
+- Each point that you listed has been tried too, with just the values that you gave. So have its neighbors in each integer input, where the range allows. Finding the edges around it is only tested, and some can be missed, as REVIEWS.md shows.
+- You never get a report if a listed point leaves an input out, gives one twice, or has a name or value that you didn't declare.
+- A plan is only refused before the first call.
+- A budget is never refused if it has three probes for each threshold, four for each of a row's conditions, and one for a row that has none. For each listed point, add one probe, and two for each integer input.
 
 **Pairs**
 - Each pair differs by one step in exactly one input, and has two different outcomes, which your closure returned at those points. That covers `report.pairs`, and the pairs in checks, shifts, boundaries, `table_edges` and `examples()`.
 - Any two calls that are a step apart and have different outcomes are in `report.pairs`.
 - The two probes in `report.unlocated` are real calls with different outcomes.
 
-**Being told that the documentation is right**
-- If `report.agrees()`, then every pair is one that a threshold mentions, with both of its points inside that threshold's conditions, or one whose points the table gives different outcomes. Every threshold has a pair that it mentions.
-- If it agrees, any two calls with different outcomes, however far apart, have a row's condition that starts or stops between them, or else a threshold between them: they lie on its two sides, or differ in an input that it says the answer depends on. Both calls meet that threshold's conditions on other inputs, unless some threshold has a condition that only one of them meets. That's a possible reason for the difference, and may not be the true one.
+**Being told that the documentation is right.** A threshold *mentions* a pair if it says that the answer changes on that step, and both points meet its conditions.
+- If `report.agrees()`, every pair is documented: a threshold mentions it, or the table gives its two points different outcomes. And every threshold mentions some pair.
+- If it agrees, any two calls with different outcomes, however far apart, have something documented between them: the start or end of a row's condition, a threshold's value, or a change in a `depends_on` input. That may not be the real reason that they differ, so a report can agree after a call hit a special case, even at a point that you listed. See [Limits](#limits).
+- A threshold only counts for that if both calls meet its conditions on other inputs, or if some threshold has a condition that just one of them meets.
 - Each check has just the pairs that its threshold mentions, and is only `:confirmed` if there are some.
 - A threshold with a value is only `:confirmed` if it has a pair in every category that it covers, of every categorical input.
-- It isn't called `:unchecked_for` if one of its pairs was tried again with another category that it covers, and it has no pair in that category.
+- A threshold with a value that went missing isn't passed off as `:unchecked_for`. It went missing if it has no pair in a category that it covers, though one of its pairs was tried again there.
 
 **The table**
 - A table that states two outcomes for one point never gets a report.
@@ -201,11 +204,10 @@ These hold for any plan and any closure. The claims are on `explore` in edges.st
 - A row is only `:confirmed` if it was tried in every category that it covers, at each of its ends.
 - No line that `as_tests` chooses expects an outcome that a row rules out. Turning those lines into text is only tested.
 
-These are about the calls that were made. They say nothing of the points that weren't probed.
-
 **Checked, but not by a proof.** That no probe leaves the declared ranges is checked on every call. It's proved that no call gets past that check, and tested that the search never trips it. The compiler checks that `explore` reads no clock, random source or anything else outside its arguments, and it's tested that the same plan gives the same report.
 
 **Only tested,** on examples and on generated plans and functions:
+- that a report only agrees if every threshold and row is `:confirmed`. The proofs alone would let it agree with one that's missing or unchecked for some categories
 - that right documentation does agree, given enough budget, that a sound plan isn't refused as `BadInput`, `BadThreshold`, `BadRow`, `ConflictingRows` or `BadPoint`, and that one which makes no sense is
 - that your points and their neighbors come first and in order, which point and input a `BadPoint` names, and that the changes around a point are narrowed down
 - that `Input.integer`, `Threshold.at_least`, `Row.gives`, `when_between` and the like store what you give them. The proofs start from the plan's fields
