@@ -1,9 +1,10 @@
 // Tables whose function is off by one where two rows meet.
 
-import edges { Input, Plan, Report, Row }
+import edges { Input, Plan, Row }
+import random { Rng }
 import ./advice { advised }
 import ./cases
-import ./model { Values }
+import ./model { Values, ends_of, is_inside, replaced, stated }
 
 const band_limits = [0, 500, 2000, 5000, 10_000, 20_000]
 
@@ -55,4 +56,114 @@ test "the same table agrees if no zone takes too much" {
   plan = parcel_plan(300, each(0..50))
   (report, _) = cases.run(each(plan, advised(plan)), values => parcel(values, none))
   expect report.agrees() and "{report}".lines()[0] == "rows confirmed: 7 of 7"
+}
+
+// The least and greatest values that a row allows of each input.
+type Block = List<(Int, Int)>
+
+// A table without gaps, over ranges that are too wide for samples to fill.
+data Tariff { plan: Plan, blocks: List<Block> }
+
+fn Tariff.new(edit rng: Rng) -> Tariff {
+  var inputs = List.filled_by(1 + rng.below(3), axis => {
+    Input.integer("n{axis}", 0, [9, 300, 30_000, 1_000_000_000][rng.below(4)])
+  })
+
+  for axis in 0..rng.below(3) {
+    inputs.push(Input.category("k{axis}", List.filled_by(1 + rng.below(40), index => "c{index}")))
+  }
+
+  rng.shuffle(edit inputs)
+  var blocks: List<Block> = [inputs.map(ends_of)]
+  for _ in 0..rng.below(12) {
+    (index, axis) = (rng.below(blocks.size), rng.below(inputs.size))
+    (low, high) = blocks[index][axis]
+    if low == high { continue }
+
+    cut = low + rng.below(1 + rng.below(high - low))
+    blocks.push(copy blocks[index])
+    blocks[index][axis] = (low, cut)
+    blocks[blocks.size - 1][axis] = (cut + 1, high)
+  }
+
+  rng.shuffle(edit blocks)
+  rows = blocks.map(block => row_of("fare {rng.below(5)}", inputs, block))
+  Tariff { plan: advised(Plan { inputs, rows, seed: rng.below(1000) }), blocks }
+}
+
+// It has no condition on an input that it doesn't limit.
+fn row_of(outcome: Str, inputs: [Input], block: Block) -> Row {
+  var row = Row.gives(outcome)
+  for axis, (low, high) in block {
+    input = inputs[axis]
+    if (low, high) == ends_of(input) { continue }
+
+    row = match input.domain {
+      :categories(names) => row.when(input.name, copy names[low..high + 1])
+      :integers(_, _) => row.when_between(input.name, low, high)
+    }
+  }
+
+  row
+}
+
+// One row's outcome reaches a step into another, all along their border in one category.
+data Slip { spreading: Int, invaded: Int, axis: Int, step: Int, category: (Int, Int)? }
+
+fn Tariff.slips(self, edit rng: Rng) -> List<Slip> {
+  var slips = List<Slip>()
+  for spreading, from in @blocks {
+    for invaded, into in @blocks {
+      shared = List.filled_by(from.size, axis => {
+        (max(from[axis].0, into[axis].0), min(from[axis].1, into[axis].1))
+      })
+
+      [axis] =
+        List.filled_by(from.size, it => it).filter(it => shared[it].0 > shared[it].1) else continue
+      if shared[axis].0 > shared[axis].1 + 1 { continue }
+      if @plan.rows[spreading].outcome == @plan.rows[invaded].outcome { continue }
+
+      other = rng.below(from.size)
+      (low, high) = shared[other]
+      category: (Int, Int)? = if other != axis and @plan.inputs[other].is_category() {
+        (other, low + rng.below(high - low + 1))
+      } else {
+        none
+      }
+
+      step = (into[axis].0 - from[axis].0).sign()
+      slips.push(Slip { spreading, invaded, axis, step, category })
+    }
+  }
+
+  slips
+}
+
+fn Tariff.fare(self, values: Values) -> Text { stated(@plan, values) else panic("a gap") }
+
+fn Tariff.fare_with(self, slip: Slip, values: Values) -> Text {
+  behind = replaced(values, slip.axis, values[slip.axis] - slip.step)
+  has_slipped = is_inside(@plan, @plan.rows[slip.invaded], values)
+    and behind[slip.axis] >= 0
+    and behind[slip.axis] <= ends_of(@plan.inputs[slip.axis]).1
+    and is_inside(@plan, @plan.rows[slip.spreading], behind)
+    and (if slip.category is some((axis, category)) { values[axis] == category } else { true })
+  @fare(if has_slipped { behind } else { values })
+}
+
+test "on the advised budget, an off-by-one along any border is flagged" (seed: Int) {
+  var rng = random.new(seed)
+  tariff = Tariff(edit rng)
+  var slips = tariff.slips(edit rng)
+  rng.shuffle(edit slips)
+  for slip in slips.first_items(5) {
+    (report, _) = cases.run(tariff.plan, values => tariff.fare_with(slip, values))
+    expect report.rows[slip.invaded].verdict is :contradicted(_) and not report.agrees()
+  }
+}
+
+test "on the advised budget, a right table agrees" (seed: Int) {
+  var rng = random.new(seed)
+  tariff = Tariff(edit rng)
+  expect cases.run(tariff.plan, values => tariff.fare(values)).0.agrees()
 }
