@@ -15,6 +15,8 @@ None.
 9. If any call gave an outcome that a row rules out, that row is reported as contradicted, and the report doesn't agree. No other row is called contradicted.
 10. The tests that I'm given never expect an outcome that my table rules out.
 11. Whenever I get a report, every point that I listed has been tried.
+12. On the advised budget, an off-by-one all along the border of two rows is flagged, even if it's in just one category.
+13. On the advised budget, right documentation agrees.
 
 ## Other rules
 - A step in a category is a move to the next in declared order.
@@ -46,7 +48,8 @@ None.
 - A plan is refused before any call if a row's conditions would be refused on a threshold, or if some point meets two rows with different outcomes. The error names the first such row, or else the first row that conflicts with an earlier one, along with that one.
 - A row's ends are the least and greatest values that it allows, within range, of each integer input that it has a condition on.
 - Each end is a promised probe, and so is the value just outside it, where the range allows. A row without ends is promised one probe. These come after the thresholds' probes, with the other inputs placed in the same way, and a shared point counts once.
-- Each row is then tried at its ends in the other categories that it covers. That shares the half of the probes that thresholds get for the same job, and they go first.
+- Each row is then tried at its ends in the other categories that it covers. After that, each border is tried on both sides, in the middle, in each category where the row hasn't been tried on it yet. The thresholds' categories go first, and with those this gets up to three quarters of the probes.
+- Two rows whose categories are next to each other in their list can border each other too.
 - Every probe is compared with every row that it meets. A row is contradicted if any gave another outcome, and no threshold excuses that. The verdict has all such probes, sorted by their inputs in declared order.
 - Otherwise a row is confirmed if each end was tried, inside the row, in every category that it covers. A row without ends needs one probe in each. Each category is judged by itself, and the row is `:unchecked_for` those that fall short.
 - A report only agrees if every row is confirmed.

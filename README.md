@@ -112,7 +112,11 @@ A row's *ends* are the least and greatest values that it allows, of each integer
 
 A change between two rows with different outcomes needs no threshold, but one with a point in a gap does. `examples()` gains a pair for each edge that only the table documents, which `report.table_edges` lists. `as_tests` expects the table's outcome wherever it states one, and has a line for each contradicted row. So here it has `expect fare(12, "ferry") == "full"`, which fails until the bug is mended.
 
-**The budget.** Each end is always tried, and so is the value just outside it. That takes up to four probes for each `when_between`, or one for a row that has none, and `explore` fails with `BudgetTooSmall` if they don't fit. Checking another category takes two more, out of half of the budget. So for each row, allow **4 for each `when_between`, and 4 for each category that it covers after the first**, counting only the input in which it covers the most. Add what any thresholds need. The default budget is enough for five weight bands with a length limit in each of 40 zones, and two rows for all of the zones, which come to 1,920.
+**The budget.** Each end is always tried, and so is the value just outside it. That takes up to four probes for each `when_between`, or one for a row that has none, and `explore` fails with `BudgetTooSmall` if they don't fit. Checking another category takes two more. So for each row, allow **4 for each `when_between`, and 4 for each category that it covers after the first**, counting only the input in which it covers the most.
+
+Two rows *border* each other if their outcomes differ, and one step leads from one into the other. A row's end may border several rows, and be off by one beside just one of them, so each border is then tried on both sides, in every category. For each border, add **4 for each category of the row that covers fewer**, or 4 if there are no categories. Then add what any thresholds need. Five weight bands with a length limit, and two rows that refuse the rest, have ten borders. If all cover 40 zones, that comes to 1,140 + 1,600.
+
+Less usually does, since many of those probes are shared. The default budget is enough for that table, and for one with five bands of its own for each zone, which has 202 rows.
 
 ## Listing your own points
 A sample will probably miss a leftover offer for 990 to 1000 g in one zone. If a customer queries a price, put that order in the plan. A point gives a value for every input, by name and in any order:
@@ -162,6 +166,7 @@ If the budget ran out before a change was narrowed down, `report.unlocated` may 
 - Unless `report.is_exhaustive`, the report comes from a sample. An undocumented special case in a tiny part of a large space, such as one value in a million, will probably be missed unless you list a point in it.
 - Each category is judged by itself. A threshold that's missing only for a combination, such as first class abroad, is confirmed, even with every point probed. To check those, make the combination one input.
 - The same goes for a row, which may be confirmed without a probe in every combination of its categories. But any probe that breaks it is reported.
+- A row is confirmed once its ends are checked, so on less than the advised budget a report can agree before every border was tried. And a border may get just one probe on each side in each category, so a mistake along only part of it can be missed.
 - A pair only joins categories that are next to each other in their list, so the order decides which pairs you get.
 - Two distant probes that differ get the benefit of the doubt if a threshold lies between them, even where that isn't the real reason. If only one of them meets some condition, the threshold needn't even hold there. They also get it if any row's condition starts or stops between them, even in a gap of the table. On a budget of a few dozen probes, a report can agree because of that. With one row, "free" at home, a budget of 2 to 5 can agree after seeing "paid" in europe.
 - A listed point gets that benefit of the doubt too. So if a long list leaves too little budget for narrowing, a report can agree though one of your points hit a special case. Allow the budget above, or give the table, since a row is contradicted without any narrowing.
@@ -170,7 +175,7 @@ If the budget ran out before a change was narrowed down, `report.unlocated` may 
 
 A million probes of a cheap function take a few seconds, unless they find a great many pairs. Each pair takes 1 to 2 KB, or more with dozens of inputs, and there can be several pairs for each probe. Six inputs whose answer changed at every step gave 5.4 million pairs from a million probes, in 20 s and 6.6 GB. Ten thresholds over a million categories took 7 s and 1.4 GB.
 
-Each probe is compared with each row, so a table's time grows with rows × probes. 200 rows with a million probes took 5 s. On the budget above, 5,000 rows took 3 s, and 20,000 took 34 s. A list of 10,000 points, on its budget of a million probes, took under 2 s.
+Each probe is compared with each row, so a table's time grows with rows × probes. 200 rows with a million probes took 5 s. On the budget above, 5,000 rows took 2 s, and 20,000 took 55 s. A list of 10,000 points, on its budget of a million probes, took under 2 s.
 
 ## What's proved
 These hold for any plan and any closure. They're about the calls that were made, and say nothing of the points that weren't probed. The claims are on `explore` in edges.stet, on `Pair` and `Point`, and in proved.stet, and promises.stet defines their words.
@@ -211,7 +216,7 @@ These hold for any plan and any closure. They're about the calls that were made,
 - that right documentation does agree, given enough budget, that a sound plan isn't refused as `BadInput`, `BadThreshold`, `BadRow`, `ConflictingRows` or `BadPoint`, and that one which makes no sense is
 - that your points and their neighbors come first and in order, which point and input a `BadPoint` names, and that the changes around a point are narrowed down
 - that `Input.integer`, `Threshold.at_least`, `Row.gives`, `when_between` and the like store what you give them. The proofs start from the plan's fields
-- how much budget it takes to check every category, and that an off-by-one in just one of them is found
+- how much budget it takes to check every category, and that an off-by-one in just one of them is found, at a threshold or all along the border of two rows
 - that every undocumented edge which isn't part of a slope is in `examples()` and `as_tests`
 - which flag a mistake gets, which categories it lists, how pairs are grouped into shifts and boundaries, and which become examples. These are compared with a plain model in tests/judging.tests
 - that a row which was checked in full is confirmed, which categories are listed if it wasn't, the order of its contradicting probes, and that `as_tests` has a line for each contradicted row. These are compared with a plain model in tests/any_table.tests

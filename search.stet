@@ -110,7 +110,7 @@ internal fn Search.new(
     rng: random.new(seed),
     lanes,
     known: KnownCuts(space),
-    tour: Tour(published.rows),
+    tour: Tour(space, published),
     survey: Survey(history, points),
     sweep: space.first(),
   }
@@ -136,11 +136,13 @@ internal fn Search.propose(edit self, history: History) -> List<Position> {
   proposal.path
 }
 
-// No threshold or row is confirmed until it's covered, so that gets up to half of the probes.
+// No threshold or row is confirmed until it's covered, so that gets up to half of the probes. A
+// tour gets three quarters, since a row can be confirmed before its borders have been tried.
 fn Search.next_turn(self, history: History) -> Activity {
   covering = @lanes[Int(Activity.covering)]
   has_work = @hunts.has_untried() or not @tour.is_over() or not covering.jobs.is_empty()
-  if has_work and covering.spent * 2 <= history.outcomes.size { return :covering }
+  quarters = if @hunts.has_untried() or not covering.jobs.is_empty() { 2 } else { 3 }
+  if has_work and covering.spent * 4 <= history.outcomes.size * quarters { return :covering }
 
   equal_sharers.min_by(activity => @lanes[Int(activity)].spent) else panic("no activities")
 }

@@ -1,20 +1,42 @@
 // A row has to be tried at each of its ends, in every category that it covers. The promised probes
-// do that for the first category of each input, and a tour goes through the rest.
+// do that for the first category of each input, and a tour goes through the rest. It then goes
+// along the rows' borders, since a long end may meet several rows, and be wrong beside just one.
 
-import ./space { Position }
-import ./tables { PlacedRow }
+import ./space { Position, Range, Space }
+import ./tables { PlacedRow, Table }
+import ./targets { Values }
 
-internal type Tour { rows: List<PlacedRow>, row_index: Int = 0, stop: Int = 1 }
+internal type Tour {
+  rows: List<PlacedRow>,
+  // For each row, the least ranges that hold its scope.
+  hulls: List<List<Range>>,
+  // For each row, the positions inside it that were promised, or have been on the tour.
+  visited: List<List<Position>>,
+  row_index: Int = 0,
+  stop: Int = 1,
+  // How many rows have had their borders put among the waiting paths.
+  rows_bordered: Int = 0,
+  waiting: Deque<List<Position>> = Deque(),
+}
 
-internal fn Tour.new(rows: [PlacedRow]) -> Tour { Tour { rows } }
+internal fn Tour.new(space: Space, published: Table) -> Tour {
+  proved require published.is_in(space)
 
-internal fn Tour.is_over(self) -> Bool { @row_index == @rows.size }
+  Tour {
+    rows: published.rows,
+    hulls: published.rows.map(placed => placed.scope.map(hull)),
+    visited: published.rows.map(placed => placed.promised(space).filter(at => placed.admits(at))),
+  }
+}
+
+internal fn Tour.is_over(self) -> Bool { @rows_bordered == @rows.size and @waiting.is_empty() }
 
 // Returns the next two positions to probe. Both are inside one row.
 internal fn Tour.next(edit self) -> List<Position>? {
   while @rows.get(@row_index) is some(placed) {
     if placed.scope.any(values => values is :categories(covered) and @stop < covered.size) {
       corners = corners_of(placed, @stop)
+      @visited[@row_index].extend(corners)
       @stop += 1
       return corners
     }
@@ -23,7 +45,12 @@ internal fn Tour.next(edit self) -> List<Position>? {
     @stop = 1
   }
 
-  none
+  while @waiting.is_empty() and @rows_bordered < @rows.size {
+    @queue_borders(@rows_bordered)
+    @rows_bordered += 1
+  }
+
+  @waiting.pop_front()
 }
 
 // Each category is judged by itself, so a stop moves every categorical input on at once. And two
@@ -44,4 +71,78 @@ fn corners_of(placed: PlacedRow, stop: Int) -> List<Position> {
   }
 
   [least, greatest]
+}
+
+// Only this row's side of each border is queued. The other side comes with the other row.
+fn Tour.queue_borders(edit self, index: Int) {
+  for other_index, other in @rows {
+    if not are_close(@hulls[index], @hulls[other_index]) { continue }
+    if other.row.outcome == @rows[index].row.outcome { continue }
+
+    border = border_of(@rows[index], other) else continue
+    for position in stops_on(border, @visited[index]) {
+      @waiting.push_back([@visited[index][0], position])
+      @visited[index].push(position)
+    }
+  }
+}
+
+// Most rows of a large table are far apart, and their hulls show that quickly.
+fn are_close(a: [Range], b: [Range]) -> Bool {
+  every axis, range in a {
+    i128(max(range.low, b[axis].low)) - min(range.high, b[axis].high) <= 1
+  }
+}
+
+fn hull(values: Values) -> Range {
+  match values {
+    :integers(range) => range
+    :categories(covered) => {
+      indexes = covered.keys().sorted()
+      Range { low: indexes[0], high: indexes[indexes.size - 1] }
+    }
+  }
+}
+
+// The part of a row that's one step from another, whose outcome differs.
+fn border_of(placed: PlacedRow, other: PlacedRow) -> List<Values>? {
+  var border =
+    List.filled_by(placed.scope.size, axis => shared(placed.scope[axis], other.scope[axis]))
+  axis = border.find_where(values => values.is_empty()) else panic("the rows don't conflict")
+  border[axis] = shared(placed.scope[axis], within_a_step(other.scope[axis]))
+  if border.any(values => values.is_empty()) { none } else { border }
+}
+
+fn shared(a: Values, b: Values) -> Values {
+  match (a, b) {
+    (:integers(x), :integers(y)) =>
+      :integers(Range { low: max(x.low, y.low), high: min(x.high, y.high) })
+    (:categories(x), :categories(y)) => :categories(x.intersection(y))
+    else => panic("an input has one kind of value")
+  }
+}
+
+fn within_a_step(values: Values) -> Values {
+  match values {
+    :integers(range) =>
+      :integers(Range { low: range.low.saturating_sub(1), high: range.high.saturating_add(1) })
+    :categories(covered) =>
+      :categories(Set.of(covered.keys().flat_map(index => [index - 1, index, index + 1])))
+  }
+}
+
+// The positions that it takes for a border to have been visited in each of its categories.
+fn stops_on(border: [Values], visited: [Position]) -> List<Position> {
+  on_it = visited.filter(at => every axis, values in border { values.has(at[axis]) })
+  middle = border.map(values => values.typical())
+  var stops: List<Position> = if on_it.is_empty() { [middle] } else { [] }
+  for axis, values in border {
+    :categories(covered) = values else continue
+    for stop, category in covered.difference(Set.of(on_it.map(at => at[axis]))).keys() {
+      if stop == stops.size { stops.push(middle) }
+      stops[stop][axis] = category
+    }
+  }
+
+  stops
 }

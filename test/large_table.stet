@@ -15,10 +15,12 @@ fn main() -> u8 {
     }
   }
 
+  // Each band borders the next row in its zone, and the same band in the next zone.
+  border_count = 5 * zone_count + 5 * (zone_count - 1)
   plan = Plan {
     inputs: [Input.integer("grams", 0, 30_000), Input.category("zone", zones)],
     rows,
-    budget: 4 * rows.size + 4 * (zone_count - 1),
+    budget: 4 * rows.size + 4 * (zone_count - 1) + 4 * border_count,
   }
 
   report = edges.explore(plan, point => {

@@ -46,6 +46,9 @@ fn flags_the_gram(plan: Plan, zone: Int) -> Bool {
 test "a gram too many in one zone is flagged, however far another row's range reaches" {
   plan = parcel_plan(each(300, 1000), each(0..50))
   expect flags_the_gram(plan, 31) and flags_the_gram(advised(plan), 31)
+
+  // Here the part of the advice that's for the rows themselves is enough.
+  expect flags_the_gram(Plan { ..plan, budget: 1140 }, 31)
 }
 
 test "a gram too many is flagged in whichever zone it is" {
