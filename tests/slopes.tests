@@ -1,6 +1,7 @@
 // A limit on length, beside a limit on a sum whose boundary slopes past it.
 
 import edges { Input, Plan, Report, Threshold }
+import random { Rng }
 import ./cases
 
 fn girth_plan(budget: Size, seed: Int) -> Plan {
@@ -34,6 +35,59 @@ test "a slope that only passes a right threshold isn't a shift, however steep it
     each((1, 1, 170, 2000), (1, 1, 170, 15_000), (1, 3, 270, 15_000), (3, 1, 410, 15_000))
   report = report_on(girth_plan(budget, each(0..50)), (length, width) => {
     length <= 120 and per_length * length + per_width * width <= limit
+  })
+
+  expect report.agrees()
+}
+
+// A limit on a weighted sum, which meets the limit on length at some width and takes over there.
+data Girth { per_length: Int, per_width: Int, turn: Int, is_mirrored: Bool }
+
+fn Girth.new(edit rng: Rng) -> Girth {
+  Girth {
+    per_length: 1 + rng.below(4),
+    per_width: 1 + rng.below(4),
+    turn: 45 + rng.below(25),
+    is_mirrored: rng.chance(0.5),
+  }
+}
+
+fn Girth.facing(self, width: Int) -> Int {
+  if @is_mirrored { 101 - width } else { width }
+}
+
+fn Girth.allows(self, length: Int, width: Int) -> Bool {
+  @per_length * (length - 120) + @per_width * (@facing(width) - @turn) <= 0
+}
+
+test "beside any such slope, a threshold that's off for 20 widths or more is shifted" (seed: Int) {
+  var rng = random.new(seed)
+  girth = Girth(edit rng)
+  steps = [-3, -2, -1, 1, 2, 3][rng.below(6)]
+  first = 1 + rng.below(girth.turn - 32)
+  last = if rng.chance(0.5) { first + 19 } else { 100 }
+  report = report_on(girth_plan(15_000, seed), (length, width) => {
+    longest = if first <= girth.facing(width) <= last { 120 + steps } else { 120 }
+    length <= longest and girth.allows(length, width)
+  })
+
+  :shifted(shifts) = report.checks[0].verdict else panic("{report}")
+  expect shifts.any(shift => shift.steps == steps)
+}
+
+type Shape = one_slope | two_slopes | curve | stairs
+
+test "a right threshold is confirmed beside slopes, curves and stairs" (seed: Int) {
+  var rng = random.new(seed)
+  (girth, shape, tread) = (Girth(edit rng), Shape.all[rng.below(4)], 2 + rng.below(4))
+  other = Girth { ..Girth(edit rng), turn: 75, is_mirrored: not girth.is_mirrored }
+  report = report_on(girth_plan(15_000, seed), (length, width) => {
+    length <= 120 and match shape {
+      :one_slope => girth.allows(length, width)
+      :two_slopes => girth.allows(length, width) and other.allows(length, width)
+      :curve => length * width <= 120 * girth.turn
+      :stairs => girth.allows(length, width / tread * tread)
+    }
   })
 
   expect report.agrees()
