@@ -36,7 +36,8 @@ None.
 - A threshold is only `:unchecked_for` some categories if it would otherwise be confirmed. So a `:missing_for` leaves out the categories that weren't tried.
 - The changes in an input from one outcome to another are a slope if they lie at more than five values with the same categories, and other inputs move them. That is, changes between those two outcomes also divide the other integer inputs into more than five parts, not counting changes at a threshold's value. So a row of straight bands isn't a slope, but a grid of straight edges is, and so is a straight edge between the same outcomes as a slope.
 - Undocumented pairs are grouped by their input and its value. But a slope is one finding, if it has undocumented pairs at more than five values with the same categories.
-- A slope that passes a threshold is only a shift if most of its pairs within `max_shift` of it lie at one value.
+- A slope that passes a threshold is only a shift at a value where it runs straight, or where most of its pairs within `max_shift` of the threshold lie.
+- It runs straight at a value if it stays there, while just one other integer input moves, for as long as it then takes to change value three times. That must hold on each side where the slope goes on, and there must be such a side. The count starts once the boundary has left that value and the thresholds' own.
 - A change that wasn't narrowed down to a pair counts as seen, for rule 5. If two probes differ and no threshold or row could account for that, they are `unlocated`, and the report doesn't agree.
 - Two probes that aren't neighbors get the benefit of the doubt if a threshold lies between them and both meet its conditions. They also get it if one lies between them, whatever its conditions on other inputs, and only one of the two meets some threshold's condition.
 - They get it too if a row's condition starts or stops between them, or only one of them meets it, even if one is in a gap of the table. Each condition counts by itself. One on a category starts or stops at each step into or out of the categories that it names.

@@ -172,6 +172,7 @@ If the budget ran out before a change was narrowed down, `report.unlocated` may 
 - A listed point gets that benefit of the doubt too. So if a long list leaves too little budget for narrowing, a report can agree though one of your points hit a special case. Allow the budget above, or give the table, since a row is contradicted without any narrowing.
 - A threshold that's out of range can still be shifted, so that `< 200` is caught where the limit and the range both end at 200. But with ages from 0, `at_least("age", 0)` takes an unrelated change at 3 for a shift of +3.
 - A slope is told by its two outcomes: they meet at more than five values of an input, and also divide the other integer inputs into more than five parts. So a grid of straight edges, such as a check on two bytes at once, is taken for a slope, and a straight edge is folded into a slope that has the same outcomes. To keep those edges, explore one input at a time, give the outcomes different names, or use `report.pairs`.
+- A slope that passes a threshold can't always be told from a shift. It's a shift where it runs straight: as another input moves, it stays at one value for as long as it then takes to change value three times. It's also one if most of its pairs near the threshold lie at one value. So a threshold can still be confirmed if it's only wrong for a stretch that's shorter than three of the slope's steps, or if a sample has too few pairs there that share their other inputs. And a right one can be called shifted if the slope bends sharply beside it, or on a budget of a few hundred. To be sure, make the sum an input.
 
 A million probes of a cheap function take a few seconds, unless they find a great many pairs. Each pair takes 1 to 2 KB, or more with dozens of inputs, and there can be several pairs for each probe. Six inputs whose answer changed at every step gave 5.4 million pairs from a million probes, in 20 s and 6.6 GB. Ten thresholds over a million categories took 7 s and 1.4 GB.
 
@@ -217,6 +218,7 @@ These hold for any plan and any closure. They're about the calls that were made,
 - that your points and their neighbors come first and in order, which point and input a `BadPoint` names, and that the changes around a point are narrowed down
 - that `Input.integer`, `Threshold.at_least`, `Row.gives`, `when_between` and the like store what you give them. The proofs start from the plan's fields
 - how much budget it takes to check every category, and that an off-by-one in just one of them is found, at a threshold or all along the border of two rows
+- that a shift beside a slope is flagged, and that a slope which only passes a threshold isn't
 - that every undocumented edge which isn't part of a slope is in `examples()` and `as_tests`
 - which flag a mistake gets, which categories it lists, how pairs are grouped into shifts and boundaries, and which become examples. These are compared with a plain model in tests/judging.tests
 - that a row which was checked in full is confirmed, which categories are listed if it wasn't, the order of its contradicting probes, and that `as_tests` has a line for each contradicted row. These are compared with a plain model in tests/any_table.tests

@@ -3,6 +3,7 @@
 import ./boundaries { Kind, categories_of, kind_of }
 import ./probes { History, Pair, are_among }
 import ./space { Position, moved }
+import ./stretches
 import ./targets { Target }
 
 // The pairs that lie some steps above a threshold, or below it if that number is negative.
@@ -108,12 +109,17 @@ fn trial(history: History, pair: Pair, target: Target) -> Trial {
 }
 
 // Counts the pairs of each sloping kind, with each choice of categories by itself.
-type Slopes { at_cut: Map<(Slope, Int), Int> = Map(), near_target: Map<(Slope, Int), Int> = Map() }
+type Slopes {
+  at_cut: Map<(Slope, Int), Int> = Map(),
+  near_target: Map<(Slope, Int), Int> = Map(),
+  // The cuts where a slope runs straight, if it comes near any target.
+  straight_at: Set<(Slope, Int)> = Set(),
+}
 
 type Slope = (Kind, Position)
 
 fn Slopes.new(pairs: [Pair], sloping: Set<Kind>, targets: [Target], max_shift: Size) -> Slopes {
-  var slopes = Slopes {}
+  var slopes = Slopes {}, suspects = Set<Slope>()
   for pair in pairs {
     if not sloping.has(kind_of(pair)) { continue }
 
@@ -124,17 +130,26 @@ fn Slopes.new(pairs: [Pair], sloping: Set<Kind>, targets: [Target], max_shift: S
           and target.cut() is some(cut)
           and (pair.cut() - cut).abs() <= max_shift {
         slopes.near_target.increment((slope, index))
+        suspects.add(slope)
       }
     }
+  }
+
+  if suspects.is_empty() { return slopes }
+
+  members = pairs.filter(pair => suspects.has((kind_of(pair), categories_of(pair))))
+  for slope, its_pairs in members.group_by(pair => (kind_of(pair), categories_of(pair))) {
+    for cut in stretches.straight_cuts(its_pairs, targets) { slopes.straight_at.add((slope, cut)) }
   }
 
   slopes
 }
 
 // A sloping boundary comes close to any threshold that it crosses, and that isn't a shift. But it
-// may also run straight for a while, and then most of its pairs near the threshold share a cut.
+// may also run straight for a while. Its shape may show that, and so may a sample that's too thin
+// to have a shape, if most of its pairs near the threshold share a cut.
 fn Slopes.passes_by(self, pair: Pair, target_index: Int) -> Bool {
   slope = (kind_of(pair), categories_of(pair))
   here = @at_cut.get((slope, pair.cut())) else return false
-  here * 2 <= @near_target[(slope, target_index)]
+  here * 2 <= @near_target[(slope, target_index)] and not @straight_at.has((slope, pair.cut()))
 }

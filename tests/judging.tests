@@ -102,7 +102,50 @@ fn Run.suspect(self, change: Change) -> Int? {
 
   cut = try stated_cut(@plan.documented[index])
   near = @relatives(change, @changes).filter(other => (other.cut() - cut).abs() <= @plan.max_shift)
-  if near.count(other => other.cut() == change.cut()) * 2 > near.size { index } else { none }
+  here = near.filter(other => other.cut() == change.cut())
+  if here.size * 2 > near.size or here.any(other => @runs_straight(other)) { index } else { none }
+}
+
+// Whether a slope stays at a change's value, as some other integer input moves, for as long as it
+// then takes to change value three times, on each side where it goes on.
+fn Run.runs_straight(self, change: Change) -> Bool {
+  any along, input in @plan.inputs {
+    along != change.axis and not input.is_category() and @runs_straight_along(change, along)
+  }
+}
+
+fn Run.runs_straight_along(self, change: Change, along: Int) -> Bool {
+  line = @relatives(change, @changes)
+    .filter(other => {
+      every axis, value in change.lower.values {
+        axis == change.axis or axis == along or other.lower.values[axis] == value
+      }
+    })
+    .sorted_by(other => other.lower.values[along])
+
+  var runs = List<List<Change>>()
+  for index, other in line {
+    if index == 0 or line[index - 1].cut() != other.cut() { runs.push([]) }
+    runs[runs.size - 1].push(other)
+  }
+
+  own = runs.find_where(run => run.has(change)) else panic("a change is its own relative")
+  length = apart(runs[own][0], runs[own][runs[own].size - 1], along)
+  sides = [runs[own..].map(run => copy run), runs[..own + 1].reversed().map(run => run.reversed())]
+  quick = sides.filter_map(side => {
+    turn = try side.find_where(run => run[0].cut() != change.cut() and not @is_stated(run[0]))
+    before = side[turn - 1]
+    some(
+      side.get(turn + 2) is some(third)
+        and apart(before[before.size - 1], third[0], along) <= length
+    )
+  })
+
+  length > 0 and not quick.is_empty() and quick.all(it => it)
+}
+
+fn apart(a: Change, b: Change, axis: Int) -> Int {
+  (a.lower.values[axis] - b.lower.values[axis]).abs()
 }
 
 // The changes that are a threshold shifted.

@@ -60,13 +60,20 @@ fn Girth.allows(self, length: Int, width: Int) -> Bool {
   @per_length * (length - 120) + @per_width * (@facing(width) - @turn) <= 0
 }
 
+// Probes every point near the limit on length.
+fn near_limit(seed: Int) -> Plan {
+  var plan = girth_plan(3000, seed)
+  plan.inputs[0] = Input.integer("length", 101, 130)
+  plan
+}
+
 test "beside any such slope, a threshold that's off for 20 widths or more is shifted" (seed: Int) {
   var rng = random.new(seed)
   girth = Girth(edit rng)
   steps = [-3, -2, -1, 1, 2, 3][rng.below(6)]
   first = 1 + rng.below(girth.turn - 32)
   last = if rng.chance(0.5) { first + 19 } else { 100 }
-  report = report_on(girth_plan(15_000, seed), (length, width) => {
+  report = report_on(near_limit(seed), (length, width) => {
     longest = if first <= girth.facing(width) <= last { 120 + steps } else { 120 }
     length <= longest and girth.allows(length, width)
   })
@@ -79,14 +86,17 @@ type Shape = one_slope | two_slopes | curve | stairs
 
 test "a right threshold is confirmed beside slopes, curves and stairs" (seed: Int) {
   var rng = random.new(seed)
-  (girth, shape, tread) = (Girth(edit rng), Shape.all[rng.below(4)], 2 + rng.below(4))
+  (girth, shape) = (Girth(edit rng), Shape.all[rng.below(4)])
+
+  // It takes more than five stairs in range to make a slope.
+  (rise, tread) = (1 + rng.below(3), 2 + rng.below(4))
   other = Girth { ..Girth(edit rng), turn: 75, is_mirrored: not girth.is_mirrored }
-  report = report_on(girth_plan(15_000, seed), (length, width) => {
+  report = report_on(near_limit(seed), (length, width) => {
     length <= 120 and match shape {
       :one_slope => girth.allows(length, width)
       :two_slopes => girth.allows(length, width) and other.allows(length, width)
       :curve => length * width <= 120 * girth.turn
-      :stairs => girth.allows(length, width / tread * tread)
+      :stairs => length <= 120 - rise * ((girth.facing(width) - girth.turn) / tread)
     }
   })
 
