@@ -1,0 +1,70 @@
+// A queried order that's listed after many others, so that little of the budget is left for it.
+
+import edges { Input, InputValue, Plan, Report, Threshold }
+import ./advice { advised }
+import ./cases
+import ./model { Values }
+
+fn order(grams: Int, length: Int, cents: Int, zone: Int) -> List<InputValue> {
+  [
+    :integer("grams", grams),
+    :integer("length", length),
+    :integer("cents", cents),
+    :category("zone", "z{zone}"),
+  ]
+}
+
+fn query_plan(other_orders: Size, seed: Int) -> Plan {
+  others = List.filled_by(other_orders, k => order(3000 + 100 * k, 1 + k % 120, 499 * k, k % 40))
+  Plan {
+    inputs: [
+      Input.integer("grams", 1, 30_000),
+      Input.integer("length", 1, 200),
+      Input.integer("cents", 0, 100_000),
+      Input.category("zone", List.filled_by(40, index => "z{index}")),
+    ],
+    documented: [
+      Threshold.at_most("grams", 500),
+      Threshold.at_most("grams", 2000),
+      Threshold.at_most("length", 120),
+      Threshold.at_least("cents", 50_000),
+      Threshold.depends_on("zone"),
+    ],
+    points: others + [order(995, 30, 2500, 7)],
+    seed,
+  }
+}
+
+fn report_on(plan: Plan, has_offer: Bool) -> Report {
+  edges.explore(plan, point => {
+    (grams, zone) = (point.integer("grams"), point.category("zone"))
+    if point.integer("length") > 120 { return "refused" }
+    if has_offer and 990 <= grams <= 1000 and zone == "z7" { return "offer" }
+
+    size = if grams <= 500 { "letter" } else if grams <= 2000 { "small" } else { "large" }
+    "{zone} {size}{if point.integer("cents") >= 50_000 { " insured" } else { "" }}"
+  })
+}
+
+test "a report doesn't agree if the last of 201 orders hit an offer" {
+  report = report_on(query_plan(200, each(0..50)), true)
+  expect not report.agrees()
+  expect "{report}".contains("gives offer") or "{report}".contains("the budget was too small")
+}
+
+fn flags_both_ends(report: Report) -> Bool {
+  flagged = report.undocumented.flat_map(boundary => boundary.pairs)
+  in_grams = flagged.filter(pair => pair.input() == "grams")
+  Set.of(in_grams.map(pair => pair.lower.point.integer("grams"))) == Set.of([989, 1000])
+}
+
+test "behind 50 orders, the default budget finds the offer's ends, and agrees if there's none" {
+  plan = query_plan(50, each(0..50))
+  expect flags_both_ends(report_on(plan, true)) and report_on(plan, false).agrees()
+}
+
+test "so does the advised budget, behind 200 orders" {
+  set_time_limit(120s)
+  plan = advised(query_plan(200, each(0..50)))
+  expect flags_both_ends(report_on(plan, true)) and report_on(plan, false).agrees()
+}
