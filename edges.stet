@@ -291,6 +291,19 @@ pub fn explore<E>(plan: Plan, outcome_at: fn(Point) -> Text fails E) -> Report
     }
   }
 
+  // A report only agrees if what each listed point gave is stated by a row or is in a pair, unless
+  // every call gave the same.
+  claim if succeeds and result.agrees() {
+    every values in plan.points {
+      any ask(point, _) returned answer {
+        spells_out(plan.inputs, values, point.position)
+          and ((any row in plan.rows { row.outcome == answer })
+            or (any pair in result.pairs { pair.has_outcome(answer) })
+            or every ask(_, _) returned other { other == answer })
+      }
+    }
+  }
+
   var history = History(Space(plan.inputs))
   placed = plan.documented.map(threshold => Target(history.space, threshold))
   published = Table(history.space, plan.rows)

@@ -33,6 +33,10 @@ internal spec fn Pair.is_mentioned_by(self, inputs: [Input], threshold: Threshol
   mentions(inputs, threshold, @lower.point.position, @upper.point.position, @axis)
 }
 
+internal spec fn Pair.has_outcome(self, outcome: Str) -> Bool {
+  @lower.outcome == outcome or @upper.outcome == outcome
+}
+
 internal spec fn are_among(some_pairs: [Pair], all_pairs: [Pair]) -> Bool {
   every pair in some_pairs { all_pairs.has(pair) }
 }
