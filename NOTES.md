@@ -17,6 +17,7 @@ None.
 11. Whenever I get a report, every point that I listed has been tried.
 12. On the advised budget, an off-by-one all along the border of two rows is flagged, even if it's in just one category.
 13. On the advised budget, right documentation agrees.
+14. I'm never told that the documentation is right when a point that I listed gave an outcome that no row states and no reported pair has, while some other call gave a different one.
 
 ## Other rules
 - A step in a category is a move to the next in declared order.
@@ -68,3 +69,4 @@ None.
 - A point that has already been tried isn't tried again, but its neighbors still follow.
 - The points and their neighbors are promised probes. So a budget is refused unless it covers them and those of the thresholds and rows, where a shared point counts once.
 - Their answers count like any others. Narrowing down the changes around them shares the rest of the budget with the other work, and isn't promised.
+- The points that rule 14 is about are in `unchecked_points`, once each and in the order listed, whatever else the report found. A row states an outcome for that rule even if the point doesn't meet the row. A point's neighbors aren't listed points.

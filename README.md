@@ -162,6 +162,8 @@ Before any probe, `explore` fails with `BadPoint` if a point leaves an input out
 
 If the budget ran out before a change was narrowed down, `report.unlocated` may have two probes that differ with nothing documented between them. The report then doesn't agree. Raise the budget to find the place.
 
+Nor does it agree if a point that you listed gave an outcome that no row states and no pair has, unless every call gave that one. Those points are in `report.unchecked_points`, and the first five are printed under `not checked, as the budget was too small`. That can happen to a right function too, so raise the budget.
+
 ## Limits
 - Unless `report.is_exhaustive`, the report comes from a sample. An undocumented special case in a tiny part of a large space, such as one value in a million, will probably be missed unless you list a point in it.
 - Each category is judged by itself. A threshold that's missing only for a combination, such as first class abroad, is confirmed, even with every point probed. To check those, make the combination one input.
@@ -169,7 +171,7 @@ If the budget ran out before a change was narrowed down, `report.unlocated` may 
 - A row is confirmed once its ends are checked, so on less than the advised budget a report can agree before every border was tried. And a border may get just one probe on each side in each category, so a mistake along only part of it can be missed.
 - A pair only joins categories that are next to each other in their list, so the order decides which pairs you get.
 - Two distant probes that differ get the benefit of the doubt if a threshold lies between them, even where that isn't the real reason. If only one of them meets some condition, the threshold needn't even hold there. They also get it if any row's condition starts or stops between them, even in a gap of the table. On a budget of a few dozen probes, a report can agree because of that. With one row, "free" at home, a budget of 2 to 5 can agree after seeing "paid" in europe.
-- A listed point gets that benefit of the doubt too. So if a long list leaves too little budget for narrowing, a report can agree though one of your points hit a special case. Allow the budget above, or give the table, since a row is contradicted without any narrowing.
+- A listed point only gets that benefit of the doubt if a row or a pair has its outcome too. So on less than the advised budget, a report can agree though your point got an offer that's documented for another zone. Allow that budget, or give the table, since a row is contradicted without any narrowing.
 - A threshold that's out of range can still be shifted, so that `< 200` is caught where the limit and the range both end at 200. But with ages from 0, `at_least("age", 0)` takes an unrelated change at 3 for a shift of +3.
 - A slope is told by its two outcomes: they meet at more than five values of an input, and also divide the other integer inputs into more than five parts. So a grid of straight edges, such as a check on two bytes at once, is taken for a slope, and a straight edge is folded into a slope that has the same outcomes. To keep those edges, explore one input at a time, give the outcomes different names, or use `report.pairs`.
 - A slope that passes a threshold can't always be told from a shift. It's a shift where it runs straight: as another input moves, it stays at one value for as long as it then takes to change value three times. It's also one if most of its pairs near the threshold lie at one value. So a threshold can still be confirmed if it's only wrong for a stretch that's shorter than three of the slope's steps, or if a sample has too few pairs there that share their other inputs. And a right one can be called shifted if the slope bends sharply beside it, or on a budget of a few hundred. To be sure, make the sum an input.
@@ -198,8 +200,9 @@ These hold for any plan and any closure. They're about the calls that were made,
 
 **Being told that the documentation is right.** A threshold *mentions* a pair if it says that the answer changes on that step, and both points meet its conditions.
 - If `report.agrees()`, every pair is documented: a threshold mentions it, or the table gives its two points different outcomes. And every threshold mentions some pair.
-- If it agrees, any two calls with different outcomes, however far apart, have something documented between them: the start or end of a row's condition, a threshold's value, or a change in a `depends_on` input. That may not be the real reason that they differ, so a report can agree after a call hit a special case, even at a point that you listed. See [Limits](#limits).
+- If it agrees, any two calls with different outcomes, however far apart, have something documented between them: the start or end of a row's condition, a threshold's value, or a change in a `depends_on` input. That may not be the real reason that they differ, so a report can agree after a call hit a special case. See [Limits](#limits).
 - A threshold only counts for that if both calls meet its conditions on other inputs, or if some threshold has a condition that just one of them meets.
+- If it agrees, each point that you listed gave an outcome that a row states or a pair has, or else every call gave the same one.
 - Each check has just the pairs that its threshold mentions, and is only `:confirmed` if there are some.
 - A threshold with a value is only `:confirmed` if it has a pair in every category that it covers, of every categorical input.
 - A threshold with a value that went missing isn't passed off as `:unchecked_for`. It went missing if it has no pair in a category that it covers, though one of its pairs was tried again there.
@@ -215,7 +218,7 @@ These hold for any plan and any closure. They're about the calls that were made,
 **Only tested,** on examples and on generated plans and functions:
 - that a report only agrees if every threshold and row is `:confirmed`. The proofs alone would let it agree with one that's missing or unchecked for some categories
 - that right documentation does agree, given enough budget, that a sound plan isn't refused as `BadInput`, `BadThreshold`, `BadRow`, `ConflictingRows` or `BadPoint`, and that one which makes no sense is
-- that your points and their neighbors come first and in order, which point and input a `BadPoint` names, and that the changes around a point are narrowed down
+- that your points and their neighbors come first and in order, which point and input a `BadPoint` names, which points are in `unchecked_points`, and that the changes around a point are narrowed down
 - that `Input.integer`, `Threshold.at_least`, `Row.gives`, `when_between` and the like store what you give them. The proofs start from the plan's fields
 - how much budget it takes to check every category, and that an off-by-one in just one of them is found, at a threshold or all along the border of two rows
 - that a shift beside a slope is flagged, and that a slope which only passes a threshold isn't

@@ -365,7 +365,15 @@ pub fn explore<E>(plan: Plan, outcome_at: fn(Point) -> Text fails E) -> Report
 
   prove every index, base in points { was_tried_around(base, plan.inputs, plan.points[index]) }
 
-  Report.of(history, placed, published, plan.max_shift)
+  found = Report.of(history, placed, published, points, plan.max_shift)
+  prove every position, _ in history.outcomes { position.size == plan.inputs.size }
+  prove every index, values in plan.points {
+    spells_out(plan.inputs, values, points[index])
+      and history.outcomes.get(points[index]) is some(outcome)
+      and was_answered(points[index], outcome)
+  }
+
+  found
 }
 
 // Calls the function at a position, unless its answer there is already known.

@@ -4,9 +4,11 @@ import ./answers { RowCheck }
 import ./boundaries { Boundary }
 import ./compare { Category, Check }
 import ./keeping { Expectation }
-import ./probes { History, Pair, are_among }
+import ./probes { History, Pair, Probe, are_among }
+import ./queries
 import ./regions { Unlocated }
 import ./shifts { Shift }
+import ./space { Position }
 import ./tables { Table }
 import ./targets { Target }
 
@@ -25,6 +27,9 @@ pub data Report {
   // An undocumented change that was seen, but not narrowed down to a pair. It's only looked for if
   // there are no undocumented pairs and no shifts.
   unlocated: Unlocated? = none,
+  // The listed points whose outcomes no row states and no pair has, though some other call
+  // differed. The budget was too small to check them. They are in the plan's order.
+  unchecked_points: List<Probe> = [],
   probe_count: Int,
   // Whether every point was probed. If not, there may be changes that weren't found.
   is_exhaustive: Bool,
@@ -41,6 +46,7 @@ internal fn Report.of(
   history: History,
   targets: [Target],
   published: Table,
+  points: [Position],
   max_shift: Size,
 ) -> Report {
   proved require every target in targets { target.is_in(history.space) }
@@ -50,6 +56,10 @@ internal fn Report.of(
   }
 
   claim if result.agrees() { regions.are_uniform(history, targets, published) }
+  claim if result.agrees() {
+    queries.are_accounted_for(points, history, result.pairs, published)
+  }
+
   claim every pair in result.pairs { history.has(pair.lower) and history.has(pair.upper) }
   claim history.has_every_change_in(result.pairs)
   claim result.checks.size == targets.size and every index, check in result.checks {
@@ -70,6 +80,7 @@ internal fn Report.of(
   pairs = history.pairs.sorted_by(pair => (pair.axis, pair.cut(), pair.lower.point.position[..]))
   comparison = compare.compare(history, pairs, targets, published, max_shift)
   table_edges = compare.table_edges(pairs, comparison.checks, published)
+  unchecked_points = queries.unchecked(points, history, pairs, published)
   Report {
     pairs,
     checks: comparison.checks,
@@ -77,15 +88,18 @@ internal fn Report.of(
     table_edges,
     undocumented: comparison.undocumented,
     unlocated: comparison.unlocated,
+    unchecked_points,
     probe_count: history.outcomes.size,
     is_exhaustive: history.space.point_count() == history.outcomes.size,
   }
 }
 
-// Whether every threshold and row was confirmed, and no other change was seen.
+// Whether every threshold and row was confirmed, each listed point was checked, and no other change
+// was seen.
 pub fn Report.agrees(self) -> Bool {
   @undocumented.is_empty()
     and @unlocated is none
+    and @unchecked_points.is_empty()
     and @checks.all(check => check.verdict is :confirmed)
     and @rows.all(check => check.verdict is :confirmed)
 }
@@ -157,6 +171,7 @@ Report is Shown {
       lines.append(["undocumented: a change that the budget was too small to locate", "  {change}"])
     }
 
+    lines.append(point_lines(@unchecked_points))
     coverage = if @is_exhaustive { "the whole space" } else { "a sample of the space" }
     found = @pairs.size.with_noun("pair", "pairs")
     lines.push("{found} from {@probe_count.with_noun("probe", "probes")}, {coverage}")
@@ -201,6 +216,15 @@ fn not_checked(categories: [Category]) -> Text {
   named = categories.first_items(most_unchecked_named)
   rest = if named.size < categories.size { " and {categories.size - named.size} more" } else { "" }
   "not checked for {listed(named)}{rest}"
+}
+
+fn point_lines(unchecked: [Probe]) -> List<Text> {
+  if unchecked.is_empty() { return [] }
+
+  count = unchecked.size.with_noun("listed point", "listed points")
+  var lines: List<Text> = ["not checked, as the budget was too small: {count}"]
+  lines.append(unchecked.first_items(most_unchecked_named).map(probe => "  {probe}"))
+  lines
 }
 
 fn listed(categories: [Category]) -> Text {

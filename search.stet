@@ -194,7 +194,7 @@ fn Search.next_proposal(edit self, history: History, activity: Activity) -> Prop
       (index, position) = try @hunts.next(edit @rng, @targets, history)
       @try_threshold(index, position)
     }
-    :surveying => Proposal { path: try @survey.next(history, @known) }
+    :surveying => Proposal { path: try @survey.next(history, @known, @bordered) }
     :covering => {
       (index, position) = @hunts.next_untried()
         else return Proposal { path: try @tour.next(), defers_gaps: true }
@@ -212,14 +212,16 @@ fn Search.queue_fallback(edit self, history: History, activity: Activity, propos
   }
 }
 
-// The activity goes on with at most one gap, and prefers one that leads to a new outcome.
+// The activity goes on with at most one gap, and prefers one that leads to a new outcome. But a
+// survey takes the first, which is where its point's outcome ends.
 fn Search.queue_gaps(edit self, history: History, activity: Activity, proposal: Proposal) {
   gaps = gaps_in(history, proposal.path)
   novel = gaps.find_where(gap => {
     not @bordered.has(history.outcomes[gap.start]) or not @bordered.has(history.outcomes[gap.end])
   })
 
-  chosen: Int? = if novel is none and not proposal.expects_change { 0 } else { novel }
+  takes_first = activity is :surveying or (novel is none and not proposal.expects_change)
+  chosen: Int? = if takes_first { 0 } else { novel }
   for index, gap in gaps {
     if index == chosen and not proposal.defers_gaps {
       @lanes[Int(activity)].jobs.push_front(:narrow(gap))

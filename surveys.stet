@@ -14,6 +14,8 @@ type Aim =
   // cost little where all is well, so they come first. They are repeated, since cells shrink.
   | lowest_corner
   | highest_corner
+  // A report can't agree until some pair has the point's outcome, so this aims at one that hasn't.
+  | any_pair
   // An axis, and one end of its range. This finds an edge even if its cut is known from elsewhere.
   | end(Int, Int)
 
@@ -40,6 +42,8 @@ internal fn Survey.new(history: History, listed_points: [Position]) -> Survey {
     waiting.push_back(Look { point_index, aim: :highest_corner })
   }
 
+  for point_index in 0..points.size { waiting.push_back(Look { point_index, aim: :any_pair }) }
+
   for point_index in 0..points.size {
     for axis, input in space.inputs {
       waiting.push_back(Look { point_index, aim: :end(axis, input.range().low) })
@@ -52,7 +56,12 @@ internal fn Survey.new(history: History, listed_points: [Position]) -> Survey {
 
 // Returns a path from a listed point, which has to be probed before the next call. The point comes
 // first, since the search prefers the first gap on a path.
-internal fn Survey.next(edit self, history: History, known: KnownCuts) -> List<Position>? {
+internal fn Survey.next(
+  edit self,
+  history: History,
+  known: KnownCuts,
+  bordered: Set<Text>,
+) -> List<Position>? {
   if @pending.take() is some((last, corner)) {
     if history.outcomes[corner] == history.outcomes[@points[last.point_index]] {
       @waiting.push_back(last)
@@ -67,6 +76,10 @@ internal fn Survey.next(edit self, history: History, known: KnownCuts) -> List<P
   corner = match look.aim {
     :lowest_corner => known.cell_of(history.space, point)
     :highest_corner => known.top_of_cell(history.space, point)
+    :any_pair => {
+      if bordered.has(history.outcomes[point]) { return none }
+      return [point, (try history.pairs.first()).lower.point.position]
+    }
     :end(axis, value) => return [point, moved(point, axis, value)]
   }
 

@@ -2,8 +2,8 @@
 
 import edges { Input, InputValue, Plan, Report, Threshold }
 import ./advice { advised }
-import ./cases
-import ./model { Values }
+import ./cases { Case }
+import ./model { Call, call_of }
 
 fn order(grams: Int, length: Int, cents: Int, zone: Int) -> List<InputValue> {
   [
@@ -67,4 +67,51 @@ test "so does the advised budget, behind 200 orders" {
   set_time_limit(120s)
   plan = advised(query_plan(200, each(0..50)))
   expect flags_both_ends(report_on(plan, true)) and report_on(plan, false).agrees()
+}
+
+test "nor does it agree on any budget between the least and the one that finds the offer" {
+  plan = Plan { ..query_plan(200, each(0, 1)), budget: 1420 + 97 * each(0..40) }
+  expect not report_on(plan, true).agrees()
+}
+
+test "a report shows the first five points that the budget was too small to check" {
+  plan = Plan {
+    inputs: [Input.integer("n", 0, 1000)],
+    documented: [Threshold.depends_on("n")],
+    points: [49, 300, 400, 300, 500, 600, 700, 800].map(n => [InputValue.integer("n", n)]),
+    budget: 21,
+  }
+
+  report = edges.explore(plan, point => "{(point.integer("n") + 50) / 100}")
+  expect not report.agrees() and "{report}" == """
+    confirmed: depends on n
+    not checked, as the budget was too small: 6 listed points
+      (n = 300) gives 3
+      (n = 400) gives 4
+      (n = 500) gives 5
+      (n = 600) gives 6
+      (n = 700) gives 7
+    1 pair from 21 probes, a sample of the space
+    """
+}
+
+test "the unchecked points are those whose outcomes no row states and no pair has" (seed: Int) {
+  case = Case.with_points(seed)
+  least = 3 * case.plan.documented.size + cases.most_promised(case.plan)
+  plan = Plan { ..case.plan, budget: each(least, case.plan.budget) }
+  (report, calls) = cases.run(plan, values => case.outcome(values))
+  known = plan.rows.map(row => row.outcome)
+    + model.changes_in(calls).flat_map(change => [change.lower.outcome, change.upper.outcome])
+
+  var unchecked = List<Call>()
+  for point in plan.points {
+    values = model.listed_calls(Plan { ..plan, points: [point] })[0]
+    own = calls.first_where(call => call.values == values) else panic("a point wasn't tried")
+    if not known.has(own.outcome) and calls.any(call => call.outcome != own.outcome) {
+      unchecked.push_unique(own)
+    }
+  }
+
+  expect report.unchecked_points.map(probe => call_of(plan, probe)) == unchecked
+  if report.is_exhaustive or report.agrees() { expect unchecked.is_empty() }
 }
