@@ -174,3 +174,44 @@ test "the README's budget narrows down an offer whose ends are documented for an
   plan.budget = 4 * plan.documented.size * (40 + 6) + 50 * plan.points.size * plan.inputs.size
   expect flags_the_offer(edges.explore(plan, point => postage(point, true)))
 }
+
+// Whether the function's offers, which are 11 g wide and end at these values, have all their edges
+// flagged and kept as tests. The points are in the middle of each, and in the same order.
+fn keeps_every_edge(ends: [Int], seed: Int) -> Bool {
+  points: List<List<InputValue>> = ends.map(end => [InputValue.integer("grams", end - 5)])
+  (report, _) = cases.run(Plan { ..grams_plan(seed), points }, values => {
+    if ends.any(end => end - 10 <= values[0] <= end) { "offer" } else { "normal" }
+  })
+
+  (cuts, tests) = (ends.sorted().flat_map(end => [end - 11, end]), report.as_tests("f"))
+  cuts_in(report.pairs) == cuts
+    and report.undocumented.flat_map(boundary => boundary.pairs) == report.pairs
+    and cuts.all(cut => tests.contains("f({cut})") and tests.contains("f({cut + 1})"))
+}
+
+test "two listed offers each have both edges, in either order" {
+  expect keeps_every_edge(each([200_000, 100_000], [100_000, 200_000]), each(0..50))
+}
+
+test "so do nine, whether the points rise or fall" {
+  ends = List.filled_by(9, index => 100_000 * (index + 1))
+  expect keeps_every_edge(each(ends, ends.reversed()), each(0..50))
+}
+
+test "so do two in one zone of 40" {
+  plan = Plan {
+    inputs: [Input.integer("grams", 1, 30_000), Input.category("zone", names("z", 40))],
+    points: [1995, 995].map(grams => [
+      InputValue.integer("grams", grams),
+      :category("zone", "z17"),
+    ]),
+    seed: each(0..50),
+  }
+
+  (report, _) = cases.run(plan, values => {
+    is_in_band = 990 <= values[0] <= 1000 or 1990 <= values[0] <= 2000
+    if is_in_band and values[1] == 17 { "offer" } else { "normal" }
+  })
+
+  expect Set.of(cuts_in(report.pairs)) == Set.of([989, 1000, 1989, 2000])
+}
