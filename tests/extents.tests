@@ -1,0 +1,78 @@
+// Any number of offers, each with a listed point somewhere in it, in any order.
+
+import edges { Input, InputValue, Plan, Report }
+import random { Rng }
+import ./cases
+import ./model { Call, Values }
+
+// The offers are ranges of grams, in rising order. If there are zones, they are only for one.
+data Sale { plan: Plan, offers: List<(Int, Int)>, zone: Int }
+
+// Each offer lies at the top of a slot of its own. So it ends at a round number, which is where
+// bisection lands.
+fn Sale.new(seed: Int, width_in: fn(edit Rng, Int) -> Int) -> Sale {
+  var rng = random.new(seed)
+  slot = [100, 1000, 4096, 100_000, 1_000_000_000_000][rng.below(5)]
+  count = 1 + rng.below(9)
+  offers = List.filled_by(count, index => {
+    high = slot * (index + 1)
+    (high - width_in(edit rng, slot) + 1, high)
+  })
+
+  var inputs: List<Input> = [Input.integer("grams", 0, slot * (count + 1))]
+  zone = rng.below(40)
+  var others = List<InputValue>()
+  if rng.chance(0.5) {
+    inputs.push(Input.category("zone", List.filled_by(40, index => "z{index}")))
+    others.push(:category("zone", "z{zone}"))
+  }
+
+  if rng.chance(0.3) {
+    inputs.push(Input.integer("cents", 0, 100_000))
+    others.push(:integer("cents", rng.below(100_001)))
+  }
+
+  var points = offers.map(((low, high)) => {
+    others + [InputValue.integer("grams", low + rng.below(high - low + 1))]
+  })
+
+  rng.shuffle(edit points)
+  Sale { plan: Plan { inputs, points, budget: 2000 * inputs.size, seed }, offers, zone }
+}
+
+fn Sale.is_in_zone(self, values: Values) -> Bool {
+  every axis, input in @plan.inputs { not input.is_category() or values[axis] == @zone }
+}
+
+fn Sale.run(self) -> (Report, List<Call>) {
+  cases.run(@plan, values => {
+    is_in_band = @offers.any(((low, high)) => low <= values[0] <= high)
+    if is_in_band and @is_in_zone(values) { "offer" } else { "normal" }
+  })
+}
+
+// The value just below each change in grams.
+fn cuts_in(report: Report) -> Set<Int> {
+  in_grams = report.examples().filter(pair => pair.input() == "grams")
+  Set.of(in_grams.map(pair => pair.lower.point.integer("grams")))
+}
+
+// Up to half of the slot, with any number of digits.
+fn narrow(edit rng: Rng, slot: Int) -> Int { 1 + rng.below(max(1, (slot / 2) >> rng.below(20))) }
+
+test "offers that are no wider than the gaps between them have all their edges" (seed: Int) {
+  sale = Sale(seed, narrow)
+  expect cuts_in(sale.run().0) == Set.of(sale.offers.flat_map(((low, high)) => [low - 1, high]))
+}
+
+test "a narrower gap has both its edges too, if a call lands in it in good time" (seed: Int) {
+  sale = Sale(seed, (edit rng, slot) => slot - 1 - rng.below(slot / 50))
+  (report, calls) = sale.run()
+  early = calls[..calls.size / 2].filter(call => sale.is_in_zone(call.values))
+  for index in 1..sale.offers.size {
+    (below, above) = (sale.offers[index - 1].1, sale.offers[index].0)
+    if early.any(call => below < call.values[0] < above) {
+      expect cuts_in(report).has(below) and cuts_in(report).has(above - 1)
+    }
+  }
+}
