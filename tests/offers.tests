@@ -2,6 +2,7 @@
 
 import edges { Input, InputValue, Pair, Plan, Point, Report, Row, Threshold }
 import random
+import ./advice { advised }
 import ./cases
 
 fn grams_plan(seed: Int) -> Plan {
@@ -214,4 +215,24 @@ test "so do two in one zone of 40" {
   })
 
   expect Set.of(cuts_in(report.pairs)) == Set.of([989, 1000, 1989, 2000])
+}
+
+test "with one input, the advised budget finds both ends of a listed offer" {
+  plan = advised(grams_plan(each(0..50)))
+  (report, _) = cases.run(plan, values => offer_between(777_770, 777_790, values[0]))
+  expect cuts_in(report.pairs) == [777_769, 777_790]
+}
+
+test "and of 40 listed offers" {
+  centers = List.filled_by(40, index => 600 * (index + 1) * (index + 1) + 1234)
+  plan = Plan {
+    ..grams_plan(each(0..50)),
+    points: centers.map(center => [InputValue.integer("grams", center)]),
+  }
+
+  (report, _) = cases.run(advised(plan), values => {
+    if centers.any(center => (values[0] - center).abs() <= 5) { "offer" } else { "normal" }
+  })
+
+  expect cuts_in(report.pairs) == centers.flat_map(center => [center - 6, center + 5])
 }
