@@ -1,7 +1,8 @@
 // Any number of offers, each with a listed point somewhere in it, in any order.
 
-import edges { Input, InputValue, Plan, Report }
+import edges { Input, InputValue, Plan, Report, Threshold }
 import random { Rng }
+import ./advice { advised }
 import ./cases
 import ./model { Call, Values }
 
@@ -61,7 +62,8 @@ fn cuts_in(report: Report) -> Set<Int> {
 fn narrow(edit rng: Rng, slot: Int) -> Int { 1 + rng.below(max(1, (slot / 2) >> rng.below(20))) }
 
 test "offers that are no wider than the gaps between them have all their edges" (seed: Int) {
-  sale = Sale(seed, narrow)
+  var sale = Sale(seed, narrow)
+  sale.plan = each(sale.plan, advised(sale.plan))
   expect cuts_in(sale.run().0) == Set.of(sale.offers.flat_map(((low, high)) => [low - 1, high]))
 }
 
@@ -75,4 +77,57 @@ test "a narrower gap has both its edges too, if a call lands in it in good time"
       expect cuts_in(report).has(below) and cuts_in(report).has(above - 1)
     }
   }
+}
+
+test "the advised budget finds every side of an offer, whatever its ranges" (seed: Int) {
+  var rng = random.new(seed)
+  reaches = List.filled_by(1 + rng.below(4), _ => Int.max_value() >> rng.below(61))
+  sides = reaches.map(reach => (-narrow(edit rng, reach), narrow(edit rng, reach) - 1))
+  plan = Plan {
+    inputs: List.filled_by(sides.size, axis => {
+      Input.integer("n{axis}", -reaches[axis], reaches[axis])
+    }),
+    points: [List.filled_by(sides.size, axis => InputValue.integer("n{axis}", 0))],
+    seed,
+  }
+
+  (report, _) = cases.run(advised(plan), values => {
+    "{every axis, (low, high) in sides { low <= values[axis] <= high }}"
+  })
+
+  found = Set.of(report.pairs.map(pair => (pair.input(), pair.lower.point.integer(pair.input()))))
+  for axis, (low, high) in sides {
+    expect found.has(("n{axis}", low - 1)) and found.has(("n{axis}", high))
+  }
+}
+
+// Each band has a price of its own in each zone and class, so few points share an outcome.
+test "on the advised budget, right thresholds agree whatever points are listed" (seed: Int) {
+  var rng = random.new(seed)
+  (zones, classes) = (2 + rng.below(30), 2 + rng.below(6))
+  limits = List.filled_by(1 + rng.below(4), band => 1000 * band + 1 + rng.below(999))
+  points: List<List<InputValue>> = List.filled_by(1 + rng.below(20), _ => {
+    grams = if rng.chance(0.3) { limits[rng.below(limits.size)] } else { rng.below(5000) }
+    [
+      InputValue.integer("grams", grams),
+      :category("zone", "z{rng.below(zones)}"),
+      :category("class", "c{rng.below(classes)}"),
+    ]
+  })
+
+  plan = Plan {
+    inputs: [
+      Input.integer("grams", 0, 30_000),
+      Input.category("zone", List.filled_by(zones, index => "z{index}")),
+      Input.category("class", List.filled_by(classes, index => "c{index}")),
+    ],
+    documented: limits.map(limit => Threshold.at_most("grams", limit))
+      + [Threshold.depends_on("zone"), Threshold.depends_on("class")],
+    points,
+    seed,
+  }
+
+  (report, _) =
+    cases.run(advised(plan), values => "{limits.count(limit => values[0] > limit)} {values[1..]}")
+  expect report.agrees()
 }
