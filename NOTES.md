@@ -68,5 +68,7 @@ None.
 - The points are tried before any other probe, in the order listed. Each is followed by its neighbors: for each integer input in declared order, one below and then one above, where the range allows.
 - A point that has already been tried isn't tried again, but its neighbors still follow.
 - The points and their neighbors are promised probes. So a budget is refused unless it covers them and those of the thresholds and rows, where a shared point counts once.
-- Their answers count like any others. Narrowing down the changes around them shares the rest of the budget with the other work, and isn't promised.
+- Their answers count like any others. Narrowing down the changes around them isn't promised. It gets up to half of the probes that are left by trying thresholds and rows in each category.
+- The search looks for the nearest edge on each side of every point, and of each neighbor that gave another outcome. It starts with the points that seem to lie in something undocumented.
+- If any call gives another outcome than a listed point, and no known edge lies between them, that change is narrowed down too.
 - The points that rule 14 is about are in `unchecked_points`, once each and in the order listed, whatever else the report found. A row states an outcome for that rule even if the point doesn't meet the row. A point's neighbors aren't listed points.

@@ -140,7 +140,7 @@ undocumented: zone between home and europe
 10 pairs from 2,000 probes, a sample of the space
 ```
 
-Your points are tried before any other probe, in the order listed. Each is followed by its neighbors: for each integer input, one below and then one above, where the range allows. None is tried twice. Their answers count like any others, and the search narrows down the changes that they reveal.
+Your points are tried before any other probe, in the order listed. Each is followed by its neighbors: for each integer input, one below and then one above, where the range allows. None is tried twice. Their answers count like any others, and the search narrows down the changes that they reveal. It walks out from each point along every input, in steps that double, to find where that point's outcome ends.
 
 Before any probe, `explore` fails with `BadPoint` if a point leaves an input out, gives one twice, names an unknown one, or gives the wrong kind of value. It does the same for a number that's out of range, or a category that you didn't declare. The error has the `input`, and the point's `place` in your list, counting from 1. Each point is a `List<InputValue>`, if you'd rather build them in code.
 
@@ -166,6 +166,7 @@ Nor does it agree if a point that you listed gave an outcome that no row states 
 
 ## Limits
 - Unless `report.is_exhaustive`, the report comes from a sample. An undocumented special case in a tiny part of a large space, such as one value in a million, will probably be missed unless you list a point in it.
+- A gap between two offers that no call lands in can be missed, even if you list a point in each, and they're then reported as one. That takes a gap that's narrower than the offers. If you suspect one, list a point in it too.
 - Each category is judged by itself. A threshold that's missing only for a combination, such as first class abroad, is confirmed, even with every point probed. To check those, make the combination one input.
 - The same goes for a row, which may be confirmed without a probe in every combination of its categories. But any probe that breaks it is reported.
 - A row is confirmed once its ends are checked, so on less than the advised budget a report can agree before every border was tried. And a border may get just one probe on each side in each category, so a mistake along only part of it can be missed.
@@ -188,7 +189,7 @@ These hold for any plan and any closure. They're about the calls that were made,
 - `point.integer` and `point.category` give the value of the input that you name, and that value is one that you declared for it.
 - Whenever a report is returned, each threshold with a value has been tried at that value and on both sides, where the range allows. Those probes meet its conditions, and differ in no other input.
 - Each row has been tried too, at each end and just outside it, where the range allows. Those probes meet its conditions on the other inputs.
-- Each point that you listed has been tried too, with just the values that you gave. So have its neighbors in each integer input, where the range allows. Finding the edges around it is only tested, and some can be missed, as REVIEWS.md shows.
+- Each point that you listed has been tried too, with just the values that you gave. So have its neighbors in each integer input, where the range allows. Finding the edges around it is only tested.
 - You never get a report if a listed point leaves an input out, gives one twice, or has a name or value that you didn't declare.
 - A plan is only refused before the first call.
 - A budget is never refused if it has three probes for each threshold, four for each of a row's conditions, and one for a row that has none. For each listed point, add one probe, and two for each integer input.

@@ -35,7 +35,7 @@ type Activity =
   // covers.
   | covering
 
-const equal_sharers = Activity.all.filter(activity => activity is not :covering)
+const equal_sharers = Activity.all.filter(activity => activity is not :surveying | :covering)
 
 type Lane { jobs: Deque<Job> = Deque(), spent: Int = 0 }
 
@@ -143,6 +143,13 @@ fn Search.next_turn(self, history: History) -> Activity {
   has_work = @hunts.has_untried() or not @tour.is_over() or not covering.jobs.is_empty()
   quarters = if @hunts.has_untried() or not covering.jobs.is_empty() { 2 } else { 3 }
   if has_work and covering.spent * 4 <= history.outcomes.size * quarters { return :covering }
+
+  // The user asked about the listed points, so they get up to half of the rest.
+  surveying = @lanes[Int(Activity.surveying)]
+  if (@survey.has_work(history) or not surveying.jobs.is_empty())
+      and surveying.spent * 2 <= history.outcomes.size - covering.spent {
+    return :surveying
+  }
 
   equal_sharers.min_by(activity => @lanes[Int(activity)].spent) else panic("no activities")
 }
