@@ -144,7 +144,7 @@ Your points are tried before any other probe, in the order listed. Each is follo
 
 Before any probe, `explore` fails with `BadPoint` if a point leaves an input out, gives one twice, names an unknown one, or gives the wrong kind of value. It does the same for a number that's out of range, or a category that you didn't declare. The error has the `input`, and the point's `place` in your list, counting from 1. Each point is a `List<InputValue>`, if you'd rather build them in code.
 
-**The budget.** A point takes up to one probe, and two for each integer input. `explore` fails with `BudgetTooSmall` if those don't fit beside the probes for the thresholds and rows. Narrowing takes more, so allow about **50 × points × inputs**, and add what any thresholds and rows need. Less often does: with four inputs and 40 zones, the default budget found both ends of an offer at the last of 51 orders, for each of 50 seeds.
+**The budget.** A point takes up to one probe, and two for each integer input. `explore` fails with `BudgetTooSmall` if those don't fit beside the probes for the thresholds and rows. Narrowing takes more, so allow **30 × points × digits**, and add what any thresholds and rows need. For the digits, write down how many values each input has, and count the digits of all those numbers. So 30,000 weights and 40 zones have 5 + 2, which is 210 probes for each point. That's enough for an offer of any size at every point. Less often does: with four inputs and 40 zones, the default budget found both ends of an offer at the last of 201 orders, for each of 100 seeds.
 
 ## Reading a report
 `report.pairs` has every pair that was found, and `report.examples()` a few for each finding. A pair has a `lower` and an `upper` probe, each with a `point` and an `outcome`. `report.undocumented` groups the pairs that neither a threshold nor the table accounts for. Each value of an input is a finding of its own, with its pairs in `examples()` and `as_tests`, so stripes such as `n % 2` make a long report. But a boundary that other inputs move, such as a limit on a sum, is a slope. That's one finding for each input, and only its two ends are kept.
@@ -179,7 +179,7 @@ Nor does it agree if a point that you listed gave an outcome that no row states 
 
 A million probes of a cheap function take a few seconds, unless they find a great many pairs. Each pair takes 1 to 2 KB, or more with dozens of inputs, and there can be several pairs for each probe. Six inputs whose answer changed at every step gave 5.4 million pairs from a million probes, in 20 s and 6.6 GB. Ten thresholds over a million categories took 7 s and 1.4 GB.
 
-Each probe is compared with each row, so a table's time grows with rows × probes. 200 rows with a million probes took 5 s. On the budget above, 5,000 rows took 2 s, and 20,000 took 55 s. A list of 10,000 points, on its budget of a million probes, took under 2 s.
+Each probe is compared with each row, so a table's time grows with rows × probes. 200 rows with a million probes took 5 s. On the budget above, 5,000 rows took 2 s, and 20,000 took 55 s. A list of 10,000 points, on its budget of 3.6 million probes, took 5 s.
 
 ## What's proved
 These hold for any plan and any closure. They're about the calls that were made, and say nothing of the points that weren't probed. The claims are on `explore` in edges.stet, on `Pair` and `Point`, and in proved.stet, and promises.stet defines their words.
@@ -219,7 +219,7 @@ These hold for any plan and any closure. They're about the calls that were made,
 **Only tested,** on examples and on generated plans and functions:
 - that a report only agrees if every threshold and row is `:confirmed`. The proofs alone would let it agree with one that's missing or unchecked for some categories
 - that right documentation does agree, given enough budget, that a sound plan isn't refused as `BadInput`, `BadThreshold`, `BadRow`, `ConflictingRows` or `BadPoint`, and that one which makes no sense is
-- that your points and their neighbors come first and in order, which point and input a `BadPoint` names, which points are in `unchecked_points`, and that the changes around a point are narrowed down
+- that your points and their neighbors come first and in order, which point and input a `BadPoint` names, which points are in `unchecked_points`, and that the advised budget finds the edges on each side of every point
 - that `Input.integer`, `Threshold.at_least`, `Row.gives`, `when_between` and the like store what you give them. The proofs start from the plan's fields
 - how much budget it takes to check every category, and that an off-by-one in just one of them is found, at a threshold or all along the border of two rows
 - that a shift beside a slope is flagged, and that a slope which only passes a threshold isn't

@@ -15,7 +15,7 @@ fn main() -> u8 {
   plan = Plan {
     inputs: [Input.integer("grams", 1, 1_000_000_000), Input.category("zone", zones)],
     points: others + [order(777_777_777, "z17")],
-    budget: 50 * order_count * 2,
+    budget: 30 * order_count * (10 + 2),
   }
 
   report = edges.explore(plan, point => {

@@ -71,4 +71,7 @@ fn width(plan: Plan, row: Row) -> Int {
   most
 }
 
-fn for_points(plan: Plan) -> Int { 50 * plan.points.size * plan.inputs.size }
+fn for_points(plan: Plan) -> Int {
+  digits = plan.inputs.sum(input => "{i128(ends_of(input).1) - ends_of(input).0 + 1}".size)
+  30 * plan.points.size * digits
+}

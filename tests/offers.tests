@@ -168,12 +168,12 @@ test "the default budget narrows down an offer in one zone of 40, even behind 50
   expect flags_the_offer(edges.explore(plan, point => postage(point, false)))
 }
 
-test "the README's budget narrows down an offer whose ends are documented for another zone" {
+test "the advised budget, or less, finds an offer whose ends are documented for another zone" {
   var plan = postage_plan(each(0, 10, 100), each(0..10))
   plan.documented.push(Threshold.at_least("grams", 990).when("zone", ["z0"]))
   plan.documented.push(Threshold.at_most("grams", 1000).when("zone", ["z0"]))
-  plan.budget = 4 * plan.documented.size * (40 + 6) + 50 * plan.points.size * plan.inputs.size
-  expect flags_the_offer(edges.explore(plan, point => postage(point, true)))
+  plan.budget = 4 * plan.documented.size * (40 + 6) + 200 * plan.points.size
+  expect flags_the_offer(edges.explore(each(plan, advised(plan)), point => postage(point, true)))
 }
 
 // Whether the function's offers, which are 11 g wide and end at these values, have all their edges
