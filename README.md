@@ -144,7 +144,7 @@ Your points are tried before any other probe, in the order listed. Each is follo
 
 Before any probe, `explore` fails with `BadPoint` if a point leaves an input out, gives one twice, names an unknown one, or gives the wrong kind of value. It does the same for a number that's out of range, or a category that you didn't declare. The error has the `input`, and the point's `place` in your list, counting from 1. Each point is a `List<InputValue>`, if you'd rather build them in code.
 
-**The budget.** A point takes up to one probe, and two for each integer input. `explore` fails with `BudgetTooSmall` if those don't fit beside the probes for the thresholds and rows. Narrowing takes more, so allow **30 × points × digits**, and add what any thresholds and rows need. For the digits, write down how many values each input has, and count the digits of all those numbers. So 30,000 weights and 40 zones have 5 + 2, which is 210 probes for each point. That's enough for an offer of any size at every point. Less often does: with four inputs and 40 zones, the default budget found both ends of an offer at the last of 201 orders, for each of 100 seeds.
+**The budget.** A point takes up to one probe, and two for each integer input. `explore` fails with `BudgetTooSmall` if those don't fit beside the probes for the thresholds and rows. Narrowing takes more, so allow **30 × points × digits**, and add what any thresholds and rows need. For the digits, write down how many values each input has, and count the digits of all those numbers. So 30,000 weights and 40 zones have 5 + 2, which is 210 probes for each point. That's enough for an offer of any size at every point. Less often does: with four inputs and 40 zones, the default budget found both ends of an offer at the last of 201 orders, for each of 50 seeds.
 
 ## Reading a report
 `report.pairs` has every pair that was found, and `report.examples()` a few for each finding. A pair has a `lower` and an `upper` probe, each with a `point` and an `outcome`. `report.undocumented` groups the pairs that neither a threshold nor the table accounts for. Each value of an input is a finding of its own, with its pairs in `examples()` and `as_tests`, so stripes such as `n % 2` make a long report. But a boundary that other inputs move, such as a limit on a sum, is a slope. That's one finding for each input, and only its two ends are kept.

@@ -1,6 +1,7 @@
 // Judges a run slowly and plainly, by the rules in NOTES.md, and compares that with its report.
 
-import edges { Category, Pair, Plan, Threshold, Verdict }
+import edges { Category, Input, Pair, Plan, Report, Threshold, Verdict }
+import random
 import ./cases { Case }
 import ./model { Call, Change, Values, axis_of, change_of, mentions, replaced, stated_cut }
 
@@ -237,8 +238,34 @@ fn Run.boundaries(self, strays: [Change]) -> List<List<Change>> {
 
 test "every verdict and undocumented boundary is the one that the rules give" (seed: Int) {
   case = each(Case(seed), Case.with_table(seed), Case.with_points(seed))
-  plan = case.plan
   (report, calls) = case.run()
+  judge(case.plan, report, calls)
+}
+
+// The drawn cases have ranges too narrow for a slope to run straight in.
+test "so is each one where a ragged slope passes a threshold" (seed: Int) {
+  var rng = random.new(seed)
+  var limit = 14
+  limits = List.filled_by(30, _ => {
+    if rng.chance(if 8 <= limit <= 12 { 0.4 } else { 0.9 }) {
+      limit += [-2, -1, -1, 1][rng.below(4)]
+    }
+
+    limit
+  })
+
+  plan = Plan {
+    inputs: [Input.integer("x", 0, 15), Input.integer("y", 0, 29), Input.integer("z", 0, 1)],
+    documented: [Threshold.at_most("x", 10)],
+    budget: 100 + rng.below(1000),
+    seed,
+  }
+
+  (report, calls) = cases.run(plan, values => "{values[0] + values[2] <= limits[values[1]]}")
+  judge(plan, report, calls)
+}
+
+fn judge(plan: Plan, report: Report, calls: [Call]) {
   run = Run(plan, calls)
   expect report.checks.map(check => check.threshold) == plan.documented
 

@@ -163,8 +163,8 @@ fn flags_the_offer(report: Report) -> Bool {
   Set.of(cuts_in(flagged)) == Set.of([989, 1000])
 }
 
-test "the default budget narrows down an offer in one zone of 40, even behind 50 other orders" {
-  plan = postage_plan(each(0, 50), each(0..50))
+test "the default budget narrows down an offer in one zone of 40, even behind 200 other orders" {
+  plan = postage_plan(each(0, 50, 200), each(0..50))
   expect flags_the_offer(edges.explore(plan, point => postage(point, false)))
 }
 
