@@ -1,7 +1,7 @@
 # Notes
 
 ## Open questions
-None.
+- Rule 13 can't hold for every function, since no sum from the plan can tell how well other inputs hide a threshold, or how rarely a `depends_on` input matters. I took it to be about rows, listed points and thresholds that are in plain sight, and README.md still says to allow more for the rest. Is that enough?
 
 ## Rules that must always hold
 1. Each pair that I'm given differs by one step in exactly one input, and my function really gave two different outcomes for it.

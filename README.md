@@ -112,7 +112,7 @@ A row's *ends* are the least and greatest values that it allows, of each integer
 
 A change between two rows with different outcomes needs no threshold, but one with a point in a gap does. `examples()` gains a pair for each edge that only the table documents, which `report.table_edges` lists. `as_tests` expects the table's outcome wherever it states one, and has a line for each contradicted row. So here it has `expect fare(12, "ferry") == "full"`, which fails until the bug is mended.
 
-**The budget.** Each end is always tried, and so is the value just outside it. That takes up to four probes for each `when_between`, or one for a row that has none, and `explore` fails with `BudgetTooSmall` if they don't fit. Checking another category takes two more. So for each row, allow **4 for each `when_between`, and 4 for each category that it covers after the first**, counting only the input in which it covers the most.
+**The budget.** Each end is always tried, and so is the value just outside it. That takes up to four probes for each `when_between`, or one for a row that has none, and `explore` fails with `BudgetTooSmall` if they don't fit. Checking another category takes two more. So for each row, allow **4 for each `when_between`, and 4 for each category that it covers after the first**, counting only the input in which it covers the most. A row without a `when_between` needs 1 more.
 
 Two rows *border* each other if their outcomes differ, and one step leads from one into the other. A row's end may border several rows, and be off by one beside just one of them, so each border is then tried on both sides, in every category. For each border, add **4 for each category of the row that covers fewer**, or 4 if there are no categories. Then add what any thresholds need. Five weight bands with a length limit, and two rows that refuse the rest, have ten borders. If all cover 40 zones, that comes to 1,140 + 1,600.
 

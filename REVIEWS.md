@@ -1,4 +1,5 @@
 # Reviews
+Each is of the commit that it names. The four bugs below have since been fixed, and a report no longer agrees when a listed point hits an offer that nothing documents. The owner settled the other questions as the package behaves.
 
 ## 2027-01-07, of c2b985f
 Two bugs, both in narrowing down the changes around listed points. Neither makes a report agree.
