@@ -1,8 +1,5 @@
 # Notes
 
-## Open questions
-- Rule 13 can't hold for every function, since no sum from the plan can tell how well other inputs hide a threshold, or how rarely a `depends_on` input matters. I took it to be about rows, listed points and thresholds that are in plain sight, and README.md still says to allow more for the rest. Is that enough?
-
 ## Rules that must always hold
 1. Each pair that I'm given differs by one step in exactly one input, and my function really gave two different outcomes for it.
 2. Each threshold that I claim is tried at its value and on both sides, where the range allows.
@@ -16,14 +13,14 @@
 10. The tests that I'm given never expect an outcome that my table rules out.
 11. Whenever I get a report, every point that I listed has been tried.
 12. On the advised budget, an off-by-one all along the border of two rows is flagged, even if it's in just one category.
-13. On the advised budget, right documentation agrees.
+13. On the advised budget, right documentation agrees, if it's made of rows, listed points and thresholds in plain sight. A threshold that other inputs hide almost everywhere may need more, and so may a `depends_on` whose input rarely matters.
 14. I'm never told that the documentation is right when a point that I listed gave an outcome that no row states and no reported pair has, while some other call gave a different one.
 
 ## Other rules
 - A step in a category is a move to the next in declared order.
 - A budget that's too small for the promised probes is refused before any call. One that's only too small to check every category isn't.
 - The whole budget is spent, unless the space has fewer points. No point is probed twice.
-- The thresholds' promised probes come first after those for my points, with each other integer in the middle of what the threshold's conditions allow, and each other category at the first that they allow.
+- The thresholds' promised probes come first after those for my points, with each other integer in the middle of what the threshold's conditions allow, and each other category at the first that they allow. That goes by the order of the last condition on that input, or by declared order if there is none.
 - Once a threshold with a value has a pair, it's tried in each other category that it covers. That gets up to half of the probes until it's done, a threshold at a time.
 - A threshold whose conditions no point meets is refused, and so is one with a value and a condition on its own input.
 - A condition doesn't document the changes at its own ends.
