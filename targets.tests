@@ -50,6 +50,12 @@ test "a threshold that doesn't fit the inputs is refused" {
   expect flaw_of(Threshold.depends_on("age").when_between("age", 0, 50)) is none
 }
 
+test "a threshold with several faulty conditions is refused for the first" {
+  adult = Threshold.at_least("age", 18)
+  expect flaw_of(adult.when("class", []).when_between("age", 0, 50)) == :never_applies
+  expect flaw_of(adult.when_between("age", 200, 300).when("class", [])) == :condition_on_itself
+}
+
 test "a refusal quotes the threshold" {
   threshold = Threshold.at_most("age", 5).when("class", ["a", "b"]).when_between("km", 1, 9)
   expect "{BadThreshold { threshold, flaw: :unknown_category("a") }}"

@@ -89,6 +89,14 @@ test "a row without ends is promised one probe" {
   expect promised(fare_plan([Row.gives("full").when("line", ["ferry", "tram"])], 1)) == [[60, 1]]
 }
 
+test "the order of the last condition on an input decides which category is tried first" {
+  row = Row.gives("full").when("line", ["tram", "bus"])
+  expect promised(fare_plan([row], 1)) == [[60, 2]]
+  expect "{edges.explore(fare_plan([row], 1), _ => "full")}".lines()[0]
+    == "not checked for line = bus: full when line is tram or bus"
+  expect promised(fare_plan([row.when("line", ["ferry", "bus", "tram"])], 1)) == [[60, 0]]
+}
+
 test "a row's ends are within range, and meet all of its conditions" {
   row = Row.gives("half").when_between("age", -9, 30).when_between("age", -5, 11)
   expect promised(fare_plan([row.when("line", ["tram"])], 3)) == [[0, 2], [11, 2], [12, 2]]
