@@ -2,7 +2,7 @@
 
 import random { Rng }
 import ./space { Position, Range, Space }
-import ./targets { Values }
+import ./values { Values }
 
 // The remainder is a little biased in very wide ranges, which does no harm to a search.
 internal fn uniform(edit rng: Rng, range: Range) -> Int {

@@ -5,6 +5,7 @@ pub module
 import ./answers
 import ./boundaries
 import ./compare
+import ./conditions
 import ./listed
 import ./probes { History, are_among, are_paired }
 import ./promises {
@@ -27,12 +28,12 @@ pub type Point = space.Point
 pub type BadInput = space.BadInput
 pub type Threshold = thresholds.Threshold
 pub type Rule = thresholds.Rule
-pub type Condition = thresholds.Condition
+pub type Condition = conditions.Condition
 pub type BadThreshold = targets.BadThreshold
 pub type Row = rows.Row
 pub type BadRow = tables.BadRow
 pub type ConflictingRows = tables.ConflictingRows
-pub type Flaw = targets.Flaw
+pub type Flaw = conditions.Flaw
 pub type InputValue = listed.InputValue
 pub type BadPoint = listed.BadPoint
 pub type PointFlaw = listed.PointFlaw

@@ -1,10 +1,11 @@
 // The words that the claims use. They are written from SPEC.md and NOTES.md, and call none of the
 // search's code.
 
+import ./conditions { Condition }
 import ./listed { InputValue }
 import ./rows { Row }
 import ./space { Input }
-import ./thresholds { Condition, Threshold }
+import ./thresholds { Threshold }
 
 internal spec fn is_allowed(input: Input, value: Int) -> Bool {
   match input.domain {

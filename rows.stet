@@ -1,6 +1,6 @@
 // What the documentation says that the answer is.
 
-import ./thresholds { Condition, with_conditions }
+import ./conditions { Condition, with_conditions }
 
 // One row of a published table. Every point that meets its conditions has its outcome.
 pub type Row { pub readonly outcome: Text, pub readonly conditions: List<Condition> = [] }

@@ -39,6 +39,12 @@ internal data Range { low: Int, high: Int }
 
 internal fn Range.has(self, value: Int) -> Bool { @low <= value <= @high }
 
+internal fn Range.is_empty(self) -> Bool { @low > @high }
+
+internal fn Range.intersection(self, other: Range) -> Range {
+  Range { low: max(@low, other.low), high: min(@high, other.high) }
+}
+
 // Rounds down, so that it's below the high end of any range with two values or more.
 internal fn Range.middle(self) -> Int { Int((i128(@low) + @high).floor_div(2)) }
 
@@ -75,7 +81,7 @@ internal fn Space.new(inputs: [Input]) -> Space fails BadInput {
   if first_repeat(inputs.map(input => input.name)) is some(name) { fail :repeated_name(name) }
 
   for input in inputs {
-    if input.range().low > input.range().high { fail :no_values(input.name) }
+    if input.range().is_empty() { fail :no_values(input.name) }
     if input.domain is :categories(names) and first_repeat(names) is some(category) {
       fail :repeated_category(input.name, category)
     }

@@ -2,6 +2,7 @@
 
 part proofs/tables
 
+import ./conditions { Condition, Flaw }
 import ./probes { Pair }
 import ./promises {
   covers_row_from, divides, is_at_end, is_consistent, is_end, meets, permits, starts_or_stops,
@@ -9,8 +10,8 @@ import ./promises {
 }
 import ./rows { Row }
 import ./space { Input, Position, Space, moved }
-import ./targets { Flaw, Values, is_scope_of, narrow }
-import ./thresholds { Condition }
+import ./targets { is_scope_of, narrow }
+import ./values { Values }
 
 internal type Table {
   internal readonly rows: List<PlacedRow>,

@@ -1,12 +1,11 @@
 // Thresholds that have been checked against the inputs, and placed in their space.
 
+import ./conditions { Condition, Flaw }
 import ./probes { Pair }
-import ./promises {
-  applies_at, covers_from, has_no_repeat, is_allowed, is_in_scope, lies_between, permits,
-  treats_alike,
-}
-import ./space { Input, Position, Range, Space, moved }
-import ./thresholds { Condition, Threshold }
+import ./promises { applies_at, covers_from, is_in_scope, lies_between, permits, treats_alike }
+import ./space { Input, Position, Space, moved }
+import ./thresholds { Threshold }
+import ./values { Values }
 
 internal type Target {
   internal readonly threshold: Threshold,
@@ -17,28 +16,7 @@ internal type Target {
   steps_before: List<Int>,
 }
 
-internal type Values = integers(Range) | categories(Set<Int>)
-
 pub data BadThreshold { threshold: Threshold, flaw: Flaw }
-
-pub type Flaw =
-  | unknown_input(Text)
-  | unknown_category(Text)
-  | not_an_integer(Text)
-  | not_a_category(Text)
-  | condition_on_itself
-  | never_applies
-
-internal fn Flaw.reason(self) -> Text {
-  match self {
-    :unknown_input(name) => "no input is named {name}"
-    :unknown_category(name) => "{name} isn't one of the input's categories"
-    :not_an_integer(name) => "the input {name} isn't an integer"
-    :not_a_category(name) => "the input {name} isn't a category"
-    :condition_on_itself => "a threshold with a value can only have conditions on other inputs"
-    :never_applies => "no point in the ranges meets its conditions"
-  }
-}
 
 BadThreshold is Shown {
   fn text(self) -> Text { "can't check \"{@threshold}\": {@flaw.reason()}" }
@@ -99,90 +77,6 @@ fn count_steps(input: Input, values: Values) -> List<Int> {
   counts
 }
 
-internal fn Values.of_input(input: Input) -> Values {
-  claim every value: Int { result.has(value) == is_allowed(input, value) }
-  claim result.suits(input)
-
-  match input.domain {
-    :integers(_, _) => :integers(input.range())
-    :categories(names) => :categories(Set.of(List.filled_by(names.size, index => index)))
-  }
-}
-
-internal spec fn Values.suits(self, input: Input) -> Bool {
-  (self is :categories(_)) == input.is_category()
-}
-
-fn Values.limit(edit self, input: Input, condition: Condition) fails Flaw {
-  proved require condition.input() == input.name
-  proved require if input.domain is :categories(names) { has_no_repeat(names) }
-  claim if (old self).suits(input) { @suits(input) }
-  claim if succeeds {
-    every value: Int {
-      @has(value) == ((old self).has(value) and permits(condition, input, value))
-    }
-  }
-
-  match condition {
-    :between(_, low, high) => {
-      :integers(range) = self else fail :not_an_integer(input.name)
-      self = :integers(Range { low: max(low, range.low), high: min(high, range.high) })
-    }
-    :among(_, wanted) => {
-      :categories(names) = input.domain else fail :not_a_category(input.name)
-      index_of = indexes_of(names)
-      indexes = wanted.map(name => index_of.get(name) else fail Flaw.unknown_category(name))
-      self = :categories(Set.of(indexes.filter(index => @has(index))))
-    }
-  }
-}
-
-fn indexes_of(names: [Text]) -> Map<Text, Int> {
-  proved require has_no_repeat(names)
-  claim every name: Text { result.get(name) == names.find(name) }
-
-  var indexes = Map<Text, Int>()
-  for index, name in names { indexes[name] = index }
-
-  indexes
-}
-
-internal fn Values.is_empty(self) -> Bool {
-  match self {
-    :integers(range) => range.low > range.high
-    :categories(indexes) => indexes.is_empty()
-  }
-}
-
-internal fn Values.has(self, value: Int) -> Bool {
-  match self {
-    :integers(range) => range.has(value)
-    :categories(indexes) => indexes.has(value)
-  }
-}
-
-// Whether two sets of one input's values have any in common.
-internal fn Values.overlaps(self, other: Values) -> Bool {
-  claim every value: Int {
-    if @has(value) and other.has(value) { result }
-  }
-
-  match (self, other) {
-    (:integers(a), :integers(b)) => max(a.low, b.low) <= min(a.high, b.high)
-    (:categories(a), :categories(b)) => a.has_any(b)
-    else => panic("an input has one kind of value")
-  }
-}
-
-internal fn Values.typical(self) -> Int {
-  claim if not @is_empty() { @has(result) and result == @held_at() }
-
-  match self {
-    :integers(range) => range.middle()
-    :categories(indexes) => indexes.key_at(0)
-  }
-}
-
 // Whether a target's axis and scope say just what its threshold does.
 internal spec fn Target.is_in(self, space: Space) -> Bool {
   space.inputs.find_where(input => input.name == @threshold.input) == @axis
@@ -225,13 +119,6 @@ internal spec fn Target.is_covered_by(self, positions: [Position], space: Space)
 
 // Where the other inputs are held for a threshold's promised probes.
 internal spec fn Target.base(self) -> [Int] { @scope.map(values => values.held_at()) }
-
-internal spec fn Values.held_at(self) -> Int {
-  match self {
-    :integers(range) => (range.low + range.high).floor_div(2)
-    :categories(indexes) => indexes.keys().first() else 0
-  }
-}
 
 // The probes that are promised for a threshold: its value and both sides, where the range allows.
 fn Target.promised(self, space: Space) -> List<Position> {

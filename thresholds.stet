@@ -1,5 +1,7 @@
 // What the documentation says about where the answer changes.
 
+import ./conditions { Condition, with_conditions }
+
 pub type Threshold {
   pub readonly input: Text,
   pub readonly rule: Rule,
@@ -7,15 +9,6 @@ pub type Threshold {
 }
 
 pub type Rule = at_least(Int) | at_most(Int) | any_change
-
-// Each case starts with the name of an input.
-pub type Condition = among(Text, List<Text>) | between(Text, Int, Int)
-
-internal fn Condition.input(self) -> Text {
-  match self {
-    :among(input, _) | :between(input, _, _) => input
-  }
-}
 
 // "From 18 on": the answer changes between value - 1 and value.
 pub fn Threshold.at_least(take input: Text, value: Int) -> Threshold {
@@ -61,19 +54,5 @@ Threshold is Shown {
     }
 
     with_conditions(rule, @conditions)
-  }
-}
-
-internal fn with_conditions(statement: Str, conditions: [Condition]) -> Text {
-  if conditions.is_empty() { return statement }
-  "{statement} when {conditions.map(condition => "{condition}").join(" and ")}"
-}
-
-Condition is Shown {
-  fn text(self) -> Text {
-    match self {
-      :among(input, categories) => "{input} is {categories.join(" or ")}"
-      :between(input, low, high) => "{input} is {low} to {high}"
-    }
   }
 }

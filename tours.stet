@@ -4,7 +4,7 @@
 
 import ./space { Position, Range, Space }
 import ./tables { PlacedRow, Table }
-import ./targets { Values }
+import ./values { Values }
 
 internal type Tour {
   rows: List<PlacedRow>,
@@ -24,7 +24,7 @@ internal fn Tour.new(space: Space, published: Table) -> Tour {
 
   Tour {
     rows: published.rows,
-    hulls: published.rows.map(placed => placed.scope.map(hull)),
+    hulls: published.rows.map(placed => placed.scope.map(values => values.hull())),
     visited: published.rows.map(placed => placed.promised(space).filter(at => placed.admits(at))),
   }
 }
@@ -94,41 +94,13 @@ fn are_close(a: [Range], b: [Range]) -> Bool {
   }
 }
 
-fn hull(values: Values) -> Range {
-  match values {
-    :integers(range) => range
-    :categories(covered) => {
-      indexes = covered.keys().sorted()
-      Range { low: indexes[0], high: indexes[indexes.size - 1] }
-    }
-  }
-}
-
 // The part of a row that's one step from another, whose outcome differs.
 fn border_of(placed: PlacedRow, other: PlacedRow) -> List<Values>? {
   var border =
-    List.filled_by(placed.scope.size, axis => shared(placed.scope[axis], other.scope[axis]))
+    List.filled_by(placed.scope.size, axis => placed.scope[axis].intersection(other.scope[axis]))
   axis = border.find_where(values => values.is_empty()) else panic("the rows don't conflict")
-  border[axis] = shared(placed.scope[axis], within_a_step(other.scope[axis]))
+  border[axis] = placed.scope[axis].intersection(other.scope[axis].within_a_step())
   if border.any(values => values.is_empty()) { none } else { border }
-}
-
-fn shared(a: Values, b: Values) -> Values {
-  match (a, b) {
-    (:integers(x), :integers(y)) =>
-      :integers(Range { low: max(x.low, y.low), high: min(x.high, y.high) })
-    (:categories(x), :categories(y)) => :categories(x.intersection(y))
-    else => panic("an input has one kind of value")
-  }
-}
-
-fn within_a_step(values: Values) -> Values {
-  match values {
-    :integers(range) =>
-      :integers(Range { low: range.low.saturating_sub(1), high: range.high.saturating_add(1) })
-    :categories(covered) =>
-      :categories(Set.of(covered.keys().flat_map(index => [index - 1, index, index + 1])))
-  }
 }
 
 // The positions that it takes for a border to have been visited in each of its categories.
