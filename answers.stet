@@ -95,7 +95,7 @@ internal fn check(history: History, placed: PlacedRow) -> RowCheck {
     }
 
     proof admits_what_meets_it(placed, history.space, position)
-    if placed.admits(position) { inside.push(position) }
+    if placed.scope.admits(position) { inside.push(position) }
   }
 
   proof has_every_end(placed, history.space)
@@ -128,7 +128,7 @@ fn unchecked_categories(space: Space, inside: [Position], placed: PlacedRow) -> 
         had_none and every earlier in 0..index { not falls_short(inside, placed, axis, earlier) }
       }
 
-      if placed.scope[axis].has(index) and not checked.has(index) {
+      if placed.scope.by_axis[axis].has(index) and not checked.has(index) {
         unchecked.push(Category { input: input.name, name })
       }
     }
@@ -172,7 +172,7 @@ spec fn is_checked_throughout(
 }
 
 spec fn falls_short(inside: [Position], placed: PlacedRow, axis: Int, category: Int) -> Bool {
-  placed.scope.get(axis) is some(values)
+  placed.scope.by_axis.get(axis) is some(values)
     and values.has(category)
     and not is_checked(inside, placed.ends, axis, category)
 }

@@ -224,7 +224,7 @@ fn unseen_categories(space: Space, seen: [Pair], target: Target) -> List<Categor
       invariant unseen.is_empty()
         == (had_none and every earlier in 0..index { not is_unseen(seen, target, axis, earlier) })
 
-      if target.scope[axis].has(index) and not present.has(index) {
+      if target.scope.by_axis[axis].has(index) and not present.has(index) {
         unseen.push(Category { input: input.name, name })
       }
     }
@@ -240,7 +240,7 @@ spec fn is_seen_throughout(space: Space, seen: [Pair], target: Target, axis: Int
 }
 
 spec fn is_unseen(seen: [Pair], target: Target, axis: Int, category: Int) -> Bool {
-  target.scope.get(axis) is some(values)
+  target.scope.by_axis.get(axis) is some(values)
     and values.has(category)
     and not was_seen(seen, axis, category)
 }
@@ -268,7 +268,7 @@ fn missing_categories(history: History, seen: [Pair], target: Target, cut: Int) 
         == (had_none
           and every earlier in 0..index { not is_missing(history, seen, target, axis, earlier) })
 
-      if target.scope[axis].has(index) and not present.has(index) and carried.has(index) {
+      if target.scope.by_axis[axis].has(index) and not present.has(index) and carried.has(index) {
         missing.push(Category { input: input.name, name })
       }
     }
@@ -290,7 +290,7 @@ spec fn is_missing(
   axis: Int,
   category: Int,
 ) -> Bool {
-  target.scope.get(axis) is some(values)
+  target.scope.by_axis.get(axis) is some(values)
     and values.has(category)
     and vanished(history, seen, axis, category)
 }

@@ -9,6 +9,10 @@ internal fn Condition.input(self) -> Text {
   }
 }
 
+internal spec fn Condition.is_ordered(self) -> Bool {
+  if self is :between(_, low, high) { low <= high }
+}
+
 Condition is Shown {
   fn text(self) -> Text {
     match self {

@@ -1,6 +1,7 @@
 // Random values and positions, for ranges of any width.
 
 import random { Rng }
+import ./scopes { Scope }
 import ./space { Position, Range, Space }
 import ./values { Values }
 
@@ -64,4 +65,8 @@ internal fn one_of(edit rng: Rng, values: Values) -> Int {
     :integers(range) => likely(edit rng, range)
     :categories(indexes) => indexes.key_at(rng.below(indexes.size))
   }
+}
+
+internal fn position_in(edit rng: Rng, scope: Scope) -> Position {
+  scope.by_axis.map(values => one_of(edit rng, values))
 }

@@ -315,7 +315,7 @@ pub fn explore<E>(plan: Plan, outcome_at: fn(Point) -> Text fails E) -> Report
   promised = listed.ahead_of(history.space, points, for_documentation)
   prove every target in placed { target.is_covered_by(promised, history.space) }
   prove every row in published.rows {
-    covers_row_from(row.base(), promised, history.space.inputs, row.row)
+    covers_row_from(row.scope.base(), promised, history.space.inputs, row.row)
   }
 
   if promised.size > plan.budget {
@@ -351,17 +351,17 @@ pub fn explore<E>(plan: Plan, outcome_at: fn(Point) -> Text fails E) -> Report
   }
 
   prove every index, target in placed {
-    was_tried_from(target.base(), plan.inputs, plan.documented[index])
+    was_tried_from(target.scope.base(), plan.inputs, plan.documented[index])
   }
 
   prove every index, row in published.rows {
-    was_row_tried_from(row.base(), plan.inputs, plan.rows[index])
+    was_row_tried_from(row.scope.base(), plan.inputs, plan.rows[index])
   }
 
   prove every index, row in plan.rows {
     any base: Position { was_row_tried_from(base, plan.inputs, row) }
   } by {
-    prove was_row_tried_from(published.rows[index].base(), plan.inputs, row)
+    prove was_row_tried_from(published.rows[index].scope.base(), plan.inputs, row)
   }
 
   prove every index, base in points { was_tried_around(base, plan.inputs, plan.points[index]) }

@@ -53,7 +53,7 @@ internal fn Hunts.note_pair(edit self, targets: [Target], pair: Pair, max_shift:
 }
 
 fn Hunts.queue_categories(edit self, target_index: Int, target: Target) {
-  for axis, values in target.scope {
+  for axis, values in target.scope.by_axis {
     :categories(covered) = values else continue
     for category in covered { @untried.push_back(Hunt { target_index, axis, category }) }
   }
@@ -75,7 +75,7 @@ internal fn Hunts.note_probe(edit self, targets: [Target], history: History, pos
 fn is_blank(history: History, target: Target, position: Position) -> Bool {
   cut = target.reachable_cut(history.space) else return false
   value = position[target.axis]
-  if not (cut <= value <= cut + 1 and target.admits(position)) { return false }
+  if not (cut <= value <= cut + 1 and target.scope.admits(position)) { return false }
 
   opposite = moved(position, target.axis, if value == cut { cut + 1 } else { cut })
   history.outcomes.get(position) is some(outcome) and history.outcomes.get(opposite) == outcome
@@ -124,7 +124,7 @@ internal fn Hunts.next(
       }
     }
 
-    position = targets[hunt.target_index].scope.map(values => draws.one_of(edit rng, values))
+    position = draws.position_in(edit rng, targets[hunt.target_index].scope)
     return (hunt.target_index, moved(position, hunt.axis, hunt.category))
   }
 

@@ -98,7 +98,7 @@ internal fn Search.new(
   // Two probes that differ inside a row have a change between them that it doesn't document.
   var lanes = Activity.all.map(_ => Lane {})
   for placed in published.rows {
-    for gap in gaps_in(history, placed.promised(space).filter(at => placed.admits(at))) {
+    for gap in gaps_in(history, placed.promised(space).filter(at => placed.scope.admits(at))) {
       lanes[Int(Activity.backlog)].jobs.push_back(:narrow(gap))
     }
   }
@@ -287,9 +287,9 @@ fn Search.check_next_target(edit self) -> Proposal? {
   target = try @targets.get(@next_target)
   @next_target = (@next_target + 1) % @targets.size
 
-  position = target.scope.map(values => draws.one_of(edit @rng, values))
+  position = draws.position_in(edit @rng, target.scope)
   cut = target.cut() else {
-    other = draws.one_of(edit @rng, target.scope[target.axis])
+    other = draws.one_of(edit @rng, target.scope.by_axis[target.axis])
     return Proposal { path: [position, moved(position, target.axis, other)] }
   }
 

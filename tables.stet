@@ -9,9 +9,8 @@ import ./promises {
   tells_apart,
 }
 import ./rows { Row }
+import ./scopes { Scope }
 import ./space { Input, Position, Space, moved }
-import ./targets { is_scope_of, narrow }
-import ./values { Values }
 
 internal type Table {
   internal readonly rows: List<PlacedRow>,
@@ -21,8 +20,7 @@ internal type Table {
 
 internal type PlacedRow {
   internal readonly row: Row,
-  // For each axis, the values that meet the row's conditions.
-  internal readonly scope: List<Values>,
+  internal readonly scope: Scope,
   // One for each of its conditions on an integer input.
   internal readonly ends: List<Ends>,
 }
@@ -57,7 +55,7 @@ internal fn Table.new(space: Space, rows: [Row]) -> Table fails BadRow | Conflic
     for done, earlier in placed[..index] {
       invariant every first in 0..done { placed[first].is_compatible(later) }
 
-      if earlier.overlaps(later) and earlier.row.outcome != later.row.outcome {
+      if earlier.scope.overlaps(later.scope) and earlier.row.outcome != later.row.outcome {
         fail ConflictingRows { first: earlier.row, second: later.row }
       }
     }
@@ -80,8 +78,7 @@ internal spec fn Table.is_in(self, space: Space) -> Bool {
 }
 
 internal spec fn PlacedRow.is_in(self, space: Space) -> Bool {
-  is_scope_of(@scope, space.inputs, @row.conditions)
-    and (every values in @scope { not values.is_empty() })
+  @scope.is_of(space.inputs, @row.conditions)
     and @ends.size <= @row.conditions.size
     and (every ends in @ends { ends.are_of(@scope) })
     and every axis, input in space.inputs {
@@ -93,22 +90,20 @@ internal spec fn PlacedRow.is_in(self, space: Space) -> Bool {
     }
 }
 
-spec fn Ends.are_of(self, scope: [Values]) -> Bool {
-  scope.get(@axis) is some(:integers(range)) and range.low == @least and range.high == @greatest
+spec fn Ends.are_of(self, scope: Scope) -> Bool {
+  scope.by_axis.get(@axis) is some(:integers(range))
+    and range.low == @least
+    and range.high == @greatest
 }
 
 spec fn PlacedRow.is_compatible(self, other: PlacedRow) -> Bool {
   @row.outcome == other.row.outcome
-    or every position: Position { not (@holds(position) and other.holds(position)) }
-}
-
-spec fn PlacedRow.holds(self, position: [Int]) -> Bool {
-  position.size == @scope.size and every axis, values in @scope { values.has(position[axis]) }
+    or every position: Position { not (@scope.holds(position) and other.scope.holds(position)) }
 }
 
 fn cuts_in(input: Input, rows: [Row]) -> List<Int> {
   proved require every row in rows {
-    every condition in row.conditions { is_ordered(condition) }
+    every condition in row.conditions { condition.is_ordered() }
   }
 
   claim every cut in result { starts_or_stops(rows, input, cut) }
@@ -123,13 +118,9 @@ fn cuts_in(input: Input, rows: [Row]) -> List<Int> {
   cuts.keys()
 }
 
-spec fn is_ordered(condition: Condition) -> Bool {
-  if condition is :between(_, low, high) { low <= high }
-}
-
 // The cuts where a condition on this input starts or stops. Some value has to meet it.
 fn starts_and_stops(input: Input, condition: Condition) -> List<Int> {
-  proved require condition.input() == input.name and is_ordered(condition)
+  proved require condition.input() == input.name and condition.is_ordered()
   claim every cut in result {
     permits(condition, input, cut) != permits(condition, input, cut + 1)
   }
@@ -148,37 +139,17 @@ fn starts_and_stops(input: Input, condition: Condition) -> List<Int> {
 fn place(space: Space, row: Row) -> PlacedRow fails Flaw {
   claim if succeeds { result.row == row and result.is_in(space) }
   claim if succeeds {
-    every condition in row.conditions { is_ordered(condition) }
+    every condition in row.conditions { condition.is_ordered() }
   }
 
-  var scope = space.inputs.map(Values.of_input)
-  for done, condition in row.conditions {
-    invariant is_scope_of(scope, space.inputs, row.conditions[..done])
-    invariant every axis, input in space.inputs { scope[axis].suits(input) }
-    invariant every earlier in row.conditions[..done] { is_ordered(earlier) }
-
-    narrow(edit scope, space, condition)
-  }
-
+  scope = Scope(space, row.conditions)
   ends = row.conditions.filter_map(condition => {
     axis = space.axis_named(condition.input()) else panic("the condition was checked")
-    :integers(range) = scope[axis] else return none
+    :integers(range) = scope.by_axis[axis] else return none
     some(Ends { axis, least: range.low, greatest: range.high })
   })
 
   PlacedRow { row, scope, ends }
-}
-
-internal fn PlacedRow.admits(self, position: Position) -> Bool {
-  every axis in 0..position.size { @scope[axis].has(position[axis]) }
-}
-
-fn PlacedRow.overlaps(self, other: PlacedRow) -> Bool {
-  claim every position: Position {
-    if @holds(position) and other.holds(position) { result }
-  }
-
-  every axis, values in @scope { values.overlaps(other.scope[axis]) }
 }
 
 // Whether the table states two different outcomes for a pair's points.
@@ -196,7 +167,7 @@ internal fn Table.documents(self, pair: Pair) -> Bool {
 
 // Any other row that a position meets has the same outcome as this one.
 fn Table.row_at(self, position: Position) -> read PlacedRow? {
-  @rows.first_where(placed => placed.admits(position))
+  @rows.first_where(placed => placed.scope.admits(position))
 }
 
 // Two positions have the same cell unless some row's condition starts or stops between them.
@@ -223,7 +194,7 @@ internal fn PlacedRow.promised(self, space: Space) -> List<Position> {
   claim @is_covered_by(result, space)
   claim result.size <= max(1, 4 * @ends.size)
 
-  base = @scope.map(values => values.typical())
+  base = @scope.typical()
   if @ends.is_empty() { return [base] }
 
   var positions = List<Position>()
@@ -244,7 +215,7 @@ internal fn Table.with_promised(self, space: Space, others: [Position]) -> List<
   proved require @is_in(space)
   claim every other in others { result.has(other) }
   claim every placed in @rows {
-    covers_row_from(placed.base(), result, space.inputs, placed.row)
+    covers_row_from(placed.scope.base(), result, space.inputs, placed.row)
   } by {
     covers_its_row(placed, space, result)
   }
@@ -269,8 +240,8 @@ internal fn Table.with_promised(self, space: Space, others: [Position]) -> List<
 }
 
 spec fn PlacedRow.is_covered_by(self, positions: [Position], space: Space) -> Bool {
-  (if @ends.is_empty() { positions.has(@base()) })
-    and every ends in @ends { ends.are_covered_by(positions, @base(), space) }
+  (if @ends.is_empty() { positions.has(@scope.base()) })
+    and every ends in @ends { ends.are_covered_by(positions, @scope.base(), space) }
 }
 
 spec fn Ends.are_covered_by(self, positions: [Position], base: [Int], space: Space) -> Bool {
@@ -281,6 +252,3 @@ spec fn Ends.are_covered_by(self, positions: [Position], base: [Int], space: Spa
     and (if @least > input.range().low { positions.has(base.with_item_at(@axis, @least - 1)) })
     and if @greatest < input.range().high { positions.has(base.with_item_at(@axis, @greatest + 1)) }
 }
-
-// Where the other inputs are held for a row's promised probes.
-internal spec fn PlacedRow.base(self) -> [Int] { @scope.map(values => values.held_at()) }

@@ -1,8 +1,9 @@
 // Thresholds that have been checked against the inputs, and placed in their space.
 
-import ./conditions { Condition, Flaw }
+import ./conditions { Flaw }
 import ./probes { Pair }
-import ./promises { applies_at, covers_from, is_in_scope, lies_between, permits, treats_alike }
+import ./promises { applies_at, covers_from, lies_between, treats_alike }
+import ./scopes { Scope }
 import ./space { Input, Position, Space, moved }
 import ./thresholds { Threshold }
 import ./values { Values }
@@ -10,8 +11,7 @@ import ./values { Values }
 internal type Target {
   internal readonly threshold: Threshold,
   internal readonly axis: Int,
-  // For each axis, the values that meet the threshold's conditions.
-  internal readonly scope: List<Values>,
+  internal readonly scope: Scope,
   // If its input is a category, how many of the steps before each one meet the conditions.
   steps_before: List<Int>,
 }
@@ -35,35 +35,9 @@ fn place(space: Space, threshold: Threshold) -> Target fails Flaw {
   has_value = threshold.value() is not none
   if has_value and space.inputs[axis].is_category() { fail :not_an_integer(threshold.input) }
 
-  var scope = space.inputs.map(Values.of_input)
-  for done, condition in threshold.conditions {
-    invariant is_scope_of(scope, space.inputs, threshold.conditions[..done])
-
-    if has_value and condition.input() == threshold.input { fail :condition_on_itself }
-    narrow(edit scope, space, condition)
-  }
-
-  Target { threshold, axis, scope, steps_before: count_steps(space.inputs[axis], scope[axis]) }
-}
-
-// Leaves a scope with just the values that meet one more condition.
-internal fn narrow(edit scope: List<Values>, space: Space, condition: Condition) fails Flaw {
-  proved require scope.size == space.inputs.size
-  claim if succeeds {
-    scope.size == space.inputs.size and every axis, input in space.inputs {
-      (if not (old scope)[axis].is_empty() { not scope[axis].is_empty() })
-        and (if (old scope)[axis].suits(input) { scope[axis].suits(input) })
-        and every value: Int {
-          scope[axis].has(value)
-            == ((old scope)[axis].has(value) and permits(condition, input, value))
-        }
-    }
-  }
-
-  name = condition.input()
-  limited = space.axis_named(name) else fail :unknown_input(name)
-  scope[limited].limit(space.inputs[limited], condition)
-  if scope[limited].is_empty() { fail :never_applies }
+  scope = Scope(space, threshold.conditions, barred: if has_value { threshold.input } else { none })
+  steps_before = count_steps(space.inputs[axis], scope.by_axis[axis])
+  Target { threshold, axis, scope, steps_before }
 }
 
 fn count_steps(input: Input, values: Values) -> List<Int> {
@@ -80,19 +54,10 @@ fn count_steps(input: Input, values: Values) -> List<Int> {
 // Whether a target's axis and scope say just what its threshold does.
 internal spec fn Target.is_in(self, space: Space) -> Bool {
   space.inputs.find_where(input => input.name == @threshold.input) == @axis
-    and is_scope_of(@scope, space.inputs, @threshold.conditions)
-    and (every values in @scope { not values.is_empty() })
+    and @scope.is_of(space.inputs, @threshold.conditions)
     and (@threshold.rule is :any_change or not space.inputs[@axis].is_category())
     and (@threshold.rule is :any_change
       or every condition in @threshold.conditions { condition.input() != @threshold.input })
-}
-
-internal spec fn is_scope_of(scope: [Values], inputs: [Input], conditions: [Condition]) -> Bool {
-  scope.size == inputs.size and every axis in 0..inputs.size {
-    every value: Int {
-      scope[axis].has(value) == is_in_scope(conditions, inputs[axis], value)
-    }
-  }
 }
 
 // The probes that are promised for all the thresholds. Those that are close together may share
@@ -114,11 +79,8 @@ internal fn promised_probes(space: Space, targets: [Target]) -> List<Position> {
 }
 
 internal spec fn Target.is_covered_by(self, positions: [Position], space: Space) -> Bool {
-  covers_from(@base(), positions, space.inputs, @threshold)
+  covers_from(@scope.base(), positions, space.inputs, @threshold)
 }
-
-// Where the other inputs are held for a threshold's promised probes.
-internal spec fn Target.base(self) -> [Int] { @scope.map(values => values.held_at()) }
 
 // The probes that are promised for a threshold: its value and both sides, where the range allows.
 fn Target.promised(self, space: Space) -> List<Position> {
@@ -127,7 +89,7 @@ fn Target.promised(self, space: Space) -> List<Position> {
 
   value = @threshold.value() else return []
   range = space.range(@axis)
-  base = @scope.map(values => values.typical())
+  base = @scope.typical()
 
   var positions = List<Position>()
   for offset in [-1, 0, 1] {
@@ -169,16 +131,14 @@ internal fn Target.documents(self, pair: Pair) -> Bool {
 
 // Whether a pair varies this threshold's input, and meets its conditions.
 fn Target.applies_to(self, pair: Pair) -> Bool {
-  pair.axis == @axis and @admits(pair.lower.point.position) and @admits(pair.upper.point.position)
-}
-
-internal fn Target.admits(self, position: Position) -> Bool {
-  every axis in 0..position.size { @scope[axis].has(position[axis]) }
+  pair.axis == @axis
+    and @scope.admits(pair.lower.point.position)
+    and @scope.admits(pair.upper.point.position)
 }
 
 proof fn admits_where_it_applies(target: Target, space: Space, position: Position) {
   claim if target.is_in(space) and position.size == space.inputs.size {
-    target.admits(position) == applies_at(space.inputs, target.threshold, position)
+    target.scope.admits(position) == applies_at(space.inputs, target.threshold, position)
   }
 }
 
@@ -219,12 +179,12 @@ internal spec fn Target.is_silent_on(
 // If two positions are on the same side, with either reach, then going from one to the other an
 // input at a time never takes a step that this threshold documents.
 internal fn Target.side_of(self, reach: Reach, position: Position) -> Side {
-  proved require position.size == @scope.size and 0 <= @axis < position.size
+  proved require position.size == @scope.by_axis.size and 0 <= @axis < position.size
   claim result == @side_at(reach, position)
 
   if reach is :as_stated {
     for axis, value in position {
-      if axis != @axis and not @scope[axis].has(value) { return :excluded_by(axis) }
+      if axis != @axis and not @scope.by_axis[axis].has(value) { return :excluded_by(axis) }
     }
   }
 
@@ -233,7 +193,7 @@ internal fn Target.side_of(self, reach: Reach, position: Position) -> Side {
     return if value <= cut { :below } else { :above }
   }
 
-  match @scope[@axis] {
+  match @scope.by_axis[@axis] {
     :integers(range) => :at(value.clamp(range.low, range.high))
     :categories(_) => :at(@steps_before[value])
   }
@@ -241,7 +201,7 @@ internal fn Target.side_of(self, reach: Reach, position: Position) -> Side {
 
 // What `side_of` returns. Proofs use this, since it has a value for every position.
 internal spec fn Target.side_at(self, reach: Reach, position: Position) -> Side {
-  if position.size != @scope.size or not (0 <= @axis < position.size) { return :below }
+  if position.size != @scope.by_axis.size or not (0 <= @axis < position.size) { return :below }
   if reach is :as_stated
       and range_list(0, position.size).find_where(axis => @excludes(position, axis)) is some(axis) {
     return :excluded_by(axis)
@@ -252,7 +212,7 @@ internal spec fn Target.side_at(self, reach: Reach, position: Position) -> Side 
     return if value <= cut { :below } else { :above }
   }
 
-  if @scope[@axis] is :integers(range) {
+  if @scope.by_axis[@axis] is :integers(range) {
     :at(min(max(value, range.low), range.high))
   } else {
     :at(@steps_before.get(value) else 0)
@@ -261,7 +221,7 @@ internal spec fn Target.side_at(self, reach: Reach, position: Position) -> Side 
 
 spec fn Target.excludes(self, position: [Int], axis: Int) -> Bool {
   axis != @axis
-    and @scope.get(axis) is some(values)
+    and @scope.by_axis.get(axis) is some(values)
     and position.get(axis) is some(value)
     and not values.has(value)
 }

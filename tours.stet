@@ -2,9 +2,9 @@
 // do that for the first category of each input, and a tour goes through the rest. It then goes
 // along the rows' borders, since a long end may meet several rows, and be wrong beside just one.
 
+import ./scopes { Scope }
 import ./space { Position, Range, Space }
 import ./tables { PlacedRow, Table }
-import ./values { Values }
 
 internal type Tour {
   rows: List<PlacedRow>,
@@ -24,8 +24,10 @@ internal fn Tour.new(space: Space, published: Table) -> Tour {
 
   Tour {
     rows: published.rows,
-    hulls: published.rows.map(placed => placed.scope.map(values => values.hull())),
-    visited: published.rows.map(placed => placed.promised(space).filter(at => placed.admits(at))),
+    hulls: published.rows.map(placed => placed.scope.by_axis.map(values => values.hull())),
+    visited: published.rows.map(
+      placed => placed.promised(space).filter(at => placed.scope.admits(at))
+    ),
   }
 }
 
@@ -34,7 +36,7 @@ internal fn Tour.is_over(self) -> Bool { @rows_bordered == @rows.size and @waiti
 // Returns the next two positions to probe. Both are inside one row.
 internal fn Tour.next(edit self) -> List<Position>? {
   while @rows.get(@row_index) is some(placed) {
-    if placed.scope.any(values => values is :categories(covered) and @stop < covered.size) {
+    if placed.scope.by_axis.any(values => values is :categories(covered) and @stop < covered.size) {
       corners = corners_of(placed, @stop)
       @visited[@row_index].extend(corners)
       @stop += 1
@@ -56,7 +58,7 @@ internal fn Tour.next(edit self) -> List<Position>? {
 // Each category is judged by itself, so a stop moves every categorical input on at once. And two
 // opposite corners have all of a row's ends between them.
 fn corners_of(placed: PlacedRow, stop: Int) -> List<Position> {
-  var least = placed.scope.map(values => {
+  var least = placed.scope.by_axis.map(values => {
     if values is :categories(covered) {
       covered.key_at(stop % covered.size)
     } else {
@@ -79,7 +81,7 @@ fn Tour.queue_borders(edit self, index: Int) {
     if not are_close(@hulls[index], @hulls[other_index]) { continue }
     if other.row.outcome == @rows[index].row.outcome { continue }
 
-    border = border_of(@rows[index], other) else continue
+    border = @rows[index].scope.border_with(other.scope) else continue
     for position in stops_on(border, @visited[index]) {
       @waiting.push_back([@visited[index][0], position])
       @visited[index].push(position)
@@ -94,21 +96,12 @@ fn are_close(a: [Range], b: [Range]) -> Bool {
   }
 }
 
-// The part of a row that's one step from another, whose outcome differs.
-fn border_of(placed: PlacedRow, other: PlacedRow) -> List<Values>? {
-  var border =
-    List.filled_by(placed.scope.size, axis => placed.scope[axis].intersection(other.scope[axis]))
-  axis = border.find_where(values => values.is_empty()) else panic("the rows don't conflict")
-  border[axis] = placed.scope[axis].intersection(other.scope[axis].within_a_step())
-  if border.any(values => values.is_empty()) { none } else { border }
-}
-
 // The positions that it takes for a border to have been visited in each of its categories.
-fn stops_on(border: [Values], visited: [Position]) -> List<Position> {
-  on_it = visited.filter(at => every axis, values in border { values.has(at[axis]) })
-  middle = border.map(values => values.typical())
+fn stops_on(border: Scope, visited: [Position]) -> List<Position> {
+  on_it = visited.filter(at => border.admits(at))
+  middle = border.typical()
   var stops: List<Position> = if on_it.is_empty() { [middle] } else { [] }
-  for axis, values in border {
+  for axis, values in border.by_axis {
     :categories(covered) = values else continue
     for stop, category in covered.difference(Set.of(on_it.map(at => at[axis]))).keys() {
       if stop == stops.size { stops.push(middle) }

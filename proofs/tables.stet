@@ -4,7 +4,7 @@ part of tables
 
 internal proof fn admits_what_meets_it(placed: PlacedRow, space: Space, position: Position) {
   claim if placed.is_in(space) and position.size == space.inputs.size {
-    placed.admits(position) == meets(space.inputs, placed.row, position)
+    placed.scope.admits(position) == meets(space.inputs, placed.row, position)
   }
 }
 
@@ -29,7 +29,7 @@ internal proof fn has_every_end(placed: PlacedRow, space: Space) {
 
 proof fn covers_its_row(placed: PlacedRow, space: Space, positions: [Position]) {
   require placed.is_in(space), placed.is_covered_by(positions, space)
-  claim covers_row_from(placed.base(), positions, space.inputs, placed.row)
+  claim covers_row_from(placed.scope.base(), positions, space.inputs, placed.row)
 }
 
 proof fn stays_covered(placed: PlacedRow, space: Space, few: [Position], many: [Position]) {
