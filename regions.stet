@@ -3,9 +3,10 @@
 
 import ./probes { History, Probe }
 import ./promises { divides }
+import ./sides { Reach, Side, alike_share_a_side, is_silent_on, side_at, side_of }
 import ./space { Position, Space }
 import ./tables { Table, undivided_share_a_cell }
-import ./targets { Reach, Side, Target, alike_share_a_side }
+import ./targets { Target }
 
 // Two probes with different outcomes and nothing documented between them. The answer changes
 // somewhere on the way from one to the other, but the budget ran out before the search found where.
@@ -36,7 +37,7 @@ spec fn are_uniform_with(
       first_outcome == second_outcome
         or divides(history.space.inputs, published.source(), first, second)
         or any target in targets {
-          not target.is_silent_on(reach, history.space.inputs, first, second)
+          not is_silent_on(target, reach, history.space.inputs, first, second)
         }
     }
   }
@@ -72,7 +73,7 @@ fn find_with(reach: Reach, history: History, targets: [Target], published: Table
       }
     }
 
-    region = (targets.map(target => target.side_of(reach, position)), published.cell_of(position))
+    region = (targets.map(target => side_of(target, reach, position)), published.cell_of(position))
     prove region.0 == region_of(targets, reach, position)
     first = first_in_region.get(region) else {
       first_in_region[region] = position
@@ -87,7 +88,7 @@ fn find_with(reach: Reach, history: History, targets: [Target], published: Table
   prove every first, _ in history.outcomes {
     every second, _ in history.outcomes {
       if every target in targets {
-        target.is_silent_on(reach, history.space.inputs, first, second)
+        is_silent_on(target, reach, history.space.inputs, first, second)
       } {
         region_of(targets, reach, first) == region_of(targets, reach, second)
       }
@@ -110,7 +111,7 @@ fn find_with(reach: Reach, history: History, targets: [Target], published: Table
 }
 
 spec fn region_of(targets: [Target], reach: Reach, position: Position) -> [Side] {
-  targets.map(target => target.side_at(reach, position))
+  targets.map(target => side_at(target, reach, position))
 }
 
 proof fn alike_share_a_region(
@@ -121,12 +122,12 @@ proof fn alike_share_a_region(
   b: Position,
 ) {
   require every target in targets { target.is_in(space) }
-  claim if every target in targets { target.is_silent_on(reach, space.inputs, a, b) } {
+  claim if every target in targets { is_silent_on(target, reach, space.inputs, a, b) } {
     region_of(targets, reach, a) == region_of(targets, reach, b)
   }
 
-  if every target in targets { target.is_silent_on(reach, space.inputs, a, b) } {
-    prove every target in targets { target.side_at(reach, a) == target.side_at(reach, b) } by {
+  if every target in targets { is_silent_on(target, reach, space.inputs, a, b) } {
+    prove every target in targets { side_at(target, reach, a) == side_at(target, reach, b) } by {
       alike_share_a_side(space, target, reach, a, b)
     }
   }

@@ -2,7 +2,7 @@
 
 import ./conditions { Flaw }
 import ./probes { Pair }
-import ./promises { applies_at, covers_from, lies_between, treats_alike }
+import ./promises { applies_at, covers_from }
 import ./scopes { Scope }
 import ./space { Input, Position, Space, moved }
 import ./thresholds { Threshold }
@@ -13,7 +13,7 @@ internal type Target {
   internal readonly axis: Int,
   internal readonly scope: Scope,
   // If its input is a category, how many of the steps before each one meet the conditions.
-  steps_before: List<Int>,
+  internal readonly steps_before: List<Int>,
 }
 
 pub data BadThreshold { threshold: Threshold, flaw: Flaw }
@@ -147,96 +147,4 @@ proof fn admits_where_it_applies(target: Target, space: Space, position: Positio
 internal fn Target.miss(self, pair: Pair, max_shift: Size) -> Int? {
   offset = pair.cut() - try @cut()
   if 1 <= offset.abs() <= max_shift and @applies_to(pair) { Int(offset) } else { none }
-}
-
-// Where a position lies, as far as one threshold is concerned.
-internal type Side =
-  // It fails the conditions on this other axis.
-  | excluded_by(Int)
-  | below
-  | above
-  // The threshold has no value, so any step within its conditions may change the answer.
-  | at(Int)
-
-// Whether a threshold's conditions on other inputs are heeded, or it's taken to hold everywhere.
-internal type Reach = as_stated | everywhere
-
-// Whether a threshold with this reach gives no reason for the answers at two positions to differ.
-internal spec fn Target.is_silent_on(
-  self,
-  reach: Reach,
-  inputs: [Input],
-  a: [Int],
-  b: [Int],
-) -> Bool {
-  match reach {
-    :as_stated => treats_alike(inputs, @threshold, a, b)
-    :everywhere =>
-      a.size == inputs.size and b.size == inputs.size and not lies_between(inputs, @threshold, a, b)
-  }
-}
-
-// If two positions are on the same side, with either reach, then going from one to the other an
-// input at a time never takes a step that this threshold documents.
-internal fn Target.side_of(self, reach: Reach, position: Position) -> Side {
-  proved require position.size == @scope.by_axis.size and 0 <= @axis < position.size
-  claim result == @side_at(reach, position)
-
-  if reach is :as_stated {
-    for axis, value in position {
-      if axis != @axis and not @scope.by_axis[axis].has(value) { return :excluded_by(axis) }
-    }
-  }
-
-  value = position[@axis]
-  if @cut() is some(cut) {
-    return if value <= cut { :below } else { :above }
-  }
-
-  match @scope.by_axis[@axis] {
-    :integers(range) => :at(value.clamp(range.low, range.high))
-    :categories(_) => :at(@steps_before[value])
-  }
-}
-
-// What `side_of` returns. Proofs use this, since it has a value for every position.
-internal spec fn Target.side_at(self, reach: Reach, position: Position) -> Side {
-  if position.size != @scope.by_axis.size or not (0 <= @axis < position.size) { return :below }
-  if reach is :as_stated
-      and range_list(0, position.size).find_where(axis => @excludes(position, axis)) is some(axis) {
-    return :excluded_by(axis)
-  }
-
-  value = position[@axis]
-  if @cut() is some(cut) {
-    return if value <= cut { :below } else { :above }
-  }
-
-  if @scope.by_axis[@axis] is :integers(range) {
-    :at(min(max(value, range.low), range.high))
-  } else {
-    :at(@steps_before.get(value) else 0)
-  }
-}
-
-spec fn Target.excludes(self, position: [Int], axis: Int) -> Bool {
-  axis != @axis
-    and @scope.by_axis.get(axis) is some(values)
-    and position.get(axis) is some(value)
-    and not values.has(value)
-}
-
-internal proof fn alike_share_a_side(
-  space: Space,
-  target: Target,
-  reach: Reach,
-  a: Position,
-  b: Position,
-) {
-  require target.is_in(space), target.is_silent_on(reach, space.inputs, a, b)
-  claim target.side_at(reach, a) == target.side_at(reach, b)
-
-  if reach is :as_stated {
-    prove every axis in 0..a.size { target.excludes(a, axis) == target.excludes(b, axis) }
-  }
 }

@@ -1,3 +1,5 @@
+import ./sides { side_of }
+
 fn travel() -> Space {
   Space([
     Input.integer("age", 0, 120),
@@ -65,20 +67,20 @@ test "a refusal quotes the threshold" {
 
 test "a threshold only has two sides where its conditions are met" {
   target = Target(travel(), Threshold.at_least("age", 18).when("class", ["first"]))
-  expect [17, 18].map(age => target.side_of(:as_stated, [age, 1, 1])) == [:below, :above]
-  expect [17, 18].map(age => target.side_of(:as_stated, [age, 1, 0]))
+  expect [17, 18].map(age => side_of(target, :as_stated, [age, 1, 1])) == [:below, :above]
+  expect [17, 18].map(age => side_of(target, :as_stated, [age, 1, 0]))
     == [:excluded_by(2), :excluded_by(2)]
-  expect [17, 18].map(age => target.side_of(:everywhere, [age, 1, 0])) == [:below, :above]
+  expect [17, 18].map(age => side_of(target, :everywhere, [age, 1, 0])) == [:below, :above]
 }
 
 test "a threshold with no value sets apart each value within its conditions" {
   target = Target(travel(), Threshold.depends_on("age").when_between("age", 10, 12))
-  expect [0, 10, 11, 12, 99].map(age => target.side_of(:as_stated, [age, 1, 0]))
+  expect [0, 10, 11, 12, 99].map(age => side_of(target, :as_stated, [age, 1, 0]))
     == [:at(10), :at(10), :at(11), :at(12), :at(12)]
 }
 
 test "categories are only set apart by a step whose two ends meet the conditions" {
   target = Target(travel(), Threshold.depends_on("class").when("class", ["second", "first"]))
-  expect [0, 1, 2].map(class => target.side_of(:as_stated, [0, 1, class]))
+  expect [0, 1, 2].map(class => side_of(target, :as_stated, [0, 1, class]))
     == [:at(0), :at(1), :at(1)]
 }
