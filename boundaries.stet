@@ -1,7 +1,6 @@
 // Groups pairs, so that a report has a line for each boundary and not for each pair.
 
 import ./probes { Pair, are_among }
-import ./space { Position }
 import ./targets { Target }
 
 // Pairs that vary the same input, in order of its value. Either they all lie at the same value, or
@@ -18,15 +17,18 @@ internal type Kind = (Int, Text, Text)
 
 internal fn kind_of(pair: Pair) -> Kind { (pair.axis, pair.lower.outcome, pair.upper.outcome) }
 
-// The values of a pair's categorical inputs.
-internal fn categories_of(pair: Pair) -> Position {
+// A kind of change, and the values of the categorical inputs. Pairs only lie on the same slope if
+// they share both.
+internal type Slope = (Kind, List<Int>)
+
+internal fn slope_of(pair: Pair) -> Slope {
   point = pair.lower.point
-  var values = List<Int>()
+  var categories = List<Int>()
   for axis, input in point.space.inputs {
-    if input.is_category() { values.push(point.position[axis]) }
+    if input.is_category() { categories.push(point.position[axis]) }
   }
 
-  values
+  (kind_of(pair), categories)
 }
 
 // Up to this many changes of one kind are taken for separate thresholds.
@@ -35,10 +37,8 @@ const most_separate_cuts = 5
 // The kinds of change that were seen at many values. Each category is counted by itself, since it's
 // common for each to have a threshold of its own.
 fn scattered_kinds(pairs: [Pair]) -> Set<Kind> {
-  var cuts = Map<(Kind, Position), Set<Int>>()
-  for pair in pairs {
-    cuts.get_or_insert((kind_of(pair), categories_of(pair)), Set()).add(pair.cut())
-  }
+  var cuts = Map<Slope, Set<Int>>()
+  for pair in pairs { cuts.get_or_insert(slope_of(pair), Set()).add(pair.cut()) }
 
   var scattered = Set<Kind>()
   for (kind, _), seen in cuts {
@@ -54,7 +54,7 @@ internal fn slopes_among(pairs: [Pair], targets: [Target]) -> Set<Kind> {
   var cuts_by_axis = Map<(Text, Text), Map<Int, Set<Int>>>()
   for pair in pairs {
     if pair.lower.point.space.inputs[pair.axis].is_category() { continue }
-    if targets.any(target => target.cut() is not none and target.documents(pair)) { continue }
+    if targets.any(target => target.states(pair)) { continue }
 
     edit cuts = cuts_by_axis.get_or_insert(unordered(pair.lower.outcome, pair.upper.outcome), Map())
     cuts.get_or_insert(pair.axis, Set()).add(pair.cut())

@@ -29,14 +29,10 @@ internal fn Hunts.new() -> Hunts { Hunts {} }
 
 // Ends the hunts for the thresholds that a pair shows, or else for those that it may be a shift of.
 internal fn Hunts.note_pair(edit self, targets: [Target], pair: Pair, max_shift: Size) {
-  is_stated = targets.any(target => target.cut() is not none and target.documents(pair))
+  is_stated = targets.any(target => target.states(pair))
   point = pair.lower.point
   for index, target in targets {
-    shows = if is_stated {
-      target.cut() is not none and target.documents(pair)
-    } else {
-      target.miss(pair, max_shift) is not none
-    }
+    shows = if is_stated { target.states(pair) } else { target.miss(pair, max_shift) is not none }
 
     if not shows { continue }
 

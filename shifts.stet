@@ -1,6 +1,6 @@
 // Decides which changes are a documented threshold in the wrong place.
 
-import ./boundaries { Kind, categories_of, kind_of }
+import ./boundaries { Kind, Slope, kind_of, slope_of }
 import ./probes { History, Pair, are_among }
 import ./space { Position, moved }
 import ./stretches
@@ -87,7 +87,7 @@ internal fn find(
 fn nearest_miss(history: History, pair: Pair, targets: [Target], max_shift: Size) -> Blame? {
   var candidates = List<Blame>()
   for target_index, target in targets {
-    if target.cut() is not none and target.documents(pair) { return none }
+    if target.states(pair) { return none }
     if target.miss(pair, max_shift) is some(steps)
         and trial(history, pair, target) is not :present {
       candidates.push(Blame { target_index, steps })
@@ -116,14 +116,12 @@ type Slopes {
   straight_at: Set<(Slope, Int)> = Set(),
 }
 
-type Slope = (Kind, Position)
-
 fn Slopes.new(pairs: [Pair], sloping: Set<Kind>, targets: [Target], max_shift: Size) -> Slopes {
   var slopes = Slopes {}, suspects = Set<Slope>()
   for pair in pairs {
     if not sloping.has(kind_of(pair)) { continue }
 
-    slope = (kind_of(pair), categories_of(pair))
+    slope = slope_of(pair)
     slopes.at_cut.increment((slope, pair.cut()))
     for index, target in targets {
       if target.axis == pair.axis
@@ -137,8 +135,8 @@ fn Slopes.new(pairs: [Pair], sloping: Set<Kind>, targets: [Target], max_shift: S
 
   if suspects.is_empty() { return slopes }
 
-  members = pairs.filter(pair => suspects.has((kind_of(pair), categories_of(pair))))
-  for slope, its_pairs in members.group_by(pair => (kind_of(pair), categories_of(pair))) {
+  members = pairs.filter(pair => suspects.has(slope_of(pair)))
+  for slope, its_pairs in members.group_by(slope_of) {
     for cut in stretches.straight_cuts(its_pairs, targets) { slopes.straight_at.add((slope, cut)) }
   }
 
@@ -149,7 +147,7 @@ fn Slopes.new(pairs: [Pair], sloping: Set<Kind>, targets: [Target], max_shift: S
 // may also run straight for a while. Its shape may show that, and so may a sample that's too thin
 // to have a shape, if most of its pairs near the threshold share a cut.
 fn Slopes.passes_by(self, pair: Pair, target_index: Int) -> Bool {
-  slope = (kind_of(pair), categories_of(pair))
+  slope = slope_of(pair)
   here = @at_cut.get((slope, pair.cut())) else return false
   here * 2 <= @near_target[(slope, target_index)] and not @straight_at.has((slope, pair.cut()))
 }

@@ -41,7 +41,7 @@ fn stretches_of(plane: [Pair], along: Int, targets: [Target]) -> List<Stretch> {
     if edit stretches.last() is some(latest) and latest.cut == pair.cut() {
       latest.last = value
     } else {
-      is_stated = targets.any(target => target.cut() is not none and target.documents(pair))
+      is_stated = targets.any(target => target.states(pair))
       stretches.push(Stretch { cut: pair.cut(), first: value, last: value, is_stated })
     }
   }

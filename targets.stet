@@ -129,6 +129,10 @@ internal fn Target.documents(self, pair: Pair) -> Bool {
   (if @cut() is some(cut) { pair.cut() == cut } else { true }) and @applies_to(pair)
 }
 
+// Whether a pair lies just at this threshold's value. One with no value may document a pair, but
+// it states none.
+internal fn Target.states(self, pair: Pair) -> Bool { @cut() is not none and @documents(pair) }
+
 // Whether a pair varies this threshold's input, and meets its conditions.
 fn Target.applies_to(self, pair: Pair) -> Bool {
   pair.axis == @axis
