@@ -1,6 +1,6 @@
 // Compares the pairs that were found with the thresholds that are documented.
 
-import ./boundaries { Boundary, Kind, kind_of }
+import ./boundaries { Boundary }
 import ./probes { History, Pair, are_among }
 import ./promises { is_in_scope, tells_apart }
 import ./regions { Unlocated }
@@ -99,26 +99,6 @@ internal spec fn match_up(
       any pair in pairs { pair.is_mentioned_by(space.inputs, target.threshold) }
     }
 }
-
-// The first pair that the table documents of each edge that no threshold mentions.
-internal fn table_edges(pairs: [Pair], checks: [Check], published: Table) -> List<Pair> {
-  claim are_among(result, pairs)
-
-  if published.rows.is_empty() { return [] }
-
-  var shown = Set.of(checks.flat_map(check => check.pairs.map(edge_of)))
-  var chosen = List<Pair>()
-  for pair in pairs {
-    if not shown.has(edge_of(pair)) and published.documents(pair) {
-      shown.add(edge_of(pair))
-      chosen.push(pair)
-    }
-  }
-
-  chosen
-}
-
-fn edge_of(pair: Pair) -> (Kind, Int) { (kind_of(pair), pair.cut()) }
 
 // The pairs are the history's, in order of input and value.
 internal fn compare(

@@ -1,7 +1,7 @@
 // What an exploration found.
 
 import ./answers { RowCheck }
-import ./boundaries { Boundary }
+import ./boundaries { Boundary, Kind, kind_of }
 import ./compare { Category, Check }
 import ./keeping { Expectation }
 import ./probes { History, Pair, Probe, are_among }
@@ -79,7 +79,7 @@ internal fn Report.of(
 
   pairs = history.pairs.sorted_by(pair => (pair.axis, pair.cut(), pair.lower.point.position[..]))
   comparison = compare.compare(history, pairs, targets, published, max_shift)
-  table_edges = compare.table_edges(pairs, comparison.checks, published)
+  table_edges = find_table_edges(pairs, comparison.checks, published)
   unchecked_points = queries.unchecked(points, history, pairs, published)
   Report {
     pairs,
@@ -93,6 +93,26 @@ internal fn Report.of(
     is_exhaustive: history.space.point_count() == history.outcomes.size,
   }
 }
+
+// The first pair that the table documents of each edge that no threshold mentions.
+fn find_table_edges(pairs: [Pair], checks: [Check], published: Table) -> List<Pair> {
+  claim are_among(result, pairs)
+
+  if published.rows.is_empty() { return [] }
+
+  var shown = Set.of(checks.flat_map(check => check.pairs.map(edge_of)))
+  var chosen = List<Pair>()
+  for pair in pairs {
+    if not shown.has(edge_of(pair)) and published.documents(pair) {
+      shown.add(edge_of(pair))
+      chosen.push(pair)
+    }
+  }
+
+  chosen
+}
+
+fn edge_of(pair: Pair) -> (Kind, Int) { (kind_of(pair), pair.cut()) }
 
 // Whether every threshold and row was confirmed, each listed point was checked, and no other change
 // was seen.
@@ -134,7 +154,7 @@ fn representatives(pairs: [Pair]) -> List<Pair> {
   claim are_among(result, pairs)
 
   var chosen = List<Pair>()
-  for _, members in pairs.group_by(boundaries.kind_of) {
+  for _, members in pairs.group_by(kind_of) {
     (first, last) = (members[0], members[members.size - 1])
     chosen.push(first)
     if last.cut() != first.cut() { chosen.push(last) }
