@@ -1,6 +1,6 @@
 // Compares the answers that the function gave with the ones that the table states.
 
-import ./compare { Category }
+import ./categories { Category, category_sets, covered_where, is_covered }
 import ./probes { History, Probe }
 import ./promises { is_end, is_in_scope, meets, rules_out }
 import ./rows { Row }
@@ -112,29 +112,19 @@ fn verdict(history: History, inside: [Position], placed: PlacedRow) -> RowVerdic
   if unchecked.is_empty() { :confirmed } else { :unchecked_for(unchecked) }
 }
 
-// The categories that a row covers and that fall short, by input and then in declared order.
 fn unchecked_categories(space: Space, inside: [Position], placed: PlacedRow) -> List<Category> {
   claim if result.is_empty() {
-    every axis in 0..space.inputs.size { is_checked_throughout(space, inside, placed, axis) }
-  }
-
-  var unchecked = List<Category>()
-  for axis, input in space.inputs {
-    :categories(names) = input.domain else continue
-    checked = checked_values(inside, placed, axis)
-    spec had_none = unchecked.is_empty()
-    for index, name in names {
-      invariant if unchecked.is_empty() {
-        had_none and every earlier in 0..index { not falls_short(inside, placed, axis, earlier) }
-      }
-
-      if placed.scope.by_axis[axis].has(index) and not checked.has(index) {
-        unchecked.push(Category { input: input.name, name })
+    every axis: Int {
+      every category: Int {
+        if is_covered(space, placed.scope, axis, category) {
+          is_checked(inside, placed.ends, axis, category)
+        }
       }
     }
   }
 
-  unchecked
+  checked = category_sets(space, axis => checked_values(inside, placed, axis))
+  covered_where(space, placed.scope, (axis, category) => not checked[axis].has(category))
 }
 
 // The values on an axis that a row was tried with, and at each of its ends if it has any.
@@ -158,23 +148,6 @@ fn values_with(inside: [Position], end_axis: Int, end: Int, axis: Int) -> Set<In
   claim every value in result { has_both(inside, axis, value, end_axis, end) }
 
   Set.of(inside.filter(position => position[end_axis] == end).map(position => position[axis]))
-}
-
-spec fn is_checked_throughout(
-  space: Space,
-  inside: [Position],
-  placed: PlacedRow,
-  axis: Int,
-) -> Bool {
-  if space.inputs.get(axis)?.domain is some(:categories(names)) {
-    every category in 0..names.size { not falls_short(inside, placed, axis, category) }
-  }
-}
-
-spec fn falls_short(inside: [Position], placed: PlacedRow, axis: Int, category: Int) -> Bool {
-  placed.scope.by_axis.get(axis) is some(values)
-    and values.has(category)
-    and not is_checked(inside, placed.ends, axis, category)
 }
 
 spec fn is_checked(inside: [Position], all_ends: [Ends], axis: Int, value: Int) -> Bool {

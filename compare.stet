@@ -1,11 +1,13 @@
 // Compares the pairs that were found with the thresholds that are documented.
 
 import ./boundaries { Boundary }
+import ./categories { Category }
+import ./coverage { vanished, was_seen }
 import ./probes { History, Pair, are_among }
 import ./promises { is_in_scope, tells_apart }
 import ./regions { Unlocated }
 import ./shifts { Shift, are_drawn_from }
-import ./space { Input, Space, moved }
+import ./space { Input, Space }
 import ./tables { Table }
 import ./targets { Target }
 import ./thresholds { Threshold }
@@ -44,16 +46,6 @@ internal spec fn Check.overlooks_no_category(self, history: History) -> Bool {
   }
 }
 
-// Whether one of some pairs has this value on this axis.
-spec fn was_seen(seen: [Pair], axis: Int, value: Int) -> Bool {
-  any pair in seen { pair.lower.point.position.get(axis) == value }
-}
-
-// Whether one of some pairs was tried again with this value on this axis, and none of them has it.
-spec fn vanished(history: History, seen: [Pair], axis: Int, value: Int) -> Bool {
-  not was_seen(seen, axis, value) and any pair in seen { was_carried(history, pair, axis, value) }
-}
-
 pub type Verdict =
   | confirmed
   // For some values of the other inputs at least, the change is nearby and not where it's claimed.
@@ -65,8 +57,6 @@ pub type Verdict =
   | never_observed
   // One of its sides is outside the input's range, so it couldn't have been seen.
   | out_of_range
-
-pub data Category { input: Text, name: Text }
 
 internal data Comparison {
   checks: List<Check>,
@@ -164,13 +154,11 @@ fn verdict(history: History, seen: [Pair], target: Target, its_shifts: [Shift]) 
   proved require every pair in seen { history.has(pair.lower) and target.documents(pair) }
   claim if result is :confirmed { its_shifts.is_empty() and not seen.is_empty() }
   claim if result is :confirmed | :unchecked_for(_) and target.threshold.rule is not :any_change {
-    every axis in 0..history.space.inputs.size { is_missing_for_none(history, seen, target, axis) }
+    coverage.is_missing_for_none(history, seen, target)
   }
 
   claim if result is :confirmed and target.threshold.rule is not :any_change {
-    every axis in 0..history.space.inputs.size {
-      is_seen_throughout(history.space, seen, target, axis)
-    }
+    coverage.is_seen_throughout(history.space, seen, target)
   }
 
   claim if result is :shifted(shifts) { identical(shifts[..], its_shifts) }
@@ -183,163 +171,9 @@ fn verdict(history: History, seen: [Pair], target: Target, its_shifts: [Shift]) 
   cut = target.reachable_cut(history.space) else return :out_of_range
   if seen.is_empty() { return :never_observed }
 
-  missing = missing_categories(history, seen, target, cut)
+  missing = coverage.missing_categories(history, seen, target, cut)
   if not missing.is_empty() { return :missing_for(missing) }
 
-  unseen = unseen_categories(history.space, seen, target)
+  unseen = coverage.unseen_categories(history.space, seen, target)
   if unseen.is_empty() { :confirmed } else { :unchecked_for(unseen) }
-}
-
-// The categories that a threshold covers and has no pair in, by input and then in declared order.
-fn unseen_categories(space: Space, seen: [Pair], target: Target) -> List<Category> {
-  claim result.is_empty()
-    == every axis in 0..space.inputs.size { is_seen_throughout(space, seen, target, axis) }
-
-  var unseen = List<Category>()
-  for axis, input in space.inputs {
-    :categories(names) = input.domain else continue
-    present = Set.of(seen.map(pair => pair.lower.point.position[axis]))
-    spec had_none = unseen.is_empty()
-    for index, name in names {
-      invariant unseen.is_empty()
-        == (had_none and every earlier in 0..index { not is_unseen(seen, target, axis, earlier) })
-
-      if target.scope.by_axis[axis].has(index) and not present.has(index) {
-        unseen.push(Category { input: input.name, name })
-      }
-    }
-  }
-
-  unseen
-}
-
-spec fn is_seen_throughout(space: Space, seen: [Pair], target: Target, axis: Int) -> Bool {
-  if space.inputs.get(axis)?.domain is some(:categories(names)) {
-    every category in 0..names.size { not is_unseen(seen, target, axis, category) }
-  }
-}
-
-spec fn is_unseen(seen: [Pair], target: Target, axis: Int, category: Int) -> Bool {
-  target.scope.by_axis.get(axis) is some(values)
-    and values.has(category)
-    and not was_seen(seen, axis, category)
-}
-
-// A category only counts if a pair was carried to it and vanished. Where it was merely sampled, the
-// value of some other input may be what hid the threshold.
-fn missing_categories(history: History, seen: [Pair], target: Target, cut: Int) -> List<Category> {
-  proved require target.is_in(history.space) and not history.space.inputs[target.axis].is_category()
-  proved require are_all_at(history, seen, target.axis, cut)
-  claim result.is_empty() == every axis in 0..history.space.inputs.size {
-    is_missing_for_none(history, seen, target, axis)
-  }
-
-  var missing = List<Category>()
-  for axis, input in history.space.inputs {
-    invariant missing.is_empty()
-      == every earlier in 0..axis { is_missing_for_none(history, seen, target, earlier) }
-
-    :categories(names) = input.domain else continue
-    present = Set.of(seen.map(pair => pair.lower.point.position[axis]))
-    carried = carried_to(history, seen, target.axis, cut, axis)
-    spec had_none = missing.is_empty()
-    for index, name in names {
-      invariant missing.is_empty()
-        == (had_none
-          and every earlier in 0..index { not is_missing(history, seen, target, axis, earlier) })
-
-      if target.scope.by_axis[axis].has(index) and not present.has(index) and carried.has(index) {
-        missing.push(Category { input: input.name, name })
-      }
-    }
-  }
-
-  missing
-}
-
-spec fn is_missing_for_none(history: History, seen: [Pair], target: Target, axis: Int) -> Bool {
-  if history.space.inputs.get(axis)?.domain is some(:categories(names)) {
-    every category in 0..names.size { not is_missing(history, seen, target, axis, category) }
-  }
-}
-
-spec fn is_missing(
-  history: History,
-  seen: [Pair],
-  target: Target,
-  axis: Int,
-  category: Int,
-) -> Bool {
-  target.scope.by_axis.get(axis) is some(values)
-    and values.has(category)
-    and vanished(history, seen, axis, category)
-}
-
-// The values on an axis that one of some pairs was tried with. They all lie at one cut of another.
-fn carried_to(history: History, seen: [Pair], cut_axis: Int, cut: Int, axis: Int) -> Set<Int> {
-  proved require are_all_at(history, seen, cut_axis, cut) and axis != cut_axis
-  proved require 0 <= axis < history.space.inputs.size and 0 <= cut_axis < history.space.inputs.size
-  claim every value: Int {
-    result.has(value) == any pair in seen { was_carried(history, pair, axis, value) }
-  }
-
-  // Positions that only differ on the axis have the same line.
-  lines = Set.of(seen.map(pair => moved(pair.lower.point.position, axis, 0)))
-  var values = Set<Int>()
-  for position, _ in history.outcomes {
-    invariant every value in values {
-      any pair in seen { was_carried(history, pair, axis, value) }
-    }
-
-    invariant every pair in seen {
-      every value: Int {
-        if was_carried(history, pair, axis, value) {
-          values.has(value) or _rest.has(pair.lower.point.position.with_item_at(axis, value))
-        }
-      }
-    }
-
-    prove every pair in seen { is_line_exact(pair, position, axis) } by {
-      line_is_exact(pair, position, axis)
-    }
-
-    if position[cut_axis] == cut
-        and lines.has(moved(position, axis, 0))
-        and history.outcomes.has(moved(position, cut_axis, cut + 1)) {
-      values.add(position[axis])
-    }
-  }
-
-  values
-}
-
-// Whether a position is on the line of a pair's lower point just if it's that point carried, and
-// the step up from it is then the upper point carried.
-spec fn is_line_exact(pair: Pair, position: [Int], axis: Int) -> Bool {
-  lower = pair.lower.point.position
-  if position.size == lower.size and 0 <= axis < lower.size and axis != pair.axis {
-    is_on_line = position.with_item_at(axis, 0) == lower.with_item_at(axis, 0)
-    is_on_line == (position == lower.with_item_at(axis, position[axis]))
-      and if is_on_line {
-        position.with_item_at(pair.axis, lower[pair.axis] + 1)
-          == pair.upper.point.position.with_item_at(axis, position[axis])
-      }
-  }
-}
-
-proof fn line_is_exact(pair: Pair, position: [Int], axis: Int) {
-  claim is_line_exact(pair, position, axis)
-}
-
-spec fn are_all_at(history: History, pairs: [Pair], axis: Int, cut: Int) -> Bool {
-  every pair in pairs {
-    history.has(pair.lower) and pair.axis == axis and pair.lower.point.position[axis] == cut
-  }
-}
-
-// Whether both points of a pair were also tried with this value on this axis.
-spec fn was_carried(history: History, pair: Pair, axis: Int, value: Int) -> Bool {
-  0 <= axis < pair.lower.point.position.size
-    and history.outcomes.has(pair.lower.point.position.with_item_at(axis, value))
-    and history.outcomes.has(pair.upper.point.position.with_item_at(axis, value))
 }

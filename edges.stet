@@ -4,6 +4,7 @@ pub module
 
 import ./answers
 import ./boundaries
+import ./categories
 import ./compare
 import ./conditions
 import ./listed
@@ -46,7 +47,7 @@ pub type Verdict = compare.Verdict
 pub type RowCheck = answers.RowCheck
 pub type RowVerdict = answers.RowVerdict
 pub type Shift = shifts.Shift
-pub type Category = compare.Category
+pub type Category = categories.Category
 pub type Report = report.Report
 
 // What to explore, and how hard.

@@ -2,7 +2,8 @@
 
 import ./answers { RowCheck }
 import ./boundaries { Boundary, Kind, kind_of }
-import ./compare { Category, Check }
+import ./categories { Category }
+import ./compare { Check }
 import ./keeping { Expectation }
 import ./probes { History, Pair, Probe, are_among }
 import ./queries
