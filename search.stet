@@ -31,11 +31,13 @@ type Activity =
   | hunting
   // Finding how far the outcome at each listed point extends.
   | surveying
-  // Trying a row, or a threshold that has been seen, in each of the other categories that it
-  // covers.
+  // Trying a threshold that has been seen in each of the other categories that it covers.
   | covering
+  // Trying each row in its other categories, and then along its borders.
+  | touring
 
-const equal_sharers = Activity.all.filter(activity => activity is not :surveying | :covering)
+const equal_sharers =
+  Activity.all.filter(activity => activity is not :surveying | :covering | :touring)
 
 type Lane { jobs: Deque<Job> = Deque(), spent: Int = 0 }
 
@@ -136,23 +138,31 @@ internal fn Search.propose(edit self, history: History) -> List<Position> {
   proposal.path
 }
 
-// No threshold or row is confirmed until it's covered, so that gets up to half of the probes. A
-// tour gets three quarters, since a row can be confirmed before its borders have been tried.
 fn Search.next_turn(self, history: History) -> Activity {
-  covering = @lanes[Int(Activity.covering)]
-  has_work = @hunts.has_untried() or not @tour.is_over() or not covering.jobs.is_empty()
-  quarters = if @hunts.has_untried() or not covering.jobs.is_empty() { 2 } else { 3 }
-  if has_work and covering.spent * 4 <= history.outcomes.size * quarters { return :covering }
+  probe_count = history.outcomes.size
+  on_documentation = @spent_on(:covering) + @spent_on(:touring)
+
+  // No threshold is confirmed until it's covered, so that comes first and the tour waits for it.
+  // The two may have half of the probes until then, and three quarters after, since a row can be
+  // confirmed before its borders have been tried.
+  if @hunts.has_untried() or @has_jobs(:covering) {
+    if on_documentation * 2 <= probe_count { return :covering }
+  } else if not @tour.is_over() {
+    if on_documentation * 4 <= probe_count * 3 { return :touring }
+  }
 
   // The user asked about the listed points, so they get up to half of the rest.
-  surveying = @lanes[Int(Activity.surveying)]
-  if (@survey.has_work(history) or not surveying.jobs.is_empty())
-      and surveying.spent * 2 <= history.outcomes.size - covering.spent {
+  if (@survey.has_work(history) or @has_jobs(:surveying))
+      and @spent_on(:surveying) * 2 <= probe_count - on_documentation {
     return :surveying
   }
 
-  equal_sharers.min_by(activity => @lanes[Int(activity)].spent) else panic("no activities")
+  equal_sharers.min_by(activity => @spent_on(activity)) else panic("no activities")
 }
+
+fn Search.spent_on(self, activity: Activity) -> Int { @lanes[Int(activity)].spent }
+
+fn Search.has_jobs(self, activity: Activity) -> Bool { not @lanes[Int(activity)].jobs.is_empty() }
 
 fn Search.note_pairs(edit self, history: History) {
   for index in @pairs_noted..history.pairs.size {
@@ -203,11 +213,16 @@ fn Search.next_proposal(edit self, history: History, activity: Activity) -> Prop
     }
     :surveying => Proposal { path: try @survey.next(history, @known, @bordered) }
     :covering => {
-      (index, position) = @hunts.next_untried()
-        else return Proposal { path: try @tour.next(), defers_gaps: true }
+      // The categories that were waiting may all have been seen since. The tour then gets the turn.
+      (index, position) = @hunts.next_untried() else return @continue_tour()
       @try_threshold(index, position)
     }
+    :touring => @continue_tour()
   }
+}
+
+fn Search.continue_tour(edit self) -> Proposal? {
+  Proposal { path: try @tour.next(), defers_gaps: true }
 }
 
 fn Search.queue_fallback(edit self, history: History, activity: Activity, proposal: Proposal) {
