@@ -41,7 +41,7 @@ const equal_sharers =
 
 type Lane { jobs: Deque<Job> = Deque(), spent: Int = 0 }
 
-type Job = narrow(Gap) | carry(Carry) | seek(Seek) | visit(List<Position>)
+type Job = narrow(Gap, GapChoice) | carry(Carry) | seek(Seek) | visit(List<Position>)
 
 data Gap { start: Position, end: Position }
 
@@ -54,12 +54,27 @@ data Seek { position: Position, axis: Int, distance: i128, keeps_widening: Bool 
 
 data Proposal {
   path: List<Position>,
-  // Set if the known cuts are likely to account for any change on the path.
-  expects_change: Bool = false,
-  // Set if every change on the path is left for the backlog.
-  defers_gaps: Bool = false,
+  gap_choice: GapChoice = :novel_or_first,
   // How to go on if the path has no change along this seek's axis.
   fallback: Seek? = none,
+}
+
+// Which gap on a path its activity narrows next. The rest are left for the backlog. A gap is novel
+// if one of its ends has an outcome that no pair has yet.
+type GapChoice =
+  | novel_or_first
+  // For a path whose changes the known cuts are likely to account for.
+  | only_novel
+  // For a path that leaves a listed point, whose outcome ends in the first gap.
+  | first
+  // For a tour, which mustn't spend its share on a wrong row before it has tried the others.
+  | no_gap
+
+// The choice among the parts of a gap that was chosen this way. The end of a listed point's outcome
+// is in the first part each time, and any other narrowing may end at any pair.
+table GapChoice.among_parts(self) -> GapChoice {
+  :first => :first
+  else   => :novel_or_first
 }
 
 internal type Search {
@@ -101,7 +116,7 @@ internal fn Search.new(
   var lanes = Activity.all.map(_ => Lane {})
   for placed in published.rows {
     for gap in gaps_in(history, placed.promised(space).filter(at => placed.scope.admits(at))) {
-      lanes[Int(Activity.backlog)].jobs.push_back(:narrow(gap))
+      lanes[Int(Activity.backlog)].jobs.push_back(:narrow(gap, :novel_or_first))
     }
   }
 
@@ -192,7 +207,7 @@ fn Search.queue_near_misses(edit self, pair: Pair) {
 fn Search.next_proposal(edit self, history: History, activity: Activity) -> Proposal? {
   if @lanes[Int(activity)].jobs.pop_front() is some(job) {
     return match job {
-      :narrow(gap) => Proposal { path: @known.split(gap.start, gap.end) }
+      :narrow(gap, gap_choice) => Proposal { path: @known.split(gap.start, gap.end), gap_choice }
       :carry(carry) => carried(history.pairs[carry.pair_index], carry)
       :seek(seek) => widened(@space, seek)
       :visit(path) => Proposal { path }
@@ -211,7 +226,10 @@ fn Search.next_proposal(edit self, history: History, activity: Activity) -> Prop
       (index, position) = try @hunts.next(edit @rng, @targets, history)
       @try_threshold(index, position)
     }
-    :surveying => Proposal { path: try @survey.next(history, @known, @bordered) }
+    :surveying => Proposal {
+      path: try @survey.next(history, @known, @bordered),
+      gap_choice: :first,
+    }
     :covering => {
       // The categories that were waiting may all have been seen since. The tour then gets the turn.
       (index, position) = @hunts.next_untried() else return @continue_tour()
@@ -222,7 +240,7 @@ fn Search.next_proposal(edit self, history: History, activity: Activity) -> Prop
 }
 
 fn Search.continue_tour(edit self) -> Proposal? {
-  Proposal { path: try @tour.next(), defers_gaps: true }
+  Proposal { path: try @tour.next(), gap_choice: :no_gap }
 }
 
 fn Search.queue_fallback(edit self, history: History, activity: Activity, proposal: Proposal) {
@@ -234,21 +252,24 @@ fn Search.queue_fallback(edit self, history: History, activity: Activity, propos
   }
 }
 
-// The activity goes on with at most one gap, and prefers one that leads to a new outcome. But a
-// survey takes the first, which is where its point's outcome ends.
 fn Search.queue_gaps(edit self, history: History, activity: Activity, proposal: Proposal) {
   gaps = gaps_in(history, proposal.path)
   novel = gaps.find_where(gap => {
     not @bordered.has(history.outcomes[gap.start]) or not @bordered.has(history.outcomes[gap.end])
   })
 
-  takes_first = activity is :surveying or (novel is none and not proposal.expects_change)
-  chosen: Int? = if takes_first { 0 } else { novel }
+  chosen: Int? = match proposal.gap_choice {
+    :novel_or_first => novel else 0
+    :only_novel => novel
+    :first => 0
+    :no_gap => none
+  }
+
   for index, gap in gaps {
-    if index == chosen and not proposal.defers_gaps {
-      @lanes[Int(activity)].jobs.push_front(:narrow(gap))
+    if index == chosen {
+      @lanes[Int(activity)].jobs.push_front(:narrow(gap, proposal.gap_choice.among_parts()))
     } else {
-      @lanes[Int(Activity.backlog)].jobs.push_back(:narrow(gap))
+      @lanes[Int(Activity.backlog)].jobs.push_back(:narrow(gap, :novel_or_first))
     }
   }
 }
@@ -275,7 +296,7 @@ fn Search.sample(edit self, history: History) -> Proposal {
 
   if cellmate is some(earlier) { return Proposal { path: [earlier, position] } }
   if previous is some(earlier) {
-    return Proposal { path: [earlier, position], expects_change: true }
+    return Proposal { path: [earlier, position], gap_choice: :only_novel }
   }
 
   Proposal { path: [position] }
