@@ -115,7 +115,7 @@ internal fn Search.new(
   // Two probes that differ inside a row have a change between them that it doesn't document.
   var lanes = Activity.all.map(_ => Lane {})
   for placed in published.rows {
-    for gap in gaps_in(history, placed.promised(space).filter(at => placed.scope.admits(at))) {
+    for gap in gaps_in(history, placed.promised_inside(space)) {
       lanes[Int(Activity.backlog)].jobs.push_back(:narrow(gap, :novel_or_first))
     }
   }

@@ -96,6 +96,9 @@ fn Survey.path_for(
     :highest_corner => @glance(point_index, known.top_of_cell(space, point))
     :any_pair => {
       if bordered.has(history.outcomes[point]) { return none }
+
+      // No pair has the point's outcome, so any pair has a probe that differs from it, and costs
+      // nothing. The first will do. Narrowing the way there finds where that outcome ends.
       [point, (try history.pairs.first()).lower.point.position]
     }
     :every_side => {

@@ -189,7 +189,7 @@ spec fn Table.cuts_below(self, axis: Int, value: Int) -> Int {
 
 // The probes that are promised for a row: each end and the value just outside it, where the range
 // allows, or a single probe if it has no ends.
-internal fn PlacedRow.promised(self, space: Space) -> List<Position> {
+fn PlacedRow.promised(self, space: Space) -> List<Position> {
   proved require @is_in(space)
   claim @is_covered_by(result, space)
   claim result.size <= max(1, 4 * @ends.size)
@@ -208,6 +208,13 @@ internal fn PlacedRow.promised(self, space: Space) -> List<Position> {
   }
 
   positions
+}
+
+// Those of its promised probes that meet the row. There's always at least one.
+internal fn PlacedRow.promised_inside(self, space: Space) -> List<Position> {
+  proved require @is_in(space)
+
+  @promised(space).filter(position => @scope.admits(position))
 }
 
 // Adds the rows' promised probes to some others, and lists a point that they share once.

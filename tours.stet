@@ -6,39 +6,45 @@ import ./scopes { Scope }
 import ./space { Position, Range, Space }
 import ./tables { PlacedRow, Table }
 
-internal type Tour {
-  rows: List<PlacedRow>,
-  // For each row, the least ranges that hold its scope.
-  hulls: List<List<Range>>,
-  // For each row, the positions inside it that were promised, or have been on the tour.
-  visited: List<List<Position>>,
-  row_index: Int = 0,
-  stop: Int = 1,
-  // How many rows have had their borders put among the waiting paths.
-  rows_bordered: Int = 0,
-  waiting: Deque<List<Position>> = Deque(),
+// The second leg starts when the first has no paths left.
+internal type Tour { rows: List<TouredRow>, ends: EndsLeg = EndsLeg {}, borders: BordersLeg }
+
+type TouredRow {
+  placed: PlacedRow,
+  // The positions inside the row that were promised, and then those that have been on the tour.
+  visited: List<Position>,
 }
 
 internal fn Tour.new(space: Space, published: Table) -> Tour {
   proved require published.is_in(space)
 
   Tour {
-    rows: published.rows,
-    hulls: published.rows.map(placed => placed.scope.by_axis.map(values => values.hull())),
-    visited: published.rows.map(
-      placed => placed.promised(space).filter(at => placed.scope.admits(at))
-    ),
+    rows: published.rows.map(placed => TouredRow {
+      placed,
+      visited: placed.promised_inside(space),
+    }),
+    borders: BordersLeg(published),
   }
 }
 
-internal fn Tour.is_over(self) -> Bool { @rows_bordered == @rows.size and @waiting.is_empty() }
+internal fn Tour.is_over(self) -> Bool { @borders.is_over() }
 
 // Returns the next two positions to probe. Both are inside one row.
 internal fn Tour.next(edit self) -> List<Position>? {
-  while @rows.get(@row_index) is some(placed) {
-    if placed.scope.by_axis.any(values => values is :categories(covered) and @stop < covered.size) {
-      corners = corners_of(placed, @stop)
-      @visited[@row_index].extend(corners)
+  @ends.next(edit @rows) else @borders.next(edit @rows)
+}
+
+// Tries each row's ends in its other categories. Stop 0 would be the promised probes.
+type EndsLeg { row_index: Int = 0, stop: Int = 1 }
+
+fn EndsLeg.next(edit self, edit rows: [TouredRow]) -> List<Position>? {
+  while @row_index < rows.size {
+    edit row = rows[@row_index]
+    if row.placed.scope.by_axis.any(
+      values => values is :categories(covered) and @stop < covered.size
+    ) {
+      corners = corners_of(row.placed, @stop)
+      row.visited.extend(corners)
       @stop += 1
       return corners
     }
@@ -47,12 +53,7 @@ internal fn Tour.next(edit self) -> List<Position>? {
     @stop = 1
   }
 
-  while @waiting.is_empty() and @rows_bordered < @rows.size {
-    @queue_borders(@rows_bordered)
-    @rows_bordered += 1
-  }
-
-  @waiting.pop_front()
+  none
 }
 
 // Each category is judged by itself, so a stop moves every categorical input on at once. And two
@@ -75,16 +76,46 @@ fn corners_of(placed: PlacedRow, stop: Int) -> List<Position> {
   [least, greatest]
 }
 
-// Only this row's side of each border is queued. The other side comes with the other row.
-fn Tour.queue_borders(edit self, index: Int) {
-  for other_index, other in @rows {
-    if not are_close(@hulls[index], @hulls[other_index]) { continue }
-    if other.row.outcome == @rows[index].row.outcome { continue }
+// Tries each row along its borders, in the categories where it hasn't been there yet.
+type BordersLeg {
+  // For each row, the least ranges that hold its scope.
+  hulls: List<List<Range>>,
+  // The next row whose borders are to be put among the waiting paths.
+  row_index: Int = 0,
+  waiting: Deque<List<Position>> = Deque(),
+}
 
-    border = @rows[index].scope.border_with(other.scope) else continue
-    for position in stops_on(border, @visited[index]) {
-      @waiting.push_back([@visited[index][0], position])
-      @visited[index].push(position)
+fn BordersLeg.new(published: Table) -> BordersLeg {
+  BordersLeg {
+    hulls: published.rows.map(placed => placed.scope.by_axis.map(values => values.hull())),
+  }
+}
+
+fn BordersLeg.is_over(self) -> Bool { @row_index == @hulls.size and @waiting.is_empty() }
+
+fn BordersLeg.next(edit self, edit rows: [TouredRow]) -> List<Position>? {
+  while @waiting.is_empty() and @row_index < rows.size {
+    @queue_borders(edit rows, @row_index)
+    @row_index += 1
+  }
+
+  @waiting.pop_front()
+}
+
+// Only this row's side of each border is queued. The other side comes with the other row.
+fn BordersLeg.queue_borders(edit self, edit rows: [TouredRow], index: Int) {
+  for other in 0..rows.size {
+    if not are_close(@hulls[index], @hulls[other]) { continue }
+    if rows[index].placed.row.outcome == rows[other].placed.row.outcome { continue }
+
+    border = rows[index].placed.scope.border_with(rows[other].placed.scope) else continue
+    edit visited = rows[index].visited
+    for position in stops_on(border, visited) {
+      // The path starts at a promised probe inside the row, which costs nothing. If the border
+      // gives another outcome, the search then has a gap to narrow, and finds where the row goes
+      // wrong.
+      @waiting.push_back([visited[0], position])
+      visited.push(position)
     }
   }
 }
