@@ -115,17 +115,18 @@ internal fn compare(
 
   sloping = boundaries.slopes_among(pairs, targets)
   found = shifts.find(history, pairs, sloping, targets, max_shift)
-  strays = found.others.filter(pair => {
+  undocumented = found.others.filter(pair => {
     not targets.any(target => target.documents(pair)) and not published.documents(pair)
   })
 
-  // A stray pair or a shift splits a region, and probes on either side of it are bound to differ.
-  is_any_split = not strays.is_empty() or found.others.size < pairs.size
+  // An undocumented pair or a shift splits a region, so probes on its two sides are bound to
+  // differ.
+  is_any_split = not undocumented.is_empty() or found.others.size < pairs.size
   Comparison {
     checks: List.filled_by(targets.size, index => {
       check(history, pairs, targets[index], found.by_target[index])
     }),
-    undocumented: boundaries.group(strays, sloping),
+    undocumented: boundaries.group(undocumented, sloping),
     unlocated: if is_any_split {
       none
     } else {

@@ -5,7 +5,7 @@ import ./probes { History, Probe }
 import ./promises { divides }
 import ./sides { Reach, Side, alike_share_a_side, is_silent_on, side_at, side_of }
 import ./space { Position, Space }
-import ./tables { Table, undivided_share_a_cell }
+import ./tables { Table, undivided_share_a_section }
 import ./targets { Target }
 
 // Two probes with different outcomes and nothing documented between them. The answer changes
@@ -66,14 +66,15 @@ fn find_with(reach: Reach, history: History, targets: [Target], published: Table
   for position, outcome in history.outcomes {
     invariant every _, first in first_in_region { history.outcomes.has(first) }
     invariant every done, done_outcome in history.outcomes {
-      _rest.has(done) or any (sides, cell), first in first_in_region {
+      _rest.has(done) or any (sides, section), first in first_in_region {
         sides == region_of(targets, reach, done)
-          and cell == published.cell_at(done)
+          and section == published.section_at(done)
           and history.outcomes.get(first) == done_outcome
       }
     }
 
-    region = (targets.map(target => side_of(target, reach, position)), published.cell_of(position))
+    region =
+      (targets.map(target => side_of(target, reach, position)), published.section_of(position))
     prove region.0 == region_of(targets, reach, position)
     first = first_in_region.get(region) else {
       first_in_region[region] = position
@@ -100,11 +101,11 @@ fn find_with(reach: Reach, history: History, targets: [Target], published: Table
   prove every first, _ in history.outcomes {
     every second, _ in history.outcomes {
       if not divides(history.space.inputs, published.source(), first, second) {
-        published.cell_at(first) == published.cell_at(second)
+        published.section_at(first) == published.section_at(second)
       }
     }
   } by {
-    undivided_share_a_cell(history.space, published, first, second)
+    undivided_share_a_section(history.space, published, first, second)
   }
 
   none

@@ -5,8 +5,8 @@ import ./boundaries { Boundary, Kind, kind_of }
 import ./categories { Category }
 import ./compare { Check }
 import ./keeping { Expectation }
+import ./listed_outcomes
 import ./probes { History, Pair, Probe, are_among }
-import ./queries
 import ./regions { Unlocated }
 import ./shifts { Shift }
 import ./space { Position }
@@ -58,7 +58,7 @@ internal fn Report.of(
 
   claim if result.agrees() { regions.are_uniform(history, targets, published) }
   claim if result.agrees() {
-    queries.are_accounted_for(points, history, result.pairs, published)
+    listed_outcomes.are_accounted_for(points, history, result.pairs, published)
   }
 
   claim every pair in result.pairs { history.has(pair.lower) and history.has(pair.upper) }
@@ -81,7 +81,7 @@ internal fn Report.of(
   pairs = history.pairs.sorted_by(pair => (pair.axis, pair.cut(), pair.lower.point.position[..]))
   comparison = compare.compare(history, pairs, targets, published, max_shift)
   table_edges = find_table_edges(pairs, comparison.checks, published)
-  unchecked_points = queries.unchecked(points, history, pairs, published)
+  unchecked_points = listed_outcomes.unchecked(points, history, pairs, published)
   Report {
     pairs,
     checks: comparison.checks,
@@ -205,7 +205,7 @@ fn check_lines(check: Check) -> List<Text> {
   match check.verdict {
     :confirmed => ["confirmed: {threshold}"]
     :shifted(shifts) => shifts.flat_map(shift => shift_lines(check, shift))
-    :missing_for(categories) => ["never observed for {listed(categories)}: {threshold}"]
+    :missing_for(categories) => ["never observed for {categories_text(categories)}: {threshold}"]
     :unchecked_for(categories) => ["{not_checked(categories)}: {threshold}"]
     :never_observed => ["never observed: {threshold}"]
     :out_of_range => ["never observed, as a side of it is out of range: {threshold}"]
@@ -236,7 +236,7 @@ const most_unchecked_named = 5
 fn not_checked(categories: [Category]) -> Text {
   named = categories.first_items(most_unchecked_named)
   rest = if named.size < categories.size { " and {categories.size - named.size} more" } else { "" }
-  "not checked for {listed(named)}{rest}"
+  "not checked for {categories_text(named)}{rest}"
 }
 
 fn point_lines(unchecked: [Probe]) -> List<Text> {
@@ -248,7 +248,7 @@ fn point_lines(unchecked: [Probe]) -> List<Text> {
   lines
 }
 
-fn listed(categories: [Category]) -> Text {
+fn categories_text(categories: [Category]) -> Text {
   categories.map(category => "{category.input} = {category.name}").join(", ")
 }
 

@@ -92,7 +92,7 @@ internal type Search {
   tour: Tour,
   survey: Survey,
   // The outcomes that are on one side of some pair.
-  bordered: Set<Text> = Set(),
+  paired_outcomes: Set<Text> = Set(),
   last_sample: Position? = none,
   last_sample_in_cell: Map<Position, Position> = Map(),
   // Every position before this one has been probed.
@@ -184,8 +184,8 @@ fn Search.note_pairs(edit self, history: History) {
     pair = history.pairs[index]
     @leads.add(index, pair)
     @known.add(pair.axis, pair.cut())
-    @bordered.add(pair.lower.outcome)
-    @bordered.add(pair.upper.outcome)
+    @paired_outcomes.add(pair.lower.outcome)
+    @paired_outcomes.add(pair.upper.outcome)
     @queue_near_misses(pair)
     @hunts.note_pair(@targets, pair, @max_shift)
   }
@@ -227,7 +227,7 @@ fn Search.next_proposal(edit self, history: History, activity: Activity) -> Prop
       @try_threshold(index, position)
     }
     :surveying => Proposal {
-      path: try @survey.next(history, @known, @bordered),
+      path: try @survey.next(history, @known, @paired_outcomes),
       gap_choice: :first,
     }
     :covering => {
@@ -255,7 +255,8 @@ fn Search.queue_fallback(edit self, history: History, activity: Activity, propos
 fn Search.queue_gaps(edit self, history: History, activity: Activity, proposal: Proposal) {
   gaps = gaps_in(history, proposal.path)
   novel = gaps.find_where(gap => {
-    not @bordered.has(history.outcomes[gap.start]) or not @bordered.has(history.outcomes[gap.end])
+    not @paired_outcomes.has(history.outcomes[gap.start])
+      or not @paired_outcomes.has(history.outcomes[gap.end])
   })
 
   chosen: Int? = match proposal.gap_choice {

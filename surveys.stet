@@ -61,21 +61,21 @@ internal fn Survey.has_work(self, history: History) -> Bool {
 }
 
 // Returns a path, which has to be probed before the next call. If it has two stops, the first has
-// a listed point's outcome. The bordered outcomes are those that some pair has.
+// a listed point's outcome. The paired outcomes are those that some pair has.
 internal fn Survey.next(
   edit self,
   history: History,
   known: KnownCuts,
-  bordered: Set<Text>,
+  paired_outcomes: Set<Text>,
 ) -> List<Position>? {
   if @pending.take() is some((point_index, corner))
       and history.outcomes[corner] != history.outcomes[@points[point_index]] {
     @waiting.push_front(Look { point_index, aim: :every_side })
   }
 
-  if @waiting.is_empty() { @review(history, known, bordered) }
+  if @waiting.is_empty() { @review(history, known, paired_outcomes) }
   while @waiting.pop_front() is some(look) {
-    if @path_for(look, history, known, bordered) is some(path) { return path }
+    if @path_for(look, history, known, paired_outcomes) is some(path) { return path }
   }
 
   none
@@ -87,7 +87,7 @@ fn Survey.path_for(
   look: Look,
   history: History,
   known: KnownCuts,
-  bordered: Set<Text>,
+  paired_outcomes: Set<Text>,
 ) -> List<Position>? {
   (space, point_index) = (history.space, look.point_index)
   point = copy @points[point_index]
@@ -95,7 +95,7 @@ fn Survey.path_for(
     :lowest_corner => @glance(point_index, known.cell_of(space, point))
     :highest_corner => @glance(point_index, known.top_of_cell(space, point))
     :any_pair => {
-      if bordered.has(history.outcomes[point]) { return none }
+      if paired_outcomes.has(history.outcomes[point]) { return none }
 
       // No pair has the point's outcome, so any pair has a probe that differs from it, and costs
       // nothing. The first will do. Narrowing the way there finds where that outcome ends.
@@ -137,12 +137,12 @@ fn along(space: Space, point: Position, axis: Int, offset: i128) -> Position {
 
 // Any probe may land in a gap that a walk stepped over. It then has another outcome than a point in
 // its cell, and stays a stray until cuts have been found between it and all such points.
-fn Survey.review(edit self, history: History, known: KnownCuts, bordered: Set<Text>) {
+fn Survey.review(edit self, history: History, known: KnownCuts, paired_outcomes: Set<Text>) {
   var by_cell = Map<Position, Map<Text, Int>>()
   for point_index, point in @points {
     outcome = history.outcomes[point]
     by_cell.get_or_insert(known.cell_of(history.space, point), Map())[outcome] = point_index
-    if not bordered.has(outcome) { @waiting.push_back(Look { point_index, aim: :any_pair }) }
+    if not paired_outcomes.has(outcome) { @waiting.push_back(Look { point_index, aim: :any_pair }) }
   }
 
   var positions = replace(edit @strays, [])

@@ -170,16 +170,16 @@ fn Table.row_at(self, position: Position) -> read PlacedRow? {
   @rows.first_where(placed => placed.scope.admits(position))
 }
 
-// Two positions have the same cell unless some row's condition starts or stops between them.
-internal fn Table.cell_of(self, position: Position) -> List<Int> {
+// Two positions are in the same section unless some row's condition starts or stops between them.
+internal fn Table.section_of(self, position: Position) -> List<Int> {
   proved require position.size == @cuts.size
-  claim result == @cell_at(position)
+  claim result == @section_at(position)
 
   List.filled_by(@cuts.size, axis => @cuts[axis].count(cut => cut < position[axis]))
 }
 
-// What `cell_of` returns. Proofs use this, since it has a value for every position.
-internal spec fn Table.cell_at(self, position: [Int]) -> [Int] {
+// What `section_of` returns. Proofs use this, since it has a value for every position.
+internal spec fn Table.section_at(self, position: [Int]) -> [Int] {
   range_list(0, @cuts.size).map(axis => @cuts_below(axis, position.get(axis) else 0))
 }
 

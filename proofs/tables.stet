@@ -8,10 +8,15 @@ internal proof fn admits_what_meets_it(placed: PlacedRow, space: Space, position
   }
 }
 
-internal proof fn undivided_share_a_cell(space: Space, published: Table, a: Position, b: Position) {
+internal proof fn undivided_share_a_section(
+  space: Space,
+  published: Table,
+  a: Position,
+  b: Position,
+) {
   require published.is_in(space), a.size == space.inputs.size, b.size == space.inputs.size
   require not divides(space.inputs, published.source(), a, b)
-  claim published.cell_at(a) == published.cell_at(b)
+  claim published.section_at(a) == published.section_at(b)
 }
 
 internal proof fn has_every_end(placed: PlacedRow, space: Space) {
