@@ -82,8 +82,41 @@ BudgetTooSmall is Shown {
 pub fn explore<E>(plan: Plan, outcome_at: fn(Point) -> Text fails E) -> Report
     fails BadInput | BadThreshold | BadRow | ConflictingRows | BadPoint | BudgetTooSmall | E
     uses nothing {
+  // ---- What is called ----
+
+  // No call leaves the ranges or exceeds the budget.
   claim before ask(point, _) { point.is_in(plan.inputs) }
   claim ask.calls.size <= plan.budget
+
+  // Each threshold is tried at its value and on both sides, where the range allows.
+  claim if succeeds {
+    every threshold in plan.documented {
+      any base: Position { was_tried_from(base, plan.inputs, threshold) }
+    }
+  }
+
+  // Each row is tried, at each of its ends and just outside them, where the range allows.
+  claim if succeeds {
+    every row in plan.rows {
+      any base: Position { was_row_tried_from(base, plan.inputs, row) }
+    }
+  }
+
+  // Every listed point is tried, with just the values that it gives.
+  claim if succeeds {
+    every values in plan.points {
+      any ask(point, _) returned _ { spells_out(plan.inputs, values, point.position) }
+    }
+  }
+
+  // So are its neighbors, where the range allows.
+  claim if succeeds {
+    every values in plan.points {
+      any base: Position { was_tried_around(base, plan.inputs, values) }
+    }
+  }
+
+  // ---- The pairs ----
 
   // Each pair's outcomes are ones that the function gave at its points.
   claim if succeeds {
@@ -114,12 +147,7 @@ pub fn explore<E>(plan: Plan, outcome_at: fn(Point) -> Text fails E) -> Report
     }
   }
 
-  // Each threshold is tried at its value and on both sides, where the range allows.
-  claim if succeeds {
-    every threshold in plan.documented {
-      any base: Position { was_tried_from(base, plan.inputs, threshold) }
-    }
-  }
+  // ---- The thresholds' verdicts ----
 
   // Each threshold has its check, with just the pairs that it mentions.
   claim if succeeds {
@@ -163,6 +191,69 @@ pub fn explore<E>(plan: Plan, outcome_at: fn(Point) -> Text fails E) -> Report
     }
   }
 
+  // ---- The table, and its rows' verdicts ----
+
+  // A table is never accepted if it states two outcomes for one point.
+  claim if succeeds { is_consistent(plan.inputs, plan.rows) }
+
+  // Each row has its check, in the plan's order.
+  claim if succeeds {
+    result.rows.size == plan.rows.size
+      and every index, check in result.rows { check.row == plan.rows[index] }
+  }
+
+  // If a call gave an outcome that a row rules out, that row is contradicted, and cites the call.
+  claim if succeeds {
+    every check in result.rows {
+      every ask(point, _) returned answer {
+        if rules_out(plan.inputs, check.row, point.position, answer) {
+          check.is_contradicted_at(point.position)
+        }
+      }
+    }
+  }
+
+  // No other row is, and no other call is cited.
+  claim if succeeds {
+    every check in result.rows {
+      if check.verdict is :contradicted(cited) {
+        not cited.is_empty() and every probe in cited {
+          is_real(plan, probe)
+            and rules_out(plan.inputs, check.row, probe.point.position, probe.outcome)
+        }
+      }
+    }
+  }
+
+  // A row is only confirmed if it was tried in every category that it covers, at each of its ends.
+  claim if succeeds {
+    every check in result.rows {
+      if check.verdict is :confirmed {
+        every axis, input in plan.inputs {
+          every category: Int {
+            if input.domain is :categories(_)
+                and is_in_scope(check.row.conditions, input, category) {
+              was_row_tried_in(plan.inputs, check.row, axis, category)
+            }
+          }
+        }
+      }
+    }
+  }
+
+  // The generated tests never expect an outcome that the table rules out.
+  claim if succeeds {
+    every block in result.test_blocks() {
+      every line in block {
+        every row in plan.rows {
+          not rules_out(plan.inputs, row, line.point.position, line.outcome)
+        }
+      }
+    }
+  }
+
+  // ---- What `agrees()` promises ----
+
   // A report only agrees if the documentation mentions every pair, and each threshold has a pair.
   claim if succeeds and result.agrees() {
     every pair in result.pairs {
@@ -204,92 +295,12 @@ pub fn explore<E>(plan: Plan, outcome_at: fn(Point) -> Text fails E) -> Report
     }
   }
 
-  // A table is never accepted if it states two outcomes for one point.
-  claim if succeeds { is_consistent(plan.inputs, plan.rows) }
-
-  // Each row is tried, at each of its ends and just outside them, where the range allows.
-  claim if succeeds {
-    every row in plan.rows {
-      any base: Position { was_row_tried_from(base, plan.inputs, row) }
-    }
-  }
-
-  // Each row has its check, in the plan's order.
-  claim if succeeds {
-    result.rows.size == plan.rows.size
-      and every index, check in result.rows { check.row == plan.rows[index] }
-  }
-
-  // If a call gave an outcome that a row rules out, that row is contradicted, and cites the call.
-  claim if succeeds {
-    every check in result.rows {
-      every ask(point, _) returned answer {
-        if rules_out(plan.inputs, check.row, point.position, answer) {
-          check.is_contradicted_at(point.position)
-        }
-      }
-    }
-  }
-
-  // No other row is, and no other call is cited.
-  claim if succeeds {
-    every check in result.rows {
-      if check.verdict is :contradicted(cited) {
-        not cited.is_empty() and every probe in cited {
-          is_real(plan, probe)
-            and rules_out(plan.inputs, check.row, probe.point.position, probe.outcome)
-        }
-      }
-    }
-  }
-
   // A report never agrees once the function has been seen to break the table.
   claim if succeeds and result.agrees() {
     every row in plan.rows {
       every ask(point, _) returned answer {
         not rules_out(plan.inputs, row, point.position, answer)
       }
-    }
-  }
-
-  // A row is only confirmed if it was tried in every category that it covers, at each of its ends.
-  claim if succeeds {
-    every check in result.rows {
-      if check.verdict is :confirmed {
-        every axis, input in plan.inputs {
-          every category: Int {
-            if input.domain is :categories(_)
-                and is_in_scope(check.row.conditions, input, category) {
-              was_row_tried_in(plan.inputs, check.row, axis, category)
-            }
-          }
-        }
-      }
-    }
-  }
-
-  // The generated tests never expect an outcome that the table rules out.
-  claim if succeeds {
-    every block in result.test_blocks() {
-      every line in block {
-        every row in plan.rows {
-          not rules_out(plan.inputs, row, line.point.position, line.outcome)
-        }
-      }
-    }
-  }
-
-  // Every listed point is tried, with just the values that it gives.
-  claim if succeeds {
-    every values in plan.points {
-      any ask(point, _) returned _ { spells_out(plan.inputs, values, point.position) }
-    }
-  }
-
-  // So are its neighbors, where the range allows.
-  claim if succeeds {
-    every values in plan.points {
-      any base: Position { was_tried_around(base, plan.inputs, values) }
     }
   }
 
