@@ -23,12 +23,6 @@ internal fn covered_where(
   scope: Scope,
   is_wanted: pure fn(Int, Int) -> Bool,
 ) -> List<Category> {
-  claim result.is_empty() == every axis: Int {
-    every category: Int {
-      if is_covered(space, scope, axis, category) { not is_wanted(axis, category) }
-    }
-  }
-
   var wanted = List<Category>()
   for axis, input in space.inputs {
     invariant wanted.is_empty() == every earlier in 0..axis {

@@ -77,7 +77,11 @@ internal spec fn Scope.holds(self, position: [Int]) -> Bool {
 }
 
 // Where the other inputs are held for the promised probes.
-internal fn Scope.typical(self) -> Position { @by_axis.map(values => values.typical()) }
+internal fn Scope.typical(self) -> Position {
+  claim if every values in @by_axis { not values.is_empty() } { result == @base() }
+
+  @by_axis.map(values => values.typical())
+}
 
 // What `typical` returns, for proofs.
 internal spec fn Scope.base(self) -> [Int] { @by_axis.map(values => values.held_at()) }
