@@ -4,6 +4,7 @@ import edges { Input, Plan, Row }
 import random { Rng }
 import ./advice { advised }
 import ./cases
+import ./helpers { numbered, parcel_inputs }
 import ./model { Values, ends_of, is_inside, replaced, stated }
 
 const band_limits = [0, 500, 2000, 5000, 10_000, 20_000]
@@ -19,13 +20,7 @@ fn parcel_plan(longest: Int, seed: Int) -> Plan {
     row.when_between("grams", band_limits[band] + 1, band_limits[band + 1])
   })
 
-  inputs: List<Input> = [
-    Input.integer("grams", 1, 30_000),
-    Input.integer("length", 1, longest),
-    Input.category("zone", List.filled_by(40, index => "z{index}")),
-  ]
-
-  Plan { inputs, rows: refusals + bands, seed }
+  Plan { inputs: parcel_inputs(longest), rows: refusals + bands, seed }
 }
 
 // The lax zone takes a gram too much.
@@ -72,9 +67,7 @@ fn Tariff.new(edit rng: Rng) -> Tariff {
     Input.integer("n{axis}", 0, [9, 300, 30_000, 1_000_000_000][rng.below(4)])
   })
 
-  for axis in 0..rng.below(3) {
-    inputs.push(Input.category("k{axis}", List.filled_by(1 + rng.below(40), index => "c{index}")))
-  }
+  for axis in 0..rng.below(3) { inputs.push(numbered("k{axis}", "c", 1 + rng.below(40))) }
 
   rng.shuffle(edit inputs)
   var blocks: List<Block> = [inputs.map(ends_of)]

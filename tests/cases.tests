@@ -4,6 +4,7 @@
 
 import edges { Condition, Input, InputValue, Plan, Point, Report, Row, Threshold }
 import random { Rng }
+import ./helpers { numbered }
 import ./model { Call, Values, ends_of, meets, values_at }
 
 // The function's outcome depends on which of the actual thresholds a point is above, and perhaps on
@@ -160,9 +161,7 @@ pub fn run(plan: Plan, outcome_at: fn(Values) -> Text) -> (Report, List<Call>) {
 pub fn Case.run(self) -> (Report, List<Call>) { run(@plan, values => @outcome(values)) }
 
 fn draw_input(edit rng: Rng, name: Str) -> Input {
-  if rng.chance(0.4) {
-    return Input.category(name, List.filled_by(1 + rng.below(12), index => "c{index}"))
-  }
+  if rng.chance(0.4) { return numbered(name, "c", 1 + rng.below(12)) }
 
   low = rng.below(20) - 10
   Input.integer(name, low, low + rng.below(14))

@@ -4,6 +4,7 @@ import edges { Input, InputValue, Plan, Report, Threshold }
 import random { Rng }
 import ./advice { advised }
 import ./cases
+import ./helpers { cuts_in, forty_zones, numbered }
 import ./model { Call, Values }
 
 // The offers are ranges of grams, in rising order. If there are zones, they are only for one.
@@ -24,7 +25,7 @@ fn Sale.new(seed: Int, width_in: fn(edit Rng, Int) -> Int) -> Sale {
   zone = rng.below(40)
   var others = List<InputValue>()
   if rng.chance(0.5) {
-    inputs.push(Input.category("zone", List.filled_by(40, index => "z{index}")))
+    inputs.push(forty_zones())
     others.push(:category("zone", "z{zone}"))
   }
 
@@ -52,29 +53,25 @@ fn Sale.run(self) -> (Report, List<Call>) {
   })
 }
 
-// The value just below each change in grams.
-fn cuts_in(report: Report) -> Set<Int> {
-  in_grams = report.examples().filter(pair => pair.input() == "grams")
-  Set.of(in_grams.map(pair => pair.lower.point.integer("grams")))
-}
-
 // Up to half of the slot, with any number of digits.
 fn narrow(edit rng: Rng, slot: Int) -> Int { 1 + rng.below(max(1, (slot / 2) >> rng.below(20))) }
 
 test "offers that are no wider than the gaps between them have all their edges" (seed: Int) {
   var sale = Sale(seed, narrow)
   sale.plan = each(sale.plan, advised(sale.plan))
-  expect cuts_in(sale.run().0) == Set.of(sale.offers.flat_map(((low, high)) => [low - 1, high]))
+  expect Set.of(cuts_in(sale.run().0.examples(), "grams"))
+    == Set.of(sale.offers.flat_map(((low, high)) => [low - 1, high]))
 }
 
 test "a narrower gap has both its edges too, if a call lands in it in good time" (seed: Int) {
   sale = Sale(seed, (edit rng, slot) => slot - 1 - rng.below(slot / 50))
   (report, calls) = sale.run()
+  cuts = cuts_in(report.examples(), "grams")
   early = calls[..calls.size / 2].filter(call => sale.is_in_zone(call.values))
   for index in 1..sale.offers.size {
     (below, above) = (sale.offers[index - 1].1, sale.offers[index].0)
     if early.any(call => below < call.values[0] < above) {
-      expect cuts_in(report).has(below) and cuts_in(report).has(above - 1)
+      expect cuts.has(below) and cuts.has(above - 1)
     }
   }
 }
@@ -118,8 +115,8 @@ test "on the advised budget, right thresholds agree whatever points are listed" 
   plan = Plan {
     inputs: [
       Input.integer("grams", 0, 30_000),
-      Input.category("zone", List.filled_by(zones, index => "z{index}")),
-      Input.category("class", List.filled_by(classes, index => "c{index}")),
+      numbered("zone", "z", zones),
+      numbered("class", "c", classes),
     ],
     documented: limits.map(limit => Threshold.at_most("grams", limit))
       + [Threshold.depends_on("zone"), Threshold.depends_on("class")],

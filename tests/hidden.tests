@@ -2,9 +2,10 @@
 
 import edges { Category, Input, Plan, Point, Threshold, Verdict }
 import random
+import ./helpers { names }
 
 test "a weight band isn't missing for the countries that take shorter parcels" {
-  countries = List.filled_by(27, index => "c{index}")
+  countries = names("c", 27)
   strict = List.filled_by(13, index => countries[2 * index + 1])
   lenient = countries.filter(country => not strict.has(country))
   plan = Plan {
@@ -36,8 +37,8 @@ data Tariff { plan: Plan, bands: List<Int>, limits: Map<Text, Threshold> }
 
 fn Tariff.new(seed: Int) -> Tariff {
   var rng = random.new(seed)
-  countries = List.filled_by(2 + rng.below(29), index => "c{index}")
-  services = List.filled_by(1 + rng.below(3), index => "s{index}")
+  countries = names("c", 2 + rng.below(29))
+  services = names("s", 1 + rng.below(3))
   bands = List.filled_by(1 + rng.below(2), index => 10_000 * index + 1 + rng.below(9000))
   tiers = List.filled_by(2 + rng.below(2), _ => {
     refused = 100 + rng.below(700)

@@ -2,9 +2,8 @@
 
 import edges { BadPoint, BudgetTooSmall, Input, InputValue, Plan, Threshold }
 import ./cases
+import ./helpers { WasCalled }
 import ./model { Values }
-
-data WasCalled {}
 
 fn rider(age: Int, bags: Int, take line: Text) -> List<InputValue> {
   [:integer("age", age), :integer("bags", bags), :category("line", line)]

@@ -4,6 +4,7 @@ import edges { Input, InputValue, Pair, Plan, Point, Report, Row, Threshold }
 import random
 import ./advice { advised }
 import ./cases
+import ./helpers { cuts_in, flags_the_offer, forty_zones, numbered, parcel_inputs }
 
 fn grams_plan(seed: Int) -> Plan {
   Plan {
@@ -58,22 +59,17 @@ test "an offer at a listed point contradicts its row, and no generated test expe
   expect not report.as_tests("price").contains("offer")
 }
 
-// The value just below each change in grams, in order.
-fn cuts_in(pairs: [Pair]) -> List<Int> {
-  pairs.filter(pair => pair.input() == "grams").map(pair => pair.lower.point.integer("grams"))
-}
-
 test "both ends are found of an offer that holds the point and its neighbors" {
   (report, _) =
     cases.run(grams_plan(each(0..50)), values => offer_between(777_770, 777_790, values[0]))
-  expect cuts_in(report.pairs) == [777_769, 777_790]
+  expect cuts_in(report.pairs, "grams") == [777_769, 777_790]
   expect report.undocumented.flat_map(boundary => boundary.pairs) == report.pairs
 }
 
 test "the far end is found if the point is at the near end, or just outside it" {
   (low, high) = each((777_777, 777_790), (777_778, 777_790), (777_770, 777_777), (777_770, 777_776))
   (report, _) = cases.run(grams_plan(each(0..10)), values => offer_between(low, high, values[0]))
-  expect cuts_in(report.pairs) == [low - 1, high]
+  expect cuts_in(report.pairs, "grams") == [low - 1, high]
 }
 
 test "both ends are found if the ends of the range have the offer too" {
@@ -81,7 +77,7 @@ test "both ends are found if the ends of the range have the offer too" {
     if 1 < values[0] <= 900_000 { offer_between(777_770, 777_790, values[0]) } else { "offer" }
   })
 
-  expect cuts_in(report.pairs) == [1, 777_769, 777_790, 900_000]
+  expect cuts_in(report.pairs, "grams") == [1, 777_769, 777_790, 900_000]
 }
 
 test "each of several offers is narrowed down, in the widest range" {
@@ -94,17 +90,13 @@ test "each of several offers is narrowed down, in the widest range" {
 
   (report, _) =
     cases.run(plan, values => "{centers.any(center => center - 9 <= values[0] <= center + 9)}")
-  expect cuts_in(report.pairs) == centers.flat_map(center => [center - 10, center + 9])
-}
-
-fn names(prefix: Str, count: Size) -> List<Text> {
-  List.filled_by(count, index => "{prefix}{index}")
+  expect cuts_in(report.pairs, "grams") == centers.flat_map(center => [center - 10, center + 9])
 }
 
 test "a point that has only categories, and so no neighbors, gets a pair on every side" {
   inputs = ["from", "to", "via"]
   plan = Plan {
-    inputs: inputs.map(name => Input.category(name, names("z", 100))),
+    inputs: inputs.map(name => numbered(name, "z", 100)),
     points: [inputs.map(name => InputValue.category(name, "z17"))],
     seed: each(0..10),
   }
@@ -123,19 +115,14 @@ fn order(grams: Int, length: Int, zone: Int, class: Int) -> List<InputValue> {
 }
 
 // Lists some orders at random, and then one that gets the leftover offer.
-fn postage_plan(other_orders: Size, seed: Int) -> Plan {
+fn orders_plan(other_orders: Size, seed: Int) -> Plan {
   var rng = random.new(seed)
   others = List.filled_by(other_orders, _ => {
     order(1 + rng.below(30_000), 1 + rng.below(200), rng.below(40), rng.below(6))
   })
 
   Plan {
-    inputs: [
-      Input.integer("grams", 1, 30_000),
-      Input.integer("length", 1, 200),
-      Input.category("zone", names("z", 40)),
-      Input.category("class", names("c", 6)),
-    ],
+    inputs: parcel_inputs() + [numbered("class", "c", 6)],
     documented: [
       Threshold.at_most("grams", 500),
       Threshold.at_most("grams", 2000),
@@ -158,18 +145,13 @@ fn postage(point: Point, is_offered_in_z0: Bool) -> Text {
   "{zone} {class} {grams <= 500} {grams <= 2000}"
 }
 
-fn flags_the_offer(report: Report) -> Bool {
-  flagged = report.undocumented.flat_map(boundary => boundary.pairs)
-  Set.of(cuts_in(flagged)) == Set.of([989, 1000])
-}
-
 test "the default budget narrows down an offer in one zone of 40, even behind 200 other orders" {
-  plan = postage_plan(each(0, 50, 200), each(0..50))
+  plan = orders_plan(each(0, 50, 200), each(0..50))
   expect flags_the_offer(edges.explore(plan, point => postage(point, false)))
 }
 
 test "the advised budget, or less, finds an offer whose ends are documented for another zone" {
-  var plan = postage_plan(each(0, 10, 100), each(0..10))
+  var plan = orders_plan(each(0, 10, 100), each(0..10))
   plan.documented.push(Threshold.at_least("grams", 990).when("zone", ["z0"]))
   plan.documented.push(Threshold.at_most("grams", 1000).when("zone", ["z0"]))
   plan.budget = 4 * plan.documented.size * (40 + 6) + 200 * plan.points.size
@@ -185,7 +167,7 @@ fn keeps_every_edge(ends: [Int], seed: Int) -> Bool {
   })
 
   (cuts, tests) = (ends.sorted().flat_map(end => [end - 11, end]), report.as_tests("f"))
-  cuts_in(report.pairs) == cuts
+  cuts_in(report.pairs, "grams") == cuts
     and report.undocumented.flat_map(boundary => boundary.pairs) == report.pairs
     and cuts.all(cut => tests.contains("f({cut})") and tests.contains("f({cut + 1})"))
 }
@@ -201,7 +183,7 @@ test "so do nine, whether the points rise or fall" {
 
 test "so do two in one zone of 40" {
   plan = Plan {
-    inputs: [Input.integer("grams", 1, 30_000), Input.category("zone", names("z", 40))],
+    inputs: [Input.integer("grams", 1, 30_000), forty_zones()],
     points: [1995, 995].map(grams => [
       InputValue.integer("grams", grams),
       :category("zone", "z17"),
@@ -214,13 +196,13 @@ test "so do two in one zone of 40" {
     if is_in_band and values[1] == 17 { "offer" } else { "normal" }
   })
 
-  expect Set.of(cuts_in(report.pairs)) == Set.of([989, 1000, 1989, 2000])
+  expect Set.of(cuts_in(report.pairs, "grams")) == Set.of([989, 1000, 1989, 2000])
 }
 
 test "with one input, the advised budget finds both ends of a listed offer" {
   plan = advised(grams_plan(each(0..50)))
   (report, _) = cases.run(plan, values => offer_between(777_770, 777_790, values[0]))
-  expect cuts_in(report.pairs) == [777_769, 777_790]
+  expect cuts_in(report.pairs, "grams") == [777_769, 777_790]
 }
 
 test "and of 40 listed offers" {
@@ -234,5 +216,5 @@ test "and of 40 listed offers" {
     if centers.any(center => (values[0] - center).abs() <= 5) { "offer" } else { "normal" }
   })
 
-  expect cuts_in(report.pairs) == centers.flat_map(center => [center - 6, center + 5])
+  expect cuts_in(report.pairs, "grams") == centers.flat_map(center => [center - 6, center + 5])
 }

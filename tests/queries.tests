@@ -3,6 +3,7 @@
 import edges { Input, InputValue, Plan, Report, Threshold }
 import ./advice { advised }
 import ./cases { Case }
+import ./helpers { flags_the_offer, forty_zones }
 import ./model { Call, call_of }
 
 fn order(grams: Int, length: Int, cents: Int, zone: Int) -> List<InputValue> {
@@ -21,7 +22,7 @@ fn query_plan(other_orders: Size, seed: Int) -> Plan {
       Input.integer("grams", 1, 30_000),
       Input.integer("length", 1, 200),
       Input.integer("cents", 0, 100_000),
-      Input.category("zone", List.filled_by(40, index => "z{index}")),
+      forty_zones(),
     ],
     documented: [
       Threshold.at_most("grams", 500),
@@ -52,21 +53,15 @@ test "a report doesn't agree if the last of 201 orders hit an offer" {
   expect "{report}".contains("gives offer") or "{report}".contains("the budget was too small")
 }
 
-fn flags_both_ends(report: Report) -> Bool {
-  flagged = report.undocumented.flat_map(boundary => boundary.pairs)
-  in_grams = flagged.filter(pair => pair.input() == "grams")
-  Set.of(in_grams.map(pair => pair.lower.point.integer("grams"))) == Set.of([989, 1000])
-}
-
 test "behind 50 orders, the default budget finds the offer's ends, and agrees if there's none" {
   plan = query_plan(50, each(0..50))
-  expect flags_both_ends(report_on(plan, true)) and report_on(plan, false).agrees()
+  expect flags_the_offer(report_on(plan, true)) and report_on(plan, false).agrees()
 }
 
 test "so does the advised budget, behind 200 orders" {
   set_time_limit(120s)
   plan = advised(query_plan(200, each(0..50)))
-  expect flags_both_ends(report_on(plan, true)) and report_on(plan, false).agrees()
+  expect flags_the_offer(report_on(plan, true)) and report_on(plan, false).agrees()
 }
 
 test "nor does it agree on any budget between the least and the one that finds the offer" {

@@ -2,6 +2,7 @@
 
 import edges { Input, Plan, Point, Report, Row, RowCheck, Threshold }
 import random
+import ./helpers { names, numbered, parcel_inputs }
 
 test "a right table agrees, and has an example of each of its two edges" {
   plan = Plan {
@@ -42,33 +43,26 @@ const bands: List<(Int, Int)> = [
   (10_001, 20_000),
 ]
 
-fn postage_plan(seed: Int) -> Plan {
-  zones = List.filled_by(40, index => "z{index}")
+fn rate_card_plan(seed: Int) -> Plan {
   var rows: List<Row> = [
     Row.gives("refused").when_between("length", 121, 200),
     Row.gives("refused").when_between("grams", 20_001, 30_000),
   ]
 
-  for zone in zones {
+  for zone in names("z", 40) {
     for band, (low, high) in bands {
       row = Row.gives("{zone} band {band + 1}").when("zone", [zone])
       rows.push(row.when_between("grams", low, high).when_between("length", 1, 120))
     }
   }
 
-  inputs: List<Input> = [
-    Input.integer("grams", 1, 30_000),
-    Input.integer("length", 1, 200),
-    Input.category("zone", zones),
-  ]
-
-  Plan { inputs, rows, seed }
+  Plan { inputs: parcel_inputs(), rows, seed }
 }
 
 type Mistake = no_mistake | early_in_z23 | late_in_z31
 
 fn postage_report(seed: Int, mistake: Mistake) -> Report {
-  edges.explore(postage_plan(seed), point => postage(point, mistake))
+  edges.explore(rate_card_plan(seed), point => postage(point, mistake))
 }
 
 fn postage(point: Point, mistake: Mistake) -> Text {
@@ -130,9 +124,7 @@ test "four probes for each of a row's ranges and categories give every row a ver
   var rng = random.new(seed)
   counts = List.filled_by(1 + rng.below(3), _ => 1 + rng.below(60))
   var inputs: List<Input> = [Input.integer("grams", 0, 9999), Input.integer("cm", 0, 999)]
-  for index, count in counts {
-    inputs.push(Input.category("in{index}", List.filled_by(count, value => "c{value}")))
-  }
+  for index, count in counts { inputs.push(numbered("in{index}", "c", count)) }
 
   rows = List.filled_by(1 + rng.below(6), band => {
     row = Row.gives("{band}").when_between("grams", 1000 * band + 1, 1000 * band + 998)
@@ -157,7 +149,7 @@ test "four probes for each of a row's ranges and categories give every row a ver
 
 test "rows and thresholds are all confirmed on the sum of their budgets" (seed: Int) {
   var rng = random.new(seed)
-  zones = List.filled_by(1 + rng.below(60), index => "z{index}")
+  zones = names("z", 1 + rng.below(60))
   starts = List.filled_by(1 + rng.below(6), band => 1000 * band + 1000)
 
   // A condition may name its categories in any order.

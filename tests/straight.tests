@@ -2,6 +2,7 @@
 
 import edges { Input, Plan, Report, Threshold }
 import random
+import ./helpers { names }
 
 fn is_token_byte(byte: Int) -> Bool {
   byte is 33 | 35..=39 | 42..=43 | 45..=46 | 48..=57 | 65..=90 | 94..=122 | 124 | 126
@@ -27,7 +28,7 @@ test "a check for a byte in nine ranges has all of its 18 edges kept" {
 // Each kind has its own stripes in x, and a limit on y cuts them all off. Some are documented.
 test "every straight edge that's found is kept, however many there are" (seed: Int) {
   var rng = random.new(seed)
-  kinds = List.filled_by(1 + rng.below(3), index => "k{index}")
+  kinds = names("k", 1 + rng.below(3))
   starts = Map.of(kinds, kind => (kind, List.filled_by(rng.below(40), _ => 1 + rng.below(99))))
   (outcome_count, highest_y) = (2 + rng.below(2), rng.below(6))
   stated = starts["k0"].filter(_ => rng.chance(0.2))

@@ -2,16 +2,9 @@
 
 import edges { Input, Plan, Point, Report, Row, Threshold }
 import ./cases
-
-fn ages(outcome: Str, low: Int, high: Int) -> Row {
-  Row.gives(outcome).when_between("age", low, high)
-}
+import ./helpers { ages, fare_from }
 
 fn age_plan(take rows: List<Row>) -> Plan { Plan { inputs: [Input.integer("age", 0, 120)], rows } }
-
-fn fare_from(first_full: Int, point: Point) -> Text {
-  if point.integer("age") < first_full { "half" } else { "full" }
-}
 
 fn members_report() -> Report {
   plan = Plan {

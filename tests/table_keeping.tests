@@ -1,14 +1,7 @@
 // The examples and generated tests of a plan with a table.
 
 import edges { Input, Plan, Point, Report, Row, Threshold }
-
-fn ages(outcome: Str, low: Int, high: Int) -> Row {
-  Row.gives(outcome).when_between("age", low, high)
-}
-
-fn fare_from(first_full: Int, point: Point) -> Text {
-  if point.integer("age") < first_full { "half" } else { "full" }
-}
+import ./helpers { ages, fare_from }
 
 fn examples_in(report: Report) -> List<Text> {
   report.examples().map(pair => "{pair.lower} / {pair.upper.outcome}")

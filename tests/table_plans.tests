@@ -2,9 +2,8 @@
 
 import edges { BadRow, BudgetTooSmall, ConflictingRows, Input, Plan, Row, Threshold }
 import ./cases
+import ./helpers { WasCalled }
 import ./model { Values }
-
-data WasCalled {}
 
 fn letters_plan(take parcel: Row) -> Plan {
   Plan {

@@ -1,10 +1,7 @@
 // Each row is compared with every probe that meets it.
 
 import edges { Category, Input, Plan, Point, Row, Threshold }
-
-fn ages(outcome: Str, low: Int, high: Int) -> Row {
-  Row.gives(outcome).when_between("age", low, high)
-}
+import ./helpers { ages, fare_from }
 
 fn two_fares_plan() -> Plan {
   Plan {
@@ -33,9 +30,7 @@ test "swapped fares contradict both rows, though their threshold is confirmed" {
 }
 
 test "rows that are confirmed are only counted" {
-  report = edges.explore(two_fares_plan(), point => {
-    if point.integer("age") < 12 { "half" } else { "full" }
-  })
+  report = edges.explore(two_fares_plan(), point => fare_from(12, point))
 
   expect report.agrees() and "{report}" == """
     confirmed: age >= 12

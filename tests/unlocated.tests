@@ -2,6 +2,7 @@
 
 import edges { Input, Plan, Threshold }
 import ./cases { Case }
+import ./helpers { names }
 import ./model { Values, call_of, meets, mentions, replaced }
 
 test "an outcome that no threshold accounts for is flagged before its boundary is found" {
@@ -55,7 +56,7 @@ test "an outcome that's only seen outside a threshold's conditions is flagged" {
 }
 
 test "an outcome in a category that a `depends_on` leaves out is flagged" {
-  zones = List.filled_by(12, index => "z{index}")
+  zones = names("z", 12)
   plan = Plan {
     inputs: [Input.category("zone", zones), Input.integer("grams", 0, 1_000_000)],
     documented: [Threshold.depends_on("zone").when("zone", ["z0", "z1"])],

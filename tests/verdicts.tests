@@ -2,6 +2,7 @@
 
 import edges { Category, Input, Plan, Point, Report, Threshold, Verdict }
 import random
+import ./helpers { names }
 
 fn parcels(take documented: List<Threshold>) -> Plan {
   Plan {
@@ -263,10 +264,10 @@ test "a step into or out of a condition on a threshold's own input is undocument
 }
 
 test "a threshold can be missing for any one of many categories" {
-  names = List.filled_by(40, index => "c{index}")
-  name = names[each(0..40)]
+  countries = names("c", 40)
+  name = countries[each(0..40)]
   plan = Plan {
-    inputs: [Input.integer("age", 0, 30), Input.category("country", names)],
+    inputs: [Input.integer("age", 0, 30), Input.category("country", countries)],
     documented: [Threshold.at_least("age", 18), Threshold.depends_on("country")],
   }
 

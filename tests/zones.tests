@@ -2,19 +2,12 @@
 
 import edges { Category, Input, Plan, Point, Report, Threshold }
 import random
+import ./helpers { fare_from, names, numbered, parcel_inputs }
 
-fn zones() -> List<Text> { List.filled_by(40, index => "z{index}") }
-
-fn postage_plan(seed: Int) -> Plan {
+fn thresholds_plan(seed: Int) -> Plan {
   var documented = [500, 2000, 5000, 10_000, 20_000].map(most => Threshold.at_most("grams", most))
   documented.append([Threshold.at_most("length", 120), Threshold.depends_on("zone")])
-  inputs: List<Input> = [
-    Input.integer("grams", 1, 30_000),
-    Input.integer("length", 1, 200),
-    Input.category("zone", zones()),
-  ]
-
-  Plan { inputs, documented, seed }
+  Plan { inputs: parcel_inputs(), documented, seed }
 }
 
 fn postage(point: Point, third_limit_in_z23: Int) -> Text {
@@ -26,7 +19,7 @@ fn postage(point: Point, third_limit_in_z23: Int) -> Text {
 }
 
 test "a band that ends a gram early in one zone of forty is shifted" {
-  report = edges.explore(postage_plan(each(0..50)), point => postage(point, 4999))
+  report = edges.explore(thresholds_plan(each(0..50)), point => postage(point, 4999))
   expect not report.agrees()
 
   :shifted([shift]) = report.checks[2].verdict else panic("expected one shift")
@@ -40,16 +33,15 @@ test "a band that ends a gram early in one zone of forty is shifted" {
 }
 
 test "a right tariff agrees, with each threshold seen in all forty zones" {
-  report = edges.explore(postage_plan(each(0..50)), point => postage(point, 5000))
+  report = edges.explore(thresholds_plan(each(0..50)), point => postage(point, 5000))
   expect report.agrees()
   for check in report.checks[..6] {
-    expect Set.of(check.pairs.map(pair => pair.lower.point.category("zone"))) == Set.of(zones())
+    expect Set.of(check.pairs.map(pair => pair.lower.point.category("zone")))
+      == Set.of(names("z", 40))
   }
 }
 
-fn child_fare(point: Point) -> Text {
-  if point.integer("age") < 12 { "half" } else { "full" }
-}
+fn child_fare(point: Point) -> Text { fare_from(12, point) }
 
 // Its budget only covers the promised probes, which are all on the first line.
 fn short_fare_plan(take lines: List<Text>) -> Plan {
@@ -111,9 +103,7 @@ test "four probes for each threshold in each category are enough to confirm them
   var rng = random.new(seed)
   counts = List.filled_by(1 + rng.below(3), _ => 1 + rng.below(60))
   var inputs: List<Input> = [Input.integer("grams", 0, 9999)]
-  for index, count in counts {
-    inputs.push(Input.category("in{index}", List.filled_by(count, value => "c{value}")))
-  }
+  for index, count in counts { inputs.push(numbered("in{index}", "c", count)) }
 
   bands = List.filled_by(1 + rng.below(6), band => 1000 * band + 1000)
   documented = bands.map(band => Threshold.at_least("grams", band))
