@@ -1,4 +1,5 @@
-// The rules in NOTES.md, on plans with every kind of input, threshold and condition.
+// The rules in NOTES.md, on plans with every kind of input, threshold and condition. Their numbers
+// are small, and extremes.tests has the ones that reach the ends of Int.
 
 import edges { Input, Plan }
 import ./cases { Case }

@@ -50,7 +50,7 @@ test "a gram too many is flagged in whichever zone it is" {
   expect flags_the_gram(parcel_plan(300, 0), each(0..40))
 }
 
-test "the same table agrees if no zone takes too much" {
+test "a table of weight bands agrees if no zone takes too much" {
   plan = parcel_plan(300, each(0..50))
   (report, _) = cases.run(each(plan, advised(plan)), values => parcel(values, none))
   expect report.agrees() and "{report}".lines()[0] == "rows confirmed: 7 of 7"

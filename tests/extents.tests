@@ -54,10 +54,12 @@ fn Sale.run(self) -> (Report, List<Call>) {
 }
 
 // Up to half of the slot, with any number of digits.
-fn narrow(edit rng: Rng, slot: Int) -> Int { 1 + rng.below(max(1, (slot / 2) >> rng.below(20))) }
+fn small_width(edit rng: Rng, slot: Int) -> Int {
+  1 + rng.below(max(1, (slot / 2) >> rng.below(20)))
+}
 
 test "offers that are no wider than the gaps between them have all their edges" (seed: Int) {
-  var sale = Sale(seed, narrow)
+  var sale = Sale(seed, small_width)
   sale.plan = each(sale.plan, advised(sale.plan))
   expect Set.of(cuts_in(sale.run().0.examples(), "grams"))
     == Set.of(sale.offers.flat_map(((low, high)) => [low - 1, high]))
@@ -79,7 +81,7 @@ test "a narrower gap has both its edges too, if a call lands in it in good time"
 test "the advised budget finds every side of an offer, whatever its ranges" (seed: Int) {
   var rng = random.new(seed)
   reaches = List.filled_by(1 + rng.below(4), _ => Int.max_value() >> rng.below(61))
-  sides = reaches.map(reach => (-narrow(edit rng, reach), narrow(edit rng, reach) - 1))
+  sides = reaches.map(reach => (-small_width(edit rng, reach), small_width(edit rng, reach) - 1))
   plan = Plan {
     inputs: List.filled_by(sides.size, axis => {
       Input.integer("n{axis}", -reaches[axis], reaches[axis])

@@ -217,16 +217,18 @@ fn Run.verdict(self, threshold: Threshold, seen: [Change]) -> Verdict {
 }
 
 // The changes in each undocumented boundary.
-fn Run.boundaries(self, strays: [Change]) -> List<List<Change>> {
+fn Run.boundaries(self, undocumented: [Change]) -> List<List<Change>> {
   var groups = List<List<Change>>()
-  for change in strays {
-    slopes = @slopes(change, strays)
+  for change in undocumented {
+    slopes = @slopes(change, undocumented)
     home = groups.find_where(group => {
       first = group[0]
       if slopes {
         is_same_kind(first, change)
       } else {
-        first.axis == change.axis and first.cut() == change.cut() and not @slopes(first, strays)
+        first.axis == change.axis
+          and first.cut() == change.cut()
+          and not @slopes(first, undocumented)
       }
     })
 
@@ -243,7 +245,7 @@ test "every verdict and undocumented boundary is the one that the rules give" (s
 }
 
 // The drawn cases have ranges too narrow for a slope to run straight in.
-test "so is each one where a ragged slope passes a threshold" (seed: Int) {
+test "the findings follow the rules where a ragged slope passes a threshold" (seed: Int) {
   var rng = random.new(seed)
   var limit = 14
   limits = List.filled_by(30, _ => {
@@ -269,7 +271,7 @@ fn judge(plan: Plan, report: Report, calls: [Call]) {
   run = Run(plan, calls)
   expect report.checks.map(check => check.threshold) == plan.documented
 
-  var strays = run.changes.filter(change => {
+  var undocumented = run.changes.filter(change => {
     not plan.documented.any(threshold => run.is_mentioned(change, threshold))
       and not model.is_in_table(plan, change)
   })
@@ -279,7 +281,7 @@ fn judge(plan: Plan, report: Report, calls: [Call]) {
     expect check.pairs.map(pair => change_of(plan, pair)) == seen
 
     shifted = run.shifts_of(index)
-    strays.retain(change => not shifted.has(change))
+    undocumented.retain(change => not shifted.has(change))
     if shifted.is_empty() {
       expect check.verdict == run.verdict(check.threshold, seen)
       continue
@@ -292,7 +294,7 @@ fn judge(plan: Plan, report: Report, calls: [Call]) {
   }
 
   expect report.undocumented.map(boundary => boundary.pairs.map(pair => change_of(plan, pair)))
-    == run.boundaries(strays)
+    == run.boundaries(undocumented)
 }
 
 // For each two outcomes that meet in a finding, its first pair, and its last if that's elsewhere.

@@ -66,13 +66,13 @@ test "both ends are found of an offer that holds the point and its neighbors" {
   expect report.undocumented.flat_map(boundary => boundary.pairs) == report.pairs
 }
 
-test "the far end is found if the point is at the near end, or just outside it" {
+test "an offer's far end is found if the point is at its near end, or just outside it" {
   (low, high) = each((777_777, 777_790), (777_778, 777_790), (777_770, 777_777), (777_770, 777_776))
   (report, _) = cases.run(grams_plan(each(0..10)), values => offer_between(low, high, values[0]))
   expect cuts_in(report.pairs, "grams") == [low - 1, high]
 }
 
-test "both ends are found if the ends of the range have the offer too" {
+test "both ends of an offer are found if the ends of the range have that offer too" {
   (report, _) = cases.run(grams_plan(each(0..10)), values => {
     if 1 < values[0] <= 900_000 { offer_between(777_770, 777_790, values[0]) } else { "offer" }
   })
@@ -176,12 +176,12 @@ test "two listed offers each have both edges, in either order" {
   expect keeps_every_edge(each([200_000, 100_000], [100_000, 200_000]), each(0..50))
 }
 
-test "so do nine, whether the points rise or fall" {
+test "nine listed offers each have both edges, whether the points rise or fall" {
   ends = List.filled_by(9, index => 100_000 * (index + 1))
   expect keeps_every_edge(each(ends, ends.reversed()), each(0..50))
 }
 
-test "so do two in one zone of 40" {
+test "two listed offers in one zone of 40 each have both edges" {
   plan = Plan {
     inputs: [Input.integer("grams", 1, 30_000), forty_zones()],
     points: [1995, 995].map(grams => [
@@ -205,7 +205,7 @@ test "with one input, the advised budget finds both ends of a listed offer" {
   expect cuts_in(report.pairs, "grams") == [777_769, 777_790]
 }
 
-test "and of 40 listed offers" {
+test "with one input, the advised budget finds both ends of 40 listed offers" {
   centers = List.filled_by(40, index => 600 * (index + 1) * (index + 1) + 1234)
   plan = Plan {
     ..grams_plan(each(0..50)),

@@ -67,7 +67,7 @@ fn near_limit(seed: Int) -> Plan {
   plan
 }
 
-test "beside any such slope, a threshold that's off for 20 widths or more is shifted" (seed: Int) {
+test "beside a weighted sum, a threshold that's off for 20 widths or more is shifted" (seed: Int) {
   var rng = random.new(seed)
   girth = Girth(edit rng)
   steps = [-3, -2, -1, 1, 2, 3][rng.below(6)]

@@ -71,7 +71,7 @@ fn triangle(take documented: List<Threshold>) -> Report {
   })
 }
 
-test "a limit on a sum is still one finding for each input" {
+test "a limit on a sum is one finding for each input" {
   report = triangle([])
   expect report.undocumented.size == 2 and report.examples().size == 4
   expect "{report}".contains("undocumented: x at 100 places between 0 and 100\n")

@@ -70,7 +70,7 @@ test "probes in two gaps may differ, if rows start or stop between them" {
   expect edges.explore(plan, point => fare_from(20, point)).agrees()
 }
 
-test "so may probes in two categories, if rows start or stop between those" {
+test "probes in two categories may differ, if rows start or stop between those" {
   plan = Plan {
     inputs: [Input.category("zone", ["a", "b", "c", "d"])],
     rows: [Row.gives("near").when("zone", ["b"]), Row.gives("far").when("zone", ["c"])],
@@ -81,7 +81,7 @@ test "so may probes in two categories, if rows start or stop between those" {
     .agrees()
 }
 
-test "but probes that differ within one gap are flagged, however small the budget" {
+test "probes that differ within one gap of the table are flagged, however small the budget" {
   plan = Plan {
     inputs: [Input.integer("age", 0, 1_000_000)],
     rows: [ages("half", 0, 11)],

@@ -1,4 +1,4 @@
-// A queried order that's listed after many others, so that little of the budget is left for it.
+// Listed points that little of the budget is left for, such as an order that follows many others.
 
 import edges { Input, InputValue, Plan, Report, Threshold }
 import ./advice { advised }
@@ -15,7 +15,7 @@ fn order(grams: Int, length: Int, cents: Int, zone: Int) -> List<InputValue> {
   ]
 }
 
-fn query_plan(other_orders: Size, seed: Int) -> Plan {
+fn long_list_plan(other_orders: Size, seed: Int) -> Plan {
   others = List.filled_by(other_orders, k => order(3000 + 100 * k, 1 + k % 120, 499 * k, k % 40))
   Plan {
     inputs: [
@@ -48,24 +48,24 @@ fn report_on(plan: Plan, has_offer: Bool) -> Report {
 }
 
 test "a report doesn't agree if the last of 201 orders hit an offer" {
-  report = report_on(query_plan(200, each(0..50)), true)
+  report = report_on(long_list_plan(200, each(0..50)), true)
   expect not report.agrees()
   expect "{report}".contains("gives offer") or "{report}".contains("the budget was too small")
 }
 
 test "behind 50 orders, the default budget finds the offer's ends, and agrees if there's none" {
-  plan = query_plan(50, each(0..50))
+  plan = long_list_plan(50, each(0..50))
   expect flags_the_offer(report_on(plan, true)) and report_on(plan, false).agrees()
 }
 
-test "so does the advised budget, behind 200 orders" {
+test "behind 200 orders, the advised budget finds the offer's ends, and agrees if there's none" {
   set_time_limit(120s)
-  plan = advised(query_plan(200, each(0..50)))
+  plan = advised(long_list_plan(200, each(0..50)))
   expect flags_the_offer(report_on(plan, true)) and report_on(plan, false).agrees()
 }
 
-test "nor does it agree on any budget between the least and the one that finds the offer" {
-  plan = Plan { ..query_plan(200, each(0, 1)), budget: 1420 + 97 * each(0..40) }
+test "a listed order that hit an offer stops a report from agreeing, from the least budget up" {
+  plan = Plan { ..long_list_plan(200, each(0, 1)), budget: 1420 + 97 * each(0..40) }
   expect not report_on(plan, true).agrees()
 }
 
