@@ -1,4 +1,5 @@
-// The budget that README.md advises for a plan, worked out as a user would.
+// The budget that README.md advises for a plan, worked out as a user would. But a user keeps the
+// default if that's more. These sums go below it, so that small plans put them to the test too.
 
 import edges { Input, Plan, Row }
 import ./model { allowed, ends_of }
