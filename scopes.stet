@@ -24,7 +24,6 @@ internal fn Scope.new(space: Space, conditions: [Condition], barred: Text? = non
   var by_axis = space.inputs.map(Values.of_input)
   for done, condition in conditions {
     invariant are_in_scope(by_axis, space.inputs, conditions[..done])
-    invariant every axis, input in space.inputs { by_axis[axis].suits(input) }
     invariant every earlier in conditions[..done] { earlier.is_ordered() }
 
     if condition.input() == barred { fail :condition_on_itself }

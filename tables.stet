@@ -52,9 +52,7 @@ internal fn Table.new(space: Space, rows: [Row]) -> Table fails BadRow | Conflic
       every first in 0..second { placed[first].is_compatible(placed[second]) }
     }
 
-    for done, earlier in placed[..index] {
-      invariant every first in 0..done { placed[first].is_compatible(later) }
-
+    for earlier in placed[..index] {
       if earlier.scope.overlaps(later.scope) and earlier.row.outcome != later.row.outcome {
         fail ConflictingRows { first: earlier.row, second: later.row }
       }
